@@ -1,0 +1,163 @@
+// Compares names, allowing for nicknames, married names, accents and small changes of spelling.
+import text_search
+import unicode
+import ./gedcom { Node }
+
+// From the strongest sign that two given names are one person's to the strongest that they aren't.
+// A name is similar if it's the other's middle name, initial or beginning, or is one letter off.
+pub type Likeness = same | nickname | similar | unknown | different
+
+pub fn Likeness.is_positive(self) -> Bool { self is :same | :nickname }
+
+data GivenName { first: Text, middle: List<Text> }
+
+// All the names that one record gives a person, in lower case and without accents.
+pub type Names { given: List<GivenName> = [], pub readonly surnames: List<Text> = [] }
+
+// Words that stand in for a name or go with one, and so say nothing about who someone is.
+const fillers: Set<Text> = Set.of(
+  """
+    unknown unk unnamed nn fnu lnu living private baby infant stillborn boy girl son daughter child
+    wife husband mr mrs ms miss dr rev aunt uncle grandma grandpa jr sr ii iii nee
+    """.words()
+    .map(word => "{word}")
+)
+
+const particles: List<Text> = [
+  "da", "de", "del", "der", "di", "la", "le", "mac", "mc", "van", "von",
+]
+
+// Each line has a name and its other forms. A nickname such as Al can be on several lines.
+const nickname_lines: Str = embed "nicknames.txt"
+const nickname_groups: Map<Text, List<Int>> = index_nicknames()
+
+fn index_nicknames() -> Map<Text, List<Int>> {
+  var groups = Map<Text, List<Int>>()
+  for group, line in nickname_lines.lines() {
+    for name in line.words() { groups.get_or_insert(name, []).push(group) }
+  }
+
+  groups
+}
+
+// Reads the NAME lines among a person's facts.
+pub fn Names.of(facts: [Node]) -> Names {
+  var names = Names {}
+  for fact in facts {
+    if fact.tag != "NAME" { continue }
+    names.add(fact.value)
+    for part in fact.children {
+      match part.tag {
+        "GIVN" | "NICK" | "_AKA" => for name in part.value.split(',') { names.add(name) }
+        "SURN" | "_MARNM" =>
+          names.add(if part.value.has('/') { part.value } else { "/{part.value}/" })
+        else => {}
+      }
+    }
+  }
+
+  names
+}
+
+// Adds a name such as `Margaret "Peggy" Ann /Hale/`.
+fn Names.add(edit self, name: Str) {
+  (before, rest) = name.cut('/')
+  (surname, after) = (rest else "").cut('/')
+  for word in words_in(surname) {
+    if not particles.has(word) { @surnames.push_unique(word) }
+  }
+
+  // Some languages put the given names last.
+  given = if before.is_blank() { after else "" } else { before }
+  var formal = List<Text>(), nicknames = List<Text>()
+  for at, piece in unicode.split_where(given, c => c is '"' | '“' | '”' | '(' | ')') {
+    if at % 2 == 0 { formal.append(words_in(piece)) } else { nicknames.append(words_in(piece)) }
+  }
+
+  middle = copy formal[min(1, formal.size)..]
+  for first in formal.first_items(1) + nicknames { @given.push_unique(GivenName { first, middle }) }
+}
+
+fn words_in(text: Str) -> List<Text> {
+  folded = text_search.fold(text).replace("'", "").replace("’", "")
+  unicode
+    .split_where(folded, c => c.is_space() or unicode.is_punctuation_or_symbol(c))
+    .filter(word => not word.is_empty() and not fillers.has(word))
+    .map(word => "{word}")
+}
+
+// Returns true if the person's names include every word of the query.
+pub fn Names.answers_to(self, query: Str) -> Bool {
+  words = words_in(query).filter(word => not particles.has(word))
+  not words.is_empty() and words.all(word => {
+    @surnames.has(word) or @given.any(name => name.first == word or name.middle.has(word))
+  })
+}
+
+// Two people whose given names are the same, or are nicknames, have a key in common.
+pub fn Names.keys(self) -> List<Text> {
+  var keys = List<Text>()
+  for name in @given {
+    groups = nickname_groups.get(name.first) else {
+      keys.push_unique(name.first)
+      continue
+    }
+
+    for group in groups { keys.push_unique("#{group}") }
+  }
+
+  keys
+}
+
+pub fn compare_given(first: Names, second: Names) -> Likeness {
+  first.given.flat_map(a => second.given.map(b => likeness(a, b))).min_by(each => Int(each))
+    else :unknown
+}
+
+fn likeness(a: GivenName, b: GivenName) -> Likeness {
+  if are_forms_of_one_name(a.first, b.first) {
+    if is_initial(a.first) or middle_names_clash(a, b) { return :similar }
+    return if a.first == b.first { :same } else { :nickname }
+  }
+
+  is_similar = are_close(a.first, b.first)
+    or a.middle.any(name => are_forms_of_one_name(name, b.first))
+    or b.middle.any(name => are_forms_of_one_name(name, a.first))
+
+  if is_similar { :similar } else { :different }
+}
+
+fn is_initial(word: Str) -> Bool { word.size == 1 }
+
+// Maria Anna and Maria Rosa are often sisters.
+fn middle_names_clash(a: GivenName, b: GivenName) -> Bool {
+  not a.middle.is_empty()
+    and not b.middle.is_empty()
+    and not a.middle.any(x => b.middle.any(y => are_forms_of_one_name(x, y) or are_close(x, y)))
+}
+
+fn are_forms_of_one_name(a: Str, b: Str) -> Bool {
+  a == b
+    or (nickname_groups.get(a) is some(first)
+      and nickname_groups.get(b) is some(second)
+      and first.any(group => second.has(group)))
+}
+
+fn are_close(a: Str, b: Str) -> Bool { a.starts_with(b) or b.starts_with(a) or is_respelling(a, b) }
+
+pub fn share_surname(first: [Text], second: [Text]) -> Bool {
+  first.any(a => second.any(b => a == b or is_respelling(a, b)))
+}
+
+// One letter is added or changed. It can't be the first, or Larry would be Harry, and the names
+// can't be short, or Jean would be Joan.
+fn is_respelling(a: Str, b: Str) -> Bool {
+  if max(a.size, b.size) < 5 or a.get(0) != b.get(0) { return false }
+  x = a.char_list()
+  y = b.char_list()
+  shorter = min(x.size, y.size)
+  var start = 0, end = 0
+  while start < shorter and x[start] == y[start] { start += 1 }
+  while start + end < shorter and x[x.size - 1 - end] == y[y.size - 1 - end] { end += 1 }
+  start > 0 and max(x.size, y.size) - start - end <= 1
+}

@@ -1,0 +1,54 @@
+fn named(name: Str, parts: List<Node> = []) -> Names {
+  Names.of([Node { tag: "NAME", value: name, children: parts }])
+}
+
+fn compare(a: Str, b: Str) -> Likeness {
+  found = compare_given(named(a), named(b))
+  expect compare_given(named(b), named(a)) == found
+  found
+}
+
+test "case, accents, titles and a missing middle name make no difference" {
+  expect compare("Zoë Ann /Hale/", each("ZOE /Park/", "Dr. Zoe A. /Hale/", "/Hale/ Zoe")) == :same
+}
+
+test "a nickname that either file records counts as the name" {
+  expect compare(each("Harold \"Bud\" /Hale/", "Harold (Bud) /Hale/"), "Bud /Hale/") == :same
+  recorded = named("Harold /Hale/", [Node { tag: "NICK", value: "Junior, Bud" }])
+  expect compare_given(recorded, named("Bud")) == :same
+}
+
+test "common nicknames are known, but don't link two full names" {
+  expect compare(each("Margaret", "Maggie"), "Peggy") == :nickname
+  expect compare("Al", each("Albert", "Alfred")) == :nickname
+  expect compare("Albert", "Alfred") == :different
+}
+
+test "a middle name, an initial or a respelling is only similar" {
+  expect compare("Maria Anna", each("Anna", "M.", "Marja", "Maria Rosa")) == :similar
+  expect compare("J. /Hale/", "J /Hale/") == :similar
+  expect compare("Larry", "Harry") == :different
+  expect compare("Jean", "Joan") == :different
+}
+
+test "a placeholder isn't a name" {
+  placeholder = each("/Hale/", "Unknown /Hale/", "? /Hale/", "Baby Girl /Hale/", "Living", "")
+  expect compare(placeholder, placeholder) == :unknown
+}
+
+test "surnames include married names, and each part of a double name" {
+  rose = named("Rose /van Dyke-O'Neil/", [Node { tag: "_MARNM", value: "Smith" }])
+  expect rose.surnames == ["dyke", "oneil", "smith"]
+  expect share_surname(rose.surnames, named("/Smyth/").surnames)
+  expect not share_surname(rose.surnames, named("/van Horn/").surnames)
+}
+
+expect named("Rose Ann /Hale/").answers_to("rose hale")
+expect not named("Rose Ann /Hale/").answers_to("Rose Marsh")
+expect not named("Rose Ann /Hale/").answers_to("")
+
+test "names that agree have a key in common" {
+  a = named(each("Al", "Albert", "Bert", "Robert", "Quentin"))
+  b = named(each("Al", "Albert", "Bert", "Robert", "Quentin"))
+  expect compare_given(a, b).is_positive() == a.keys().any(key => b.keys().has(key))
+}
