@@ -1,0 +1,55 @@
+// A short way for tests to write family trees.
+import ./gedcom
+import ./trees { Trees }
+
+// Turns a sketch into GEDCOM. A person is a line such as `tom M Tom /Hale/; 1950; 2011`, with an
+// id, a sex, a name and perhaps dates of birth and death. A family is a line such as
+// `rose+walt > tom ann:adopted jo:birth/step; 1948`, where `?` is an unknown partner, the two words
+// for jo are about the two partners, and the date is the marriage's.
+pub fn gedcom_of(sketch: Str) -> Text {
+  var out = "0 HEAD\n"
+  for number, line in sketch.lines() {
+    if line.is_blank() { continue }
+    fields = line.split(';').map(field => field.trim())
+    words = fields[0].words().list()
+    if words[0].has('+') {
+      out.add("0 @F{number}@ FAM\n")
+      for at, partner in words[0].split('+').list() {
+        if partner != "?" {
+          out.add("1 {if at == 0 { "HUSB" } else { "WIFE" }} @{partner}@\n")
+        }
+      }
+
+      for child in words[min(2, words.size)..] {
+        (id, kinds) = child.cut(':')
+        out.add("1 CHIL @{id}@\n")
+        (first, second) = (kinds else continue).cut('/')
+        out.add("2 _FREL {first}\n2 _MREL {second else first}\n")
+      }
+
+      out.add(event("MARR", fields.get(1) else ""))
+    } else {
+      out.add("0 @{words[0]}@ INDI\n1 NAME {words[2..].join(" ")}\n1 SEX {words[1]}\n")
+      out.add(event("BIRT", fields.get(1) else "") + event("DEAT", fields.get(2) else ""))
+    }
+  }
+
+  out + "0 TRLR\n"
+}
+
+fn event(tag: Str, date: Str) -> Text {
+  if date.is_empty() { "" } else { "1 {tag}\n2 DATE {date}\n" }
+}
+
+pub fn trees_from_gedcom(first: Str, second: Str) -> Trees {
+  Trees.of(["a.ged", "b.ged"], gedcom.read(first), gedcom.read(second))
+}
+
+pub fn trees_of(first: Str, second: Str = "") -> Trees {
+  trees_from_gedcom(gedcom_of(first), gedcom_of(second))
+}
+
+// Tests write the first file's ids in lower case and the second's in capitals.
+pub fn position(trees: Trees, id: Str) -> Size {
+  trees.people.find_where(person => person.id == id) else panic("the sketch has that id")
+}

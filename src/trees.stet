@@ -1,0 +1,302 @@
+// The people and families of both files, as each file has them. A person or a family is known by
+// its position here, so the same Size never means different things in the two files.
+import ./dates { Span }
+import ./gedcom { Node, Record }
+import ./names { Names }
+
+pub type Side = first | second
+pub type Sex = female | male | unknown
+
+// What a child is to one parent. If a file gives several of these, the earliest here stands.
+pub table Kind | is_descent: Bool {
+  birth        | true
+  adopted      | true
+  unstated     | true
+  step         | false
+  foster       | false
+  other        | false
+}
+
+// GEDCOM's two places in a couple, which say nothing about anyone's sex.
+pub table Role | tag: Str | kind_tag: Str {
+  husband      | "HUSB"   | "_FREL"
+  wife         | "WIFE"   | "_MREL"
+}
+
+pub type Relation = parent | partner | child | sibling
+
+pub data Parent { person: Size, kind: Kind }
+
+pub data Person {
+  side: Side,
+  id: Text,
+  facts: List<Node>,  // All of the record's lines, apart from its links to families.
+  names: Names,
+  sex: Sex,
+  births: List<Span>,
+  deaths: List<Span>,
+  parents: List<Parent> = [],
+  partners: List<Size> = [],
+  children: List<Size> = [],
+  childhood_families: List<Size> = [],
+}
+
+// `details` are the notes and citations on a link between a person and a family.
+pub data Partner { person: Size, role: Role, details: List<Node> = [] }
+
+pub data Child {
+  person: Size,
+  couple_kind: Kind = :unstated,
+  kinds: [Kind; 2] = [:unstated, :unstated],  // By role.
+  details: List<Node> = [],
+}
+
+// What a file says about one parent overrides what it says about the couple.
+pub fn Child.kind_to(self, role: Role) -> Kind {
+  if @kinds[Int(role)] is :unstated { @couple_kind } else { @kinds[Int(role)] }
+}
+
+pub data Family {
+  side: Side,
+  id: Text,
+  facts: List<Node>,  // All of the record's lines, apart from its links to people.
+  partners: List<Partner> = [],
+  children: List<Child> = [],
+}
+
+// A link between a person and a family, one of which isn't in the file.
+pub data BrokenLink { side: Side, from: Text, to: Text }
+
+pub data Trees {
+  file_names: [Text; 2],
+  people: List<Person> = [],
+  families: List<Family> = [],
+  other_records: List<(Side, Record)> = [],
+  broken_links: List<BrokenLink> = [],
+}
+
+pub fn Trees.file_name(self, side: Side) -> Str { @file_names[Int(side)] }
+
+pub fn Trees.of(take file_names: [Text; 2], first: [Record], second: [Record]) -> Trees {
+  var trees = Trees { file_names }
+  trees.add_file(:first, first)
+  trees.add_file(:second, second)
+  for at, family in trees.families { note_relatives(edit trees.people, at, family) }
+  trees
+}
+
+// Siblings include half-siblings, and children of a family whose parents aren't known.
+pub fn Trees.relatives(self, at: Size, relation: Relation) -> List<Size> {
+  person = @people[at]
+  match relation {
+    :parent => person.parents.map(parent => parent.person)
+    :partner => person.partners
+    :child => person.children
+    :sibling => {
+      var found = Set<Size>()
+      for family in person.childhood_families {
+        for child in @families[family].children { found.add(child.person) }
+      }
+
+      for parent in person.parents { found.extend(@people[parent.person].children) }
+      found.keys().filter(sibling => sibling != at)
+    }
+  }
+}
+
+// The positions of one file's records, by their ids.
+data Positions { people: Map<Text, Size> = Map(), families: Map<Text, Size> = Map() }
+
+fn Trees.add_file(edit self, side: Side, records: [Record]) {
+  var positions = Positions {}
+  var people = List<(Size, read Record)>()
+  var families = List<(Size, read Record)>()
+  for record in records {
+    match record.node.tag {
+      "INDI" => {
+        positions.people[record.id] = @people.size
+        people.push((@people.size, record))
+        @people.push(read_person(side, record))
+      }
+      "FAM" => {
+        positions.families[record.id] = @families.size
+        families.push((@families.size, record))
+        facts = record.node.children.filter(line => not is_link(line, ["HUSB", "WIFE", "CHIL"]))
+        @families.push(Family { side, id: record.id, facts })
+      }
+      else => @other_records.push((side, record))
+    }
+  }
+
+  // A link should be written at both of its ends, but either one is enough.
+  for (family, record) in families {
+    for line in record.node.children {
+      if not is_link(line, ["HUSB", "WIFE", "CHIL"]) { continue }
+      person = @follow(side, record, line, positions.people) else continue
+      match line.tag {
+        "CHIL" => @families[family].add_child(person, line)
+        else => @families[family].add_partner(
+          person,
+          if line.tag == "WIFE" { :wife } else { :husband },
+          line,
+        )
+      }
+    }
+  }
+
+  for (person, record) in people { @add_own_links(person, record, positions) }
+}
+
+fn Trees.add_own_links(edit self, person: Size, record: Record, positions: Positions) {
+  side = @people[person].side
+  for line in record.node.children {
+    if is_link(line, ["FAMC", "FAMS"]) {
+      at = @follow(side, record, line, positions.families) else continue
+      role: Role = if @people[person].sex is :female { :wife } else { :husband }
+      edit family = @families[at]
+      if line.tag == "FAMC" {
+        family.add_child(person, line)
+      } else {
+        family.add_partner(person, role, line)
+      }
+    } else if line.tag == "ADOP" {
+      link = line.children.first_where(part => is_link(part, ["FAMC"])) else continue
+      at = @follow(side, record, link, positions.families) else continue
+      adopter = (link.value_of("ADOP") else "").upper_ascii()
+      edit child = @families[at].child(person)
+      for role in Role.all {
+        if adopter == role.tag or adopter is not "HUSB" | "WIFE" { child.note_kind(role, :adopted) }
+      }
+    }
+  }
+}
+
+fn is_link(line: Node, tags: [Str]) -> Bool { tags.has(line.tag) and line.target() is not none }
+
+// Returns the position that a link leads to, or notes that the link is broken.
+fn Trees.follow(
+  edit self,
+  side: Side,
+  record: Record,
+  link: Node,
+  positions: Map<Text, Size>,
+) -> Size? {
+  target = try link.target()
+  if positions.get(target) is some(at) { return at }
+
+  // @VOID@ is how GEDCOM 7 says that someone is unknown.
+  if target != "VOID" {
+    @broken_links.push(BrokenLink { side, from: record.id, to: target })
+  }
+
+  none
+}
+
+fn read_person(side: Side, record: Record) -> Person {
+  facts = record.node.children.filter(line => not is_link(line, ["FAMC", "FAMS"]))
+  sex: Sex = match (record.node.value_of("SEX") else "").upper_ascii() {
+    "F" | "FEMALE" => :female
+    "M" | "MALE" => :male
+    else => :unknown
+  }
+
+  Person {
+    side,
+    id: record.id,
+    names: Names.of(facts),
+    sex,
+    births: dates_of(facts, "BIRT").filter_map(date => dates.parse(date)),
+    deaths: dates_of(facts, "DEAT").filter_map(date => dates.parse(date)),
+    facts,
+  }
+}
+
+// Returns the dates of one kind of event, as they're written.
+pub fn dates_of(facts: [Node], tag: Str) -> List<Text> {
+  facts
+    .filter(fact => fact.tag == tag)
+    .flat_map(
+      fact => fact.children.filter(part => part.tag == "DATE" and not part.value.is_blank())
+    )
+    .map(date => "{date.value.trim()}")
+}
+
+fn Family.add_partner(edit self, person: Size, role: Role, link: Node) {
+  if not @partners.any(each => each.person == person) { @partners.push(Partner { person, role }) }
+  edit partner = @partners.first_where(each => each.person == person) else panic("it's listed")
+  for detail in link.children { partner.details.push_unique(detail) }
+}
+
+// Returns the family's entry for this child, which is added if it's new.
+fn Family.child(edit self, person: Size) -> edit Child {
+  if not @children.any(each => each.person == person) { @children.push(Child { person }) }
+  @children.first_where(each => each.person == person) else panic("it's listed")
+}
+
+fn Family.add_child(edit self, person: Size, link: Node) {
+  edit child = @child(person)
+  for detail in link.children {
+    if detail.tag is not "PEDI" | "_FREL" | "_MREL" {
+      child.details.push_unique(detail)
+      continue
+    }
+
+    kind = read_kind(detail.value)
+    if Role.all.first_where(each => each.kind_tag == detail.tag) is some(role) {
+      child.note_kind(role, kind)
+    } else {
+      child.couple_kind = better_informed(child.couple_kind, kind)
+    }
+
+    if kind is :other {
+      words = detail.value_of("PHRASE") else detail.value
+      child.details.push_unique(Node { tag: "NOTE", value: "Relationship: {words}" })
+    }
+  }
+}
+
+fn Child.note_kind(edit self, role: Role, kind: Kind) {
+  @kinds[Int(role)] = better_informed(@kinds[Int(role)], kind)
+}
+
+// Chooses between two accounts of the same link. A foster child may since have been adopted.
+fn better_informed(a: Kind, b: Kind) -> Kind {
+  if a is :unstated { b } else if b is :unstated { a } else { closer(a, b) }
+}
+
+pub fn closer(a: Kind, b: Kind) -> Kind {
+  if Int(a) <= Int(b) { a } else { b }
+}
+
+fn read_kind(word: Str) -> Kind {
+  match word.trim().lower_ascii() {
+    "birth" | "natural" | "biological" => :birth
+    "adopted" | "adoptive" => :adopted
+    "step" | "stepchild" => :step
+    "foster" | "guardian" => :foster
+    "" | "unknown" | "private" | "sealing" => :unstated
+    else => :other
+  }
+}
+
+fn note_relatives(edit people: [Person], at: Size, family: Family) {
+  for child in family.children { people[child.person].childhood_families.push(at) }
+  for partner in family.partners {
+    for other in family.partners {
+      if other.person != partner.person {
+        people[partner.person].partners.push_unique(other.person)
+      }
+    }
+
+    for child in family.children {
+      kind = child.kind_to(partner.role)
+      edit parents = people[child.person].parents
+      if edit parents.first_where(each => each.person == partner.person) is some(known) {
+        known.kind = closer(known.kind, kind)
+      } else {
+        parents.push(Parent { person: partner.person, kind })
+        people[partner.person].children.push(child.person)
+      }
+    }
+  }
+}
