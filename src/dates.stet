@@ -8,6 +8,8 @@ const margin_days = 731
 // A span that's longer than this, such as "before 1990", fits too many people to tell them apart.
 const vague_days = 3653
 
+const childhood_days = 4383  // Twelve years.
+
 const first_day = -719_528
 const last_day = 2_932_896
 
@@ -48,6 +50,14 @@ pub fn is_surely_before(first: [Span], second: [Span]) -> Bool {
   not first.is_empty()
     and not second.is_empty()
     and first.all(a => second.all(b => a.latest < b.earliest))
+}
+
+// Returns true if both events have dates, and by all of them the second came before the person who
+// was born at the first turned twelve.
+pub fn is_within_childhood(births: [Span], events: [Span]) -> Bool {
+  not births.is_empty()
+    and not events.is_empty()
+    and births.all(birth => events.all(event => event.latest - birth.earliest < childhood_days))
 }
 
 // Returns none for a phrase, an impossible date or another calendar.

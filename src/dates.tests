@@ -47,3 +47,6 @@ expect not is_surely_before([], [span("1951")])
 test "agreement doesn't depend on which file is first" (a: Span, b: Span) {
   expect agreement(a, b) == agreement(b, a)
 }
+
+expect is_within_childhood([span("1950")], [span("1961")])
+expect not is_within_childhood([span("1950")], [span("1962")])

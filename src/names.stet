@@ -86,6 +86,8 @@ fn words_in(text: Str) -> List<Text> {
     .map(word => "{word}")
 }
 
+pub fn Names.has_given_name(self) -> Bool { not @given.is_empty() }
+
 // Returns true if the person's names include every word of the query.
 pub fn Names.answers_to(self, query: Str) -> Bool {
   words = words_in(query).filter(word => not particles.has(word))

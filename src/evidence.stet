@@ -1,0 +1,132 @@
+// Gathers what the two files say for and against two records being one person.
+import ./dates
+import ./names
+import ./pairing { Pairing }
+import ./trees { Kind, Person, Relation, Trees }
+import ./verdict { Evidence }
+
+// A record of the first file, and one of the second.
+pub type Pair = (Size, Size)
+
+// What's known so far. `apart` has the pairs that the family says are two people.
+pub data Knowledge { trees: read Trees, pairing: read Pairing, apart: read Set<Pair> }
+
+pub fn Knowledge.evidence(self, a: Size, b: Size) -> Evidence {
+  first = @trees.people[a]
+  second = @trees.people[b]
+  parents = @counterparts(a, b, :parent)
+  children = @counterparts(a, b, :child)
+
+  // A file may simply not mention that a child was adopted. But a child who was has two mothers,
+  // so there the same silence is a reason for care.
+  differs_as_child = parents.any(((x, y)) => kinds_clash(kind_of(first, x), kind_of(second, y)))
+  differs_as_parent = children.count(((x, y)) => {
+    assuming_birth(kind_of(@trees.people[x], a)) != assuming_birth(kind_of(@trees.people[y], b))
+  })
+
+  Evidence {
+    given_name: names.compare_given(first.names, second.names),
+    birth: dates.best_agreement(first.births, second.births),
+    death: dates.best_agreement(first.deaths, second.deaths),
+    shares_a_parent: not parents.is_empty() or @share_a_sibling(a, b),
+    shares_both_parents: parents.size >= 2,
+    shares_a_partner: not @counterparts(a, b, :partner).is_empty(),
+    shares_a_child: children.size > differs_as_parent,
+    sexes_differ: sexes_differ(first, second),
+    died_too_early: died_too_early(first, second) or died_too_early(second, first),
+    surnames_differ: surnames_differ(@trees, first, second),
+    parents_differ: @parents_differ(first, second, parents),
+    roles_differ: differs_as_child or differs_as_parent > 0,
+  }
+}
+
+// Returns the relatives of a and b who are joined, or who look as if they will be.
+fn Knowledge.counterparts(self, a: Size, b: Size, relation: Relation) -> List<Pair> {
+  var found = List<Pair>()
+  others = @trees.relatives(b, relation)
+  for x in @trees.relatives(a, relation) {
+    for y in others {
+      if @pairing.matches[x] == y or @look_alike(x, y, relation) { found.push((x, y)) }
+    }
+  }
+
+  found
+}
+
+fn Knowledge.look_alike(self, a: Size, b: Size, relation: Relation) -> Bool {
+  if @pairing.is_joined(a) or @pairing.is_joined(b) or @apart.has((a, b)) { return false }
+  first = @trees.people[a]
+  second = @trees.people[b]
+  birth = dates.best_agreement(first.births, second.births)
+
+  // Brothers often give their children the same names, so a child needs a date too.
+  dates_fit = if relation is :child { birth.is_positive() } else { birth is not :far }
+  dates_fit
+    and names.compare_given(first.names, second.names).is_positive()
+    and not sexes_differ(first, second)
+    and not surnames_differ(@trees, first, second)
+}
+
+fn Knowledge.share_a_sibling(self, a: Size, b: Size) -> Bool {
+  others = Set.of(@trees.relatives(b, :sibling))
+  @trees.relatives(a, :sibling).any(sibling => others.has(@pairing.matches[sibling]))
+}
+
+// Each has a birth parent whom the other lacks, and those two aren't a mother and a father.
+fn Knowledge.parents_differ(self, first: Person, second: Person, shared_parents: [Pair]) -> Bool {
+  others = @unshared_birth_parents(second, shared_parents.map(pair => pair.1))
+  @unshared_birth_parents(first, shared_parents.map(pair => pair.0))
+    .any(x => others.any(y => not sexes_differ(@trees.people[x], @trees.people[y])))
+}
+
+// Leaves out a parent who has no name, and so could be anyone.
+fn Knowledge.unshared_birth_parents(self, child: Person, shared_parents: [Size]) -> List<Size> {
+  child.parents
+    .filter(
+      parent => assuming_birth(parent.kind) is :birth and not shared_parents.has(parent.person)
+    )
+    .map(parent => parent.person)
+    .filter(at => @pairing.is_joined(at) or @trees.people[at].names.has_given_name())
+}
+
+fn kind_of(child: Person, parent: Size) -> Kind {
+  (child.parents.first_where(each => each.person == parent) else panic("that's a parent")).kind
+}
+
+pub fn assuming_birth(kind: Kind) -> Kind {
+  if kind is :unstated { :birth } else { kind }
+}
+
+// Returns true if two files can't both be right about what a child is to a parent.
+pub fn kinds_clash(a: Kind, b: Kind) -> Bool {
+  a.is_descent != b.is_descent or (a, b) is (:birth, :adopted) | (:adopted, :birth)
+}
+
+pub fn sexes_differ(a: Person, b: Person) -> Bool {
+  (a.sex, b.sex) is (:female, :male) | (:male, :female)
+}
+
+fn surnames_differ(trees: Trees, a: Person, b: Person) -> Bool {
+  not a.names.surnames.is_empty()
+    and not b.names.surnames.is_empty()
+    and not could_have_surname_of(trees, a, b)
+    and not could_have_surname_of(trees, b, a)
+}
+
+// A woman may be listed under a partner's surname. That isn't assumed of a man, or a widow's second
+// husband would seem to have her first husband's name.
+fn could_have_surname_of(trees: Trees, person: Person, other: Person) -> Bool {
+  surnames = other.names.surnames
+  names.share_surname(person.names.surnames, surnames)
+    or (person.sex is not :male
+      and person.partners.any(at => names.share_surname(trees.people[at].names.surnames, surnames)))
+}
+
+// Parents often gave a dead child's name to a later one.
+fn died_too_early(person: Person, other: Person) -> Bool {
+  if dates.is_surely_before(person.deaths, other.births) { return true }
+  if not dates.is_within_childhood(person.births, person.deaths) { return false }
+  if not (other.partners.is_empty() and other.children.is_empty()) { return true }
+  not dates.best_agreement(person.births, other.births).is_positive()
+    and not dates.best_agreement(person.deaths, other.deaths).is_positive()
+}

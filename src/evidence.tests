@@ -1,0 +1,76 @@
+import ./sketch { position, trees_of }
+import ./verdict { Verdict }
+
+// Judges x and X, in two files that each have these lines and a mother, Rose, who's joined.
+fn verdict_on(first: Str, second: Str) -> Verdict {
+  trees = trees_of("r F Rose /Hale/\n{first}", "R F Rose /Hale/\n{second}")
+  var pairing = Pairing.new(position(trees, "R"), trees.people.size)
+  expect pairing.join(position(trees, "r"), position(trees, "R")) is none
+  apart = Set<Pair>()
+  verdict.judge(
+    Knowledge { trees, pairing, apart }.evidence(position(trees, "x"), position(trees, "X"))
+  )
+}
+
+fn as_children(first: Str, second: Str) -> Verdict {
+  verdict_on("?+r > x\nx {first}", "?+R > X\nX {second}")
+}
+
+fn as_husbands(first: Str, second: Str) -> Verdict {
+  verdict_on("x+r\nx M {first}", "X+R\nX M {second}")
+}
+
+test "the same name and birthday aren't enough without a relative in common" {
+  expect verdict_on("x M Tom /Hale/; 1 MAY 1950", "X M Tom /Hale/; 1 MAY 1950") == :unsure(:place)
+}
+
+test "a mother's children are matched by name or nickname, despite a small slip in a date" {
+  expect as_children("F Margaret /Hale/; 1950", each("F Peggy", "F Peg /Hale/; 1951")) == :same
+  expect as_children("F Margaret /Hale/; 1950", "F Susan /Hale/; 1953") == :different
+  expect as_children("F Margaret /Hale/; 1950", "F Margaret; 1960") == :unsure(:birth)
+  expect as_children("F Margaret; 1950; 1990", "F Margaret; 1950; 2020") == :unsure(:death)
+  expect as_children("F Frances; 1950", "M Frankie; 1950") == :unsure(:sex)
+}
+
+test "a married name needs the husband or a date to explain it" {
+  expect as_children("F Ann /Hale/", "F Ann /Park/") == :unsure(:surname)
+  expect as_children("F Ann /Hale/; 1950", "F Ann /Park/; ABT 1951") == :same
+  expect as_children("F Ann /Hale/\nh M Joe /Park/\nh+x", "F Ann /Park/") == :same
+}
+
+test "a private nickname needs the birthday and a partner or child, or it could be a twin" {
+  harold = "M Harold /Hale/; 1 MAY 1950"
+  bud = "M Bud /Hale/; 1 MAY 1950"
+  expect as_children(harold, bud) == :unsure(:given_name)
+  expect as_children("{harold}\nw F Lin /Wu/\nx+w", "{bud}\nW F Lin /Wu/\nX+W") == :same
+  expect as_children(harold, "F Sue /Hale/; 1 MAY 1950") == :different
+}
+
+test "a baby who died isn't the later child who got the name" {
+  later = each("M John; 1953", "M John", "M John; ABT 1951\nW F Lin\nX+W")
+  expect as_children("M John; 1950; 1951", later) == :unsure(:early_death)
+  expect as_children("M John; 1950; 1951", "M John; 1950") == :same
+}
+
+test "two husbands with one given name aren't taken for one man" {
+  expect as_husbands("John /Hale/; ABT 1920", "John /Marsh/; ABT 1921") == :unsure(:surname)
+}
+
+test "half-brothers with one name aren't taken for one boy" {
+  expect verdict_on("w M Walter\nx M John\nw+r > x", "F M Fred\nX M John\nF+R > X")
+    == :unsure(:parents)
+}
+
+test "an adopted child is matched, though one file has the birth parents too or omits the adoption" {
+  with_birth_mother = "x F Lucy /Hale/\nm F May /Wu/\n?+m > x\n?+r > x:adopted"
+  expect verdict_on(with_birth_mother, "X F Lucy /Hale/\n?+R > X") == :same
+}
+
+test "a birth mother isn't taken for an adoptive mother with her name" {
+  expect verdict_on("x F Mary\n?+x > r", "X F Mary\n?+X > R:adopted") is :unsure(_)
+  expect verdict_on("x F Mary\n?+x > r", "X F Mary\n?+X > R") == :same
+}
+
+test "a son isn't taken for a stepson with his name" {
+  expect verdict_on("x M John\n?+r > x", "X M John\n?+R > X:step") == :unsure(:role)
+}
