@@ -38,6 +38,9 @@ pub fn Node.value_of(self, tag: Str) -> Str? {
   (try @children.first_where(child => child.tag == tag)).value.trim()
 }
 
+// Returns true for a line about the record itself, such as when it was last edited.
+pub fn is_bookkeeping(line: Node) -> Bool { line.tag is "CHAN" | "RIN" }
+
 pub fn pointer(tag: Str, id: Str, take children: List<Node> = []) -> Node {
   Node { tag, value: "@{id}@", children }
 }

@@ -264,6 +264,13 @@ fn better_informed(a: Kind, b: Kind) -> Kind {
   if a is :unstated { b } else if b is :unstated { a } else { closer(a, b) }
 }
 
+// Chooses between the two files' accounts. If either makes the child a descendant, that stands.
+pub fn Kind.reconciled_with(self, other: Kind) -> Kind {
+  claim result.is_descent == (@is_descent or other.is_descent)
+
+  if @is_descent == other.is_descent { better_informed(self, other) } else { closer(self, other) }
+}
+
 pub fn closer(a: Kind, b: Kind) -> Kind {
   if Int(a) <= Int(b) { a } else { b }
 }

@@ -1,0 +1,125 @@
+// Works out which of the two files' families are the same one. Joining families never gives a child
+// a parent that neither file gave them.
+import ./gedcom
+import ./pairing { Pairing }
+import ./trees { Child, Family, Kind, Partner, Trees }
+
+// A family of the combined tree. Its people are given by `Pairing.identity`, and without details.
+pub data Household { records: List<Size>, partners: List<Partner>, children: List<Child> }
+
+pub fn Household.members(self) -> List<Size> {
+  @partners.map(partner => partner.person) + @children.map(child => child.person)
+}
+
+pub fn Household.has_partner(self, person: Size) -> Bool {
+  @partners.any(partner => partner.person == person)
+}
+
+fn Household.has_child(self, person: Size) -> Bool {
+  @children.any(child => child.person == person)
+}
+
+// How well two families fit, from the best.
+type Fit = same_couple_and_child | same_couple | part_of_the_other
+
+pub fn combine(trees: Trees, pairing: Pairing) -> List<Household> {
+  var households = List<Household>(), rest = List<Household>()
+  var by_member = Map<Size, List<Size>>()
+  for at, family in trees.families {
+    household = Household.of(pairing, at, family)
+    if family.side is :second {
+      rest.push(household)
+      continue
+    }
+
+    for member in household.members() { by_member.get_or_insert(member, []).push(households.size) }
+    households.push(household)
+  }
+
+  for wanted in Fit.all {
+    for other in replace(edit rest, []) {
+      nearby = other.members().flat_map(member => by_member.get(member) else List<Size>())
+      found = nearby.first_where(at => {
+        households[at].records.size == 1 and fit(trees, households[at], other) == wanted
+      })
+
+      if found is some(at) {
+        households[at] = joined(households[at], other)
+      } else {
+        rest.push(other)
+      }
+    }
+  }
+
+  households + rest
+}
+
+fn Household.of(pairing: Pairing, at: Size, family: Family) -> Household {
+  Household {
+    records: [at],
+    partners: family.partners.map(each => Partner {
+      person: pairing.identity(each.person),
+      role: each.role,
+    }),
+    children: family.children.map(child => Child {
+      person: pairing.identity(child.person),
+      couple_kind: if family.partners.is_empty() { child.couple_kind } else { :unstated },
+      kinds: [child.kind_to(:husband), child.kind_to(:wife)],
+    }),
+  }
+}
+
+fn fit(trees: Trees, a: Household, b: Household) -> Fit? {
+  if has_partners_of(a, b) and has_partners_of(b, a) {
+    if a.children.any(child => b.has_child(child.person)) { return :same_couple_and_child }
+
+    // With one parent unknown, these could be the children of two marriages.
+    return if a.partners.size >= 2 { :same_couple } else { none }
+  }
+
+  if adds_nothing_to(trees, a, b) or adds_nothing_to(trees, b, a) {
+    :part_of_the_other
+  } else {
+    none
+  }
+}
+
+fn has_partners_of(whole: Household, part: Household) -> Bool {
+  part.partners.all(partner => whole.has_partner(partner.person))
+}
+
+// This is how it looks when one file has a mother's children, and the other knows their father too.
+fn adds_nothing_to(trees: Trees, part: Household, whole: Household) -> Bool {
+  has_partners_of(whole, part)
+    and not part.children.is_empty()
+    and part.children.all(child => whole.has_child(child.person))
+    and trees.families[part.records[0]].facts.all(fact => gedcom.is_bookkeeping(fact))
+}
+
+fn joined(first: Household, second: Household) -> Household {
+  (fuller, other) = if second.partners.size > first.partners.size {
+    (second, first)
+  } else {
+    (first, second)
+  }
+
+  var children = copy fuller.children
+  for child in other.children {
+    // The files may have put the couple in opposite roles.
+    var kinds: [Kind?; 2] = [none, none]
+    for partner in fuller.partners {
+      theirs = other.partners.first_where(each => each.person == partner.person) else continue
+      kinds[Int(partner.role)] = child.kind_to(theirs.role)
+    }
+
+    if edit children.first_where(each => each.person == child.person) is some(known) {
+      for at, kind in kinds {
+        if kind is some(said) { known.kinds[at] = known.kinds[at].reconciled_with(said) }
+      }
+    } else {
+      children.push(Child { ..child, kinds: [kinds[0] else :unstated, kinds[1] else :unstated] })
+    }
+  }
+
+  Household { records: first.records + second.records, partners: fuller.partners, children }
+}

@@ -1,0 +1,48 @@
+import ./matching
+import ./sketch { position, trees_of }
+
+// Both files have Rose, Walter, Tom and Ann, who are joined, and then these families.
+fn combined(first: Str, second: Str) -> Text {
+  people = "r F Rose\nw M Walter\nt M Tom\na F Ann\n"
+  trees = trees_of(people + first, people.upper_ascii() + second)
+  known = ["r", "w", "t", "a"].map(id => (position(trees, id), position(trees, id.upper_ascii())))
+  combine(trees, matching.pair_up(trees, known, Set()).pairing)
+    .map(household => {
+      partners = household.partners.map(partner => "{trees.people[partner.person].id}").join("+")
+      children = household.children.map(child => {
+        kinds = household.partners.map(partner => "{child.kind_to(partner.role).name}").join("/")
+        " {trees.people[child.person].id}:{kinds}".replace("unstated", "")
+      })
+
+      "{partners} >{children.join("")}"
+    })
+    .join(", ")
+}
+
+test "a couple's children from both files are put together" {
+  expect combined("w+r > t", "W+R > A:adopted") == "w+r > t:/ a:adopted/adopted"
+}
+
+test "a father that only one file knows isn't given to the other file's children" {
+  expect combined("w+r > t", "?+R > T A") == "w+r > t:/, r > t: a:"
+  expect combined("?+r > t", "?+R > A") == "r > t:, r > a:"
+}
+
+test "a family that adds nothing is absorbed, unless it records a marriage of its own" {
+  expect combined("w+r > t a", each("?+R > T", "?+? > T A")) == "w+r > t:/ a:/"
+  expect combined("?+r > t", "W+R > T A") == "w+r > t:/ a:/"
+  expect combined("w+r > t", "?+R > T; 1945") == "w+r > t:/, r > t:"
+}
+
+test "a stepchild stays with the right parent when the files list a couple in opposite orders" {
+  expect combined("w+r > t:step/birth", "R+W > T:birth/step A:birth/step")
+    == "w+r > t:step/birth a:step/birth"
+}
+
+test "a couple who married twice keep both families" {
+  expect combined("w+r > t\nw+r > a", "W+R > A\nW+R > T") == "w+r > t:/, w+r > a:/"
+}
+
+test "a child stays a descendant if either file says so" {
+  expect combined("w+r > t a", "W+R > T:step A:adopted") == "w+r > t:/ a:adopted/adopted"
+}
