@@ -1,0 +1,215 @@
+// Writes the combined tree as GEDCOM. A joined record has the lines of both of its originals, and
+// each name and event cites the file or files that it came from.
+import ./gedcom { Node, Record, pointer }
+import ./households { Household }
+import ./pairing { Pairing }
+import ./sourced
+import ./trees { Child, Kind, Side, Trees }
+
+// `new_ids` says what each of the files' people and families is called in the combined tree.
+data Export { trees: read Trees, pairing: read Pairing, new_ids: Map<(Side, Text), Text> }
+
+pub fn write(trees: Trees, pairing: Pairing, households: [Household]) -> Text {
+  var new_ids = Map<(Side, Text), Text>()
+  for at, person in trees.people {
+    new_ids[(person.side, person.id)] = person_id(pairing.identity(at))
+  }
+
+  for at, household in households {
+    for record in household.records {
+      new_ids[(trees.families[record].side, trees.families[record].id)] = family_id(at)
+    }
+  }
+
+  export = Export { trees, pairing, new_ids }
+  var links = List.filled(trees.people.size, List<Node>()), families = List<Record>()
+  for at, household in households {
+    families.push(export.family(family_id(at), household))
+    for partner in household.partners {
+      links[partner.person].push(
+        pointer("FAMS", family_id(at), export.link_details(household, partner.person))
+      )
+    }
+
+    for child in household.children {
+      details = pedigree(household, child) + export.link_details(household, child.person)
+      links[child.person].push(pointer("FAMC", family_id(at), details))
+    }
+  }
+
+  var records: List<Record> = [header()]
+  for at in 0..trees.people.size {
+    if pairing.identity(at) == at { records.push(export.person(at, links[at])) }
+  }
+
+  records.append(families)
+  for (side, record) in trees.other_records {
+    id = if record.id.is_empty() { "" } else { export.new_id(side, record.id) }
+    records.push(Record { id, node: export.renamed(side, record.node) })
+  }
+
+  for side in Side.all {
+    records.push(new_record(source_id(side), "SOUR", [line("TITL", trees.file_name(side))]))
+  }
+
+  records.push(new_record("U1", "SUBM", [line("NAME", "The family")]))
+  gedcom.write(records)
+}
+
+fn person_id(at: Size) -> Text { "I{at + 1}" }
+fn family_id(at: Size) -> Text { "F{at + 1}" }
+fn source_id(side: Side) -> Text { "S{Int(side) + 1}" }
+
+// Other records, such as notes and sources, get a letter that keeps the two files' ids apart.
+fn Export.new_id(self, side: Side, id: Str) -> Text {
+  @new_ids.get((side, "{id}")) else if side is :first { "A{id}" } else { "B{id}" }
+}
+
+fn Export.renamed(self, side: Side, node: Node) -> Node {
+  Node {
+    tag: node.tag,
+    value: if node.target() is some(id) and id != "VOID" {
+      "@{@new_id(side, id)}@"
+    } else {
+      node.value
+    },
+    children: node.children.map(child => @renamed(side, child)),
+  }
+}
+
+fn line(tag: Str, value: Str) -> Node { Node { tag, value } }
+
+fn new_record(id: Str, tag: Str, take children: List<Node>) -> Record {
+  Record { id, node: Node { tag, children } }
+}
+
+fn header() -> Record {
+  format = Node { tag: "GEDC", children: [line("VERS", "5.5.1"), line("FORM", "LINEAGE-LINKED")] }
+  new_record("", "HEAD", [
+    line("SOUR", "COUSINS"),
+    pointer("SUBM", "U1"),
+    format,
+    line("CHAR", "UTF-8"),
+  ])
+}
+
+// One of the records that a combined one is made from.
+data Original { side: Side, id: Str, facts: [Node] }
+
+fn Export.facts(self, originals: [Original]) -> List<Node> {
+  var by_side = [List<Node>(), List<Node>()]
+  for original in originals {
+    for fact in original.facts {
+      if not gedcom.is_bookkeeping(fact) {
+        by_side[Int(original.side)].push(@renamed(original.side, fact))
+      }
+    }
+  }
+
+  var facts = List<Node>()
+  for each in sourced.merge(by_side[0], by_side[1]) {
+    var fact = copy each.value
+    if fact.tag == "NAME" or fact.children.any(part => part.tag is "DATE" | "PLAC") {
+      for side in each.sides() { fact.children.push(pointer("SOUR", source_id(side))) }
+    }
+
+    facts.push(fact)
+  }
+
+  facts + originals.map(original => pointer("SOUR", source_id(original.side), [
+    line("PAGE", original.id),
+  ]))
+}
+
+fn Export.person(self, at: Size, links: [Node]) -> Record {
+  records = @pairing.records(at)
+  var facts = @facts(records.map(each => {
+    person = @trees.people[each]
+    Original { side: person.side, id: person.id, facts: person.facts }
+  }))
+
+  // GEDCOM allows one SEX line.
+  if facts.count(fact => fact.tag == "SEX") > 1 {
+    var stated = records.map(each => @trees.people[each].sex).filter(sex => sex is not :unknown)
+    stated.dedup()
+    facts.retain(fact => fact.tag != "SEX")
+    facts.push(line("SEX", match stated {
+      [:female] => "F"
+      [:male] => "M"
+      else => "U"
+    }))
+
+    if stated is [first, second] {
+      facts.push(
+        line(
+          "NOTE",
+          "Sex: {first.name} in {@trees.file_name(:first)}, {second.name} in {@trees.file_name(:second)}",
+        )
+      )
+    }
+  }
+
+  new_record(person_id(at), "INDI", facts + links)
+}
+
+fn Export.family(self, id: Str, household: Household) -> Record {
+  var lines =
+    household.partners.map(partner => pointer(partner.role.tag, person_id(partner.person)))
+  for child in household.children {
+    var kinds = List<Node>()
+    if common_kind(household, child) is none {
+      for partner in household.partners {
+        kind = child.kind_to(partner.role)
+        if kind is not :unstated { kinds.push(line(partner.role.kind_tag, kind.name)) }
+      }
+    }
+
+    lines.push(pointer("CHIL", person_id(child.person), kinds))
+  }
+
+  new_record(
+    id,
+    "FAM",
+    lines + @facts(household.records.map(each => {
+      family = @trees.families[each]
+      Original { side: family.side, id: family.id, facts: family.facts }
+    })),
+  )
+}
+
+// Returns what the child is to the parents, if it's the same for both.
+fn common_kind(household: Household, child: Child) -> Kind? {
+  kinds = household.partners.map(partner => child.kind_to(partner.role))
+  kind = kinds.first() else return child.couple_kind
+  if kinds.all(each => each == kind) { kind } else { none }
+}
+
+fn pedigree(household: Household, child: Child) -> List<Node> {
+  if common_kind(household, child) is some(kind) and kind is not :unstated {
+    [line("PEDI", kind.name)]
+  } else {
+    []
+  }
+}
+
+// Returns the notes and citations that either file has on this person's link to the family.
+fn Export.link_details(self, household: Household, person: Size) -> List<Node> {
+  var details = List<Node>()
+  for record in household.records {
+    family = @trees.families[record]
+    found = family.partners.flat_map(each => if @pairing.identity(each.person) == person {
+      each.details
+    } else {
+      []
+    })
+      + family.children.flat_map(each => if @pairing.identity(each.person) == person {
+        each.details
+      } else {
+        []
+      })
+
+    for detail in found { details.push_unique(@renamed(family.side, detail)) }
+  }
+
+  details
+}

@@ -1,0 +1,87 @@
+import ./matching
+import ./sketch { gedcom_of, position, trees_from_gedcom }
+
+fn combined(first: Str, second: Str) -> Text {
+  trees = trees_from_gedcom(first, second)
+  pairing = matching.pair_up(trees, [(position(trees, "r"), position(trees, "R"))], Set()).pairing
+  write(trees, pairing, households.combine(trees, pairing))
+}
+
+fn file(lines: Str) -> Text { "0 HEAD\n{lines}\n0 TRLR\n" }
+
+test "conflicting dates are both kept with their sources, and one that's shared cites both" {
+  first = gedcom_of("r F Rose /Hale/; 14 MAR 1927; 2030")
+  second = gedcom_of("R F Rosie /Marsh/; 14 MAR 1928; 2030")
+  expect combined(first, second) == """
+    0 HEAD
+    1 SOUR COUSINS
+    1 SUBM @U1@
+    1 GEDC
+    2 VERS 5.5.1
+    2 FORM LINEAGE-LINKED
+    1 CHAR UTF-8
+    0 @I1@ INDI
+    1 NAME Rose /Hale/
+    2 SOUR @S1@
+    1 SEX F
+    1 BIRT
+    2 DATE 14 MAR 1927
+    2 SOUR @S1@
+    1 DEAT
+    2 DATE 2030
+    2 SOUR @S1@
+    2 SOUR @S2@
+    1 NAME Rosie /Marsh/
+    2 SOUR @S2@
+    1 BIRT
+    2 DATE 14 MAR 1928
+    2 SOUR @S2@
+    1 SOUR @S1@
+    2 PAGE r
+    1 SOUR @S2@
+    2 PAGE R
+    0 @S1@ SOUR
+    1 TITL a.ged
+    0 @S2@ SOUR
+    1 TITL b.ged
+    0 @U1@ SUBM
+    1 NAME The family
+    0 TRLR
+
+    """
+}
+
+test "both dates of a marriage are kept" {
+  out = combined(
+    gedcom_of("r F Rose\nw M Walt\nw+r; 1948"),
+    gedcom_of("R F Rose\nW M Walt\nW+R; 1949"),
+  )
+  expect out.contains("1 MARR\n2 DATE 1948\n2 SOUR @S1@\n1 MARR\n2 DATE 1949\n2 SOUR @S2@\n")
+}
+
+test "each file's own sources and notes come along, even if their ids are the same" {
+  out = combined(
+    file("0 @r@ INDI\n1 _PET Rex\n2 SOUR @S1@\n1 CHAN\n2 DATE 2020\n0 @S1@ SOUR\n1 TITL A letter"),
+    file(
+      "0 @R@ INDI\n1 SOUR @S1@\n1 FAMS @f@\n2 NOTE Eloped\n0 @f@ FAM\n0 @S1@ SOUR\n1 TITL A Bible"
+    ),
+  )
+
+  expect out.contains("1 _PET Rex\n2 SOUR @AS1@\n1 SOUR @BS1@\n")
+  expect out.contains("0 @AS1@ SOUR\n1 TITL A letter\n0 @BS1@ SOUR\n1 TITL A Bible\n")
+  expect out.contains("1 FAMS @F1@\n2 NOTE Eloped\n")
+  expect not out.contains("CHAN")
+}
+
+test "adoptions and stepchildren read back as they were" {
+  first = gedcom_of("r F Rose\nw M Walt\nl F Lucy\nt M Tom\nw+r > l:adopted t:step/birth")
+  back = trees_from_gedcom(combined(first, gedcom_of("R F Rose")), gedcom_of(""))
+  expect back.people[2..].map(person => person.parents.map(parent => parent.kind))
+    == [[:adopted, :adopted], [:step, :birth]]
+}
+
+test "a person gets one sex, and a disagreement is noted" {
+  expect combined(gedcom_of("r U Rose"), gedcom_of("R F Rose")).contains("2 PAGE R\n1 SEX F\n0")
+  expect combined(gedcom_of("r M Rose"), gedcom_of("R F Rose"))
+    .contains("1 SEX U\n1 NOTE Sex: male in a.ged, female in b.ged\n")
+}
