@@ -1,0 +1,36 @@
+// Names people in messages, and finds the ones that the user names.
+import ./trees { Person, Side, Trees, dates_of }
+
+// Returns each of a person's names, without GEDCOM's slashes.
+pub fn names_of(person: Person) -> List<Text> {
+  person.facts
+    .filter(fact => fact.tag == "NAME")
+    .map(fact => {
+      parts = [fact.value_of("GIVN") else "", fact.value_of("SURN") else ""]
+      written = if fact.value.is_blank() { parts.join(" ") } else { fact.value.replace("/", " ") }
+      written.words().list().join(" ")
+    })
+    .filter(name => not name.is_empty())
+}
+
+pub fn name_of(person: Person) -> Text { names_of(person).first() else "(no name)" }
+
+// Tells one record from its namesakes, as in `Tom Hale, b. 1950 (I4 in ann.ged)`.
+pub fn describe(trees: Trees, at: Size) -> Text {
+  person = trees.people[at]
+  births = dates_of(person.facts, "BIRT").map(date => ", b. {date}").join("")
+  deaths = dates_of(person.facts, "DEAT").map(date => ", d. {date}").join("")
+  "{name_of(person)}{births}{deaths} ({person.id} in {trees.file_name(person.side)})"
+}
+
+// Returns the person who has this id, or else everyone who has this name.
+pub fn look_up(trees: Trees, side: Side, query: Str) -> List<Size> {
+  var found = List<Size>()
+  for at, person in trees.people {
+    if person.side != side { continue }
+    if not query.is_empty() and (query == person.id or query == "@{person.id}@") { return [at] }
+    if person.names.answers_to(query) { found.push(at) }
+  }
+
+  found
+}

@@ -1,0 +1,86 @@
+// Joins two trees as the family asks, and holds all that the reports are made from.
+import ./evidence { Pair }
+import ./generations
+import ./households { Household }
+import ./labels { describe }
+import ./matching { Undecided }
+import ./pairing { Pairing }
+import ./trees { Side, Trees }
+
+// Two people as the user names them, from the first file and the second.
+pub type NamedPair = (Text, Text)
+
+pub data Request { guest: NamedPair, same: List<NamedPair> = [], different: List<NamedPair> = [] }
+
+pub data Reunion {
+  trees: Trees,
+  guest: Size,
+  pairing: Pairing,
+  apart: Set<Pair>,
+  undecided: List<Undecided>,
+  households: List<Household>,
+  generations: List<Size?>,
+}
+
+// Why the trees can't be joined as asked. It has a line for the reason, and one for each detail.
+pub data Refused { lines: List<Text> }
+
+pub fn Reunion.of(take trees: Trees, request: Request) -> Reunion {
+  guest = find_pair(trees, request.guest)
+  known = [guest] + request.same.map(pair => find_pair(trees, pair))
+  apart = Set.of(request.different.map(pair => find_pair(trees, pair)))
+  if known.first_where(pair => apart.has(pair)) is some(pair) {
+    fail Refused {
+      lines: ["{describe_both(trees, pair)} are given as both the same and different"],
+    }
+  }
+
+  outcome = matching.pair_up(trees, known, apart) catch e {
+    fail Refused { lines: [explain(trees, e)] }
+  }
+
+  Reunion {
+    guest: guest.0,
+    households: households.combine(trees, outcome.pairing),
+    generations: generations.number(outcome.pairing, guest.0),
+    pairing: outcome.pairing,
+    undecided: outcome.undecided,
+    apart,
+    trees,
+  }
+}
+
+fn find_pair(trees: Trees, pair: NamedPair) -> Pair {
+  (find_one(trees, :first, pair.0), find_one(trees, :second, pair.1))
+}
+
+fn find_one(trees: Trees, side: Side, query: Str) -> Size {
+  found = labels.look_up(trees, side, query)
+  file = trees.file_name(side)
+  match found {
+    [at] => at
+    [] => fail Refused { lines: ["nobody in {file} has the id or name \"{query}\""] }
+    else => {
+      reason = "\"{query}\" could be {found.size} people in {file}, so give one of their ids:"
+      fail Refused { lines: [reason] + found.map(at => "  {describe(trees, at)}") }
+    }
+  }
+}
+
+fn describe_both(trees: Trees, pair: Pair) -> Text {
+  "{describe(trees, pair.0)} and {describe(trees, pair.1)}"
+}
+
+fn explain(trees: Trees, error: matching.Error) -> Text {
+  match error {
+    :loop_in_file(child, parent) => "{describe(trees, child)} is recorded as both a child and an ancestor of {describe(trees, parent)}, so that file needs correcting first"
+    :impossible_match(pair, refusal) => {
+      reason = match refusal {
+        :own_ancestor => "someone would be their own ancestor"
+        :same_file | :already_joined => "that would join two people from the same file"
+      }
+
+      "{describe_both(trees, pair)} can't be one person: {reason}"
+    }
+  }
+}
