@@ -6,6 +6,7 @@ import io
 import printf
 import ./export
 import ./gedcom { Record }
+import ./report
 import ./reunion { NamedPair, Refused, Request, Reunion }
 import ./trees { Trees }
 
@@ -86,6 +87,10 @@ fn run(options: Options) {
   combined = export.write(joined.trees, joined.pairing, joined.households)
   io.save_or_print(options.out.path(), add => add(combined)) catch e {
     fail stop(:lost_output, "can't write the combined tree: {e.unquoted()}")
+  }
+
+  io.with_stdout(add => add(report.write(joined))) catch e {
+    fail stop(:lost_output, "the report is incomplete: {e.unquoted()}")
   }
 }
 

@@ -99,3 +99,10 @@ test "whatever fails, the combined tree is the old one or the new one" with scen
 
 expect source_names("mail/ann.ged", "ben.ged") == ["ann.ged", "ben.ged"]
 expect source_names("ann/tree.ged", "ben/tree.ged") == ["ann/tree.ged", "ben/tree.ged"]
+
+test "a name can't send codes to the terminal" with scenarios {
+  with_tool(() => {
+    write_file("b.ged", gedcom_of("R F Rosie\u{1b}[2J"))
+    expect run_command("a.ged b.ged --guest r=R -o out.ged").stdout.contains("Rosie\u{fffd}[2J")
+  })
+}

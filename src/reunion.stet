@@ -5,7 +5,7 @@ import ./households { Household }
 import ./labels { describe }
 import ./matching { Undecided }
 import ./pairing { Pairing }
-import ./trees { Side, Trees }
+import ./trees { Kind, Side, Trees }
 
 // Two people as the user names them, from the first file and the second.
 pub type NamedPair = (Text, Text)
@@ -47,6 +47,22 @@ pub fn Reunion.of(take trees: Trees, request: Request) -> Reunion {
     undecided: outcome.undecided,
     apart,
     trees,
+  }
+}
+
+// Returns what each file that links these two people says the child is to the parent.
+pub fn Reunion.stated_kinds(self, child: Size, parent: Size) -> List<Kind> {
+  @pairing.records(child)
+    .flat_map(record => @trees.people[record].parents)
+    .filter(each => @pairing.identity(each.person) == @pairing.identity(parent))
+    .map(each => each.kind)
+}
+
+pub fn Reunion.kind(self, child: Size, parent: Size) -> Kind {
+  match @stated_kinds(child, parent) {
+    [only] => only
+    [first, second] => first.reconciled_with(second)
+    else => panic("one or both files link a child to each of their parents")
   }
 }
 

@@ -8,13 +8,13 @@ pub type Side = first | second
 pub type Sex = female | male | unknown
 
 // What a child is to one parent. If a file gives several of these, the earliest here stands.
-pub table Kind | is_descent: Bool {
-  birth        | true
-  adopted      | true
-  unstated     | true
-  step         | false
-  foster       | false
-  other        | false
+pub table Kind | is_descent: Bool | noun: Str {
+  birth        | true             | "birth child"
+  adopted      | true             | "adopted child"
+  unstated     | true             | "child"
+  step         | false            | "stepchild"
+  foster       | false            | "foster child"
+  other        | false            | "child of some other kind"
 }
 
 // GEDCOM's two places in a couple, which say nothing about anyone's sex.

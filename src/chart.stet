@@ -1,0 +1,135 @@
+// Draws the guest of honor's descendants as an outline, and counts each generation.
+import unicode
+import ./events { Accounts, Event }
+import ./generations
+import ./households { Household }
+import ./labels
+import ./reunion { Reunion }
+
+pub fn counts(reunion: Reunion) -> List<Text> {
+  var rows = List<List<Text>>(), total = 0, generation: Size = 1
+  loop {
+    count = generations.count(reunion.pairing, reunion.generations, generation)
+    if count == 0 { break }
+    rows.push(["{generation}", generation_name(generation), count.with_commas()])
+    total += count
+    generation += 1
+  }
+
+  rows.push(["", "All descendants", total.with_commas()])
+  unicode.format_table(rows, [:right, :left, :right]).lines().map(line => "{line}")
+}
+
+fn generation_name(generation: Size) -> Text {
+  match generation {
+    1 => "Children"
+    2 => "Grandchildren"
+    3 => "Great-grandchildren"
+    4 => "Great-great-grandchildren"
+    else => "{generation - 2}x great-grandchildren"
+  }
+}
+
+// A line of the chart. If it's where someone is counted, their own family is drawn below it.
+data Row { depth: Size, text: Text, counted: Size? = none }
+
+// Each descendant has one line that begins with their generation's number.
+pub fn draw(reunion: Reunion) -> List<Text> {
+  var households_of = List.filled(reunion.trees.people.size, List<Size>())
+  for at, household in reunion.households {
+    for partner in household.partners { households_of[partner.person].push(at) }
+  }
+
+  var lines = List<Text>(), placed = Set<Size>()
+  var waiting: List<Row> = [
+    Row { depth: 0, text: caption(reunion, reunion.guest), counted: reunion.guest },
+  ]
+  while waiting.pop() is some(row) {
+    lines.push("│ ".repeat(row.depth) + row.text)
+    if row.counted is some(person) {
+      waiting.append(family_rows(reunion, person, households_of[person], edit placed).reversed())
+    }
+  }
+
+  lines
+}
+
+// Returns a row for each of a descendant's partners and children.
+fn family_rows(
+  reunion: Reunion,
+  person: Size,
+  households: [Size],
+  edit placed: Set<Size>,
+) -> List<Row> {
+  depth = reunion.generations[person] else panic("only descendants are counted")
+
+  // A child who's in two of these families is drawn with the partner who is most their parent.
+  var homes = Map<Size, (Int, Size)>()
+  for at in households {
+    for child in reunion.households[at].children {
+      closeness = reunion.households[at].partners.count(each => child.kind_to(each.role).is_descent)
+      if not (homes.get(child.person) is some(best) and best.0 >= closeness) {
+        homes[child.person] = (closeness, at)
+      }
+    }
+  }
+
+  // Children with no other parent come first, so that they aren't drawn under someone else's name.
+  var rows = List<Row>()
+  for at in households.sorted_by(each => reunion.households[each].partners.size > 1) {
+    household = reunion.households[at]
+    for partner in household.partners {
+      if partner.person != person {
+        rows.push(Row {
+          depth,
+          text: "+ {caption(reunion, partner.person)}{couple_dates(reunion, household)}",
+        })
+      }
+    }
+
+    children = household.children.map(child => child.person).filter(child => homes[child].1 == at)
+    for child in children.sorted_by(each => birth_order(reunion, each)) {
+      kind = reunion.kind(child, person)
+      text = caption(reunion, child)
+      if kind.is_descent and reunion.generations[child] == depth + 1 and not placed.has(child) {
+        placed.add(child)
+        remark = if kind is :adopted { " (adopted)" } else { "" }
+        rows.push(Row { depth: depth + 1, text: "{depth + 1} {text}{remark}", counted: child })
+      } else {
+        count = if reunion.generations[child] is none { "not counted" } else { "counted elsewhere" }
+        rows.push(Row { depth: depth + 1, text: "- {text} ({kind.noun}, {count})" })
+      }
+    }
+  }
+
+  rows
+}
+
+// Those with no date come last.
+fn birth_order(reunion: Reunion, at: Size) -> Int {
+  births = reunion.pairing.records(at).flat_map(record => reunion.trees.people[record].births)
+  births.min_by(span => span.latest - span.earliest).map(span => Int(span.latest))
+    else Int.max_value()
+}
+
+fn caption(reunion: Reunion, at: Size) -> Text {
+  var names = List<Text>()
+  for record in reunion.pairing.records(at) {
+    names.push_unique(labels.name_of(reunion.trees.people[record]))
+  }
+
+  names.join(" / ")
+    + [Event.birth, Event.death]
+      .map(event => dated(reunion, event, events.of_person(reunion, at, event)))
+      .join("")
+}
+
+fn couple_dates(reunion: Reunion, household: Household) -> Text {
+  [Event.marriage, Event.divorce]
+    .map(event => dated(reunion, event, events.of_household(reunion.trees, household, event)))
+    .join("")
+}
+
+fn dated(reunion: Reunion, event: Event, accounts: Accounts) -> Text {
+  if accounts.summary(reunion.trees) is some(date) { ", {event.abbreviation} {date}" } else { "" }
+}

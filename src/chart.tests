@@ -1,0 +1,57 @@
+import ./reunion { Request }
+import ./sketch { trees_of }
+
+fn drawn(first: Str, second: Str = "") -> Text {
+  trees = trees_of("r F Rose\n{first}", "R F Rose\n{second}")
+  reunion = Reunion.of(trees, Request { guest: ("r", "R") })
+  (draw(reunion) + counts(reunion)).join("\n")
+}
+
+test "children from both files are drawn in order of birth, under each marriage" {
+  first = "w M Walter\nt M Thomas; ABT 1952\nf M Fred\nj F Jo\nw+r > t; 1948\nf+r > j"
+  second = "W M Walt\nT M Tom; 2 MAY 1952\nM F Meg; 1950\nK F Kim\nW+R > T M; 1949\n?+M > K"
+  expect drawn(first, second) == """
+    Rose
+    + Walter / Walt, m. 1948 [a.ged] or 1949 [b.ged]
+    │ 1 Meg, b. 1950
+    │ │ 2 Kim
+    │ 1 Thomas / Tom, b. 2 MAY 1952
+    + Fred
+    │ 1 Jo
+    1  Children         3
+    2  Grandchildren    1
+       All descendants  4
+    """
+}
+
+test "an adopted child is counted, and a stepchild and their children aren't" {
+  first = "f M Fred\nl F Lucy\ns M Sam\nk F Kim\nf+r > l:adopted s:birth/step\ns+? > k"
+  expect drawn(first) == """
+    Rose
+    + Fred
+    │ 1 Lucy (adopted)
+    │ - Sam (stepchild, not counted)
+    1  Children         1
+       All descendants  1
+    """
+}
+
+test "someone who descends by two lines is counted on the shorter" {
+  expect drawn("a F Ann\nb M Bob\nc F Cleo\n?+r > a b:adopted\n?+a > b\nb+? > c") == """
+    Rose
+    │ 1 Ann
+    │ │ - Bob (child, counted elsewhere)
+    │ 1 Bob (adopted)
+    │ │ 2 Cleo
+    1  Children         2
+    2  Grandchildren    1
+       All descendants  3
+    """
+}
+
+test "a child who's in two of a parent's families is drawn once, with both birth parents" {
+  expect drawn("f M Fred\nw M Walt\nt M Tom\nf+r > t:step/birth\nw+r > t")
+    .starts_with("Rose\n+ Fred\n+ Walt\n│ 1 Tom\n1")
+}
+
+expect drawn("") == "Rose\n  All descendants  0"

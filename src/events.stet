@@ -1,0 +1,61 @@
+// Compares what the two files say about when something happened.
+import ./dates
+import ./households { Household }
+import ./reunion { Reunion }
+import ./sourced { Sourced }
+import ./trees { Trees, dates_of }
+
+pub table Event | tag: Str | abbreviation: Str | participle: Str {
+  birth         | "BIRT"   | "b."              | "born"
+  death         | "DEAT"   | "d."              | "died"
+  marriage      | "MARR"   | "m."              | "married"
+  divorce       | "DIV"    | "div."            | "divorced"
+}
+
+// Each date that's given for an event, as it's written.
+pub data Accounts { dates: List<Sourced<Text>> }
+
+pub fn of_person(reunion: Reunion, at: Size, event: Event) -> Accounts {
+  var by_side = [List<Text>(), List<Text>()]
+  for record in reunion.pairing.records(at) {
+    person = reunion.trees.people[record]
+    by_side[Int(person.side)] = dates_of(person.facts, event.tag)
+  }
+
+  Accounts { dates: sourced.merge(by_side[0], by_side[1]) }
+}
+
+pub fn of_household(trees: Trees, household: Household, event: Event) -> Accounts {
+  var by_side = [List<Text>(), List<Text>()]
+  for record in household.records {
+    family = trees.families[record]
+    by_side[Int(family.side)] = dates_of(family.facts, event.tag)
+  }
+
+  Accounts { dates: sourced.merge(by_side[0], by_side[1]) }
+}
+
+pub fn Accounts.conflict(self) -> Bool {
+  @dates.any(a => @dates.any(b => a.value != b.value and may_conflict(a.value, b.value)))
+}
+
+// A date that can't be read isn't assumed to agree with anything.
+fn may_conflict(a: Str, b: Str) -> Bool {
+  dates.conflict(dates.parse(a) else return true, dates.parse(b) else return true)
+}
+
+// Returns the most exact date if they all agree, and otherwise each one with its source.
+pub fn Accounts.summary(self, trees: Trees) -> Text? {
+  if @conflict() {
+    return @dates
+      .map(date => {
+        files = date.sides().map(side => "{trees.file_name(side)}").join(", ")
+        "{date.value} [{files}]"
+      })
+      .join(" or ")
+  }
+
+  (try @dates.min_by(
+    date => dates.parse(date.value).map(span => span.latest - span.earliest) else 0
+  )).value
+}
