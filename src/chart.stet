@@ -107,7 +107,7 @@ fn family_rows(
 
 // Those with no date come last.
 fn birth_order(reunion: Reunion, at: Size) -> Int {
-  births = reunion.pairing.records(at).flat_map(record => reunion.trees.people[record].births)
+  births = reunion.births(at)
   births.min_by(span => span.latest - span.earliest).map(span => Int(span.latest))
     else Int.max_value()
 }

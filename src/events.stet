@@ -5,11 +5,11 @@ import ./reunion { Reunion }
 import ./sourced { Sourced }
 import ./trees { Trees, dates_of }
 
-pub table Event | tag: Str | abbreviation: Str | participle: Str {
-  birth         | "BIRT"   | "b."              | "born"
-  death         | "DEAT"   | "d."              | "died"
-  marriage      | "MARR"   | "m."              | "married"
-  divorce       | "DIV"    | "div."            | "divorced"
+pub table Event | tag: Str | abbreviation: Str {
+  birth         | "BIRT"   | "b."
+  death         | "DEAT"   | "d."
+  marriage      | "MARR"   | "m."
+  divorce       | "DIV"    | "div."
 }
 
 // Each date that's given for an event, as it's written.
@@ -47,15 +47,14 @@ fn may_conflict(a: Str, b: Str) -> Bool {
 // Returns the most exact date if they all agree, and otherwise each one with its source.
 pub fn Accounts.summary(self, trees: Trees) -> Text? {
   if @conflict() {
-    return @dates
-      .map(date => {
-        files = date.sides().map(side => "{trees.file_name(side)}").join(", ")
-        "{date.value} [{files}]"
-      })
-      .join(" or ")
+    return @dates.map(date => "{date.value} [{sources(trees, date)}]").join(" or ")
   }
 
   (try @dates.min_by(
     date => dates.parse(date.value).map(span => span.latest - span.earliest) else 0
   )).value
+}
+
+pub fn sources(trees: Trees, date: Sourced<Text>) -> Text {
+  date.sides().map(side => "{trees.file_name(side)}").join(" and ")
 }

@@ -1,5 +1,5 @@
 // Names people in messages, and finds the ones that the user names.
-import ./trees { Person, Side, Trees, dates_of }
+import ./trees { Person, Relation, Side, Trees, dates_of }
 
 // Returns each of a person's names, without GEDCOM's slashes.
 pub fn names_of(person: Person) -> List<Text> {
@@ -20,7 +20,21 @@ pub fn describe(trees: Trees, at: Size) -> Text {
   person = trees.people[at]
   births = dates_of(person.facts, "BIRT").map(date => ", b. {date}").join("")
   deaths = dates_of(person.facts, "DEAT").map(date => ", d. {date}").join("")
-  "{name_of(person)}{births}{deaths} ({person.id} in {trees.file_name(person.side)})"
+  "{name_of(person)}{births}{deaths} ({place(trees, at)})"
+}
+
+pub fn place(trees: Trees, at: Size) -> Text {
+  "{trees.people[at].id} in {trees.file_name(trees.people[at].side)}"
+}
+
+// Returns a phrase such as `, child of Rose Hale`, to put after a description.
+pub fn closest_relatives(trees: Trees, at: Size) -> Text {
+  for (relation, noun) in [(Relation.parent, "child"), (:partner, "partner"), (:child, "parent")] {
+    names = trees.relatives(at, relation).map(relative => name_of(trees.people[relative]))
+    if not names.is_empty() { return ", {noun} of {names.join(" and ")}" }
+  }
+
+  ""
 }
 
 // Returns the person who has this id, or else everyone who has this name.

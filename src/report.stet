@@ -1,12 +1,14 @@
 // Puts together what the command prints.
 import printf
 import ./chart
+import ./questions { Question }
 import ./reunion { Reunion }
 
 pub fn write(reunion: Reunion) -> Text {
   var lines = section("Chart", chart.draw(reunion))
   lines.append(section("Generations", chart.counts(reunion)))
   lines.append(section("Files", files(reunion)))
+  lines.append(question_sections(questions.ask(reunion)))
 
   // Names come from other people's files, and mustn't be able to control the terminal.
   lines.map(line => printf.replace_control_chars(line)).join("\n")
@@ -15,6 +17,29 @@ pub fn write(reunion: Reunion) -> Text {
 fn section(title: Str, body: [Text]) -> List<Text> {
   heading: List<Text> = [title, "-".repeat(title.size)]
   heading + body + [""]
+}
+
+fn question_sections(all: [Question]) -> List<Text> {
+  if all.is_empty() { return section("Questions", ["None."]) }
+  var lines = List<Text>(), number = 0
+  for (is_urgent, title) in [
+    (true, "Questions that could change the count"),
+    (false, "Other questions"),
+  ] {
+    var body = List<Text>()
+    for question in all.filter(each => each.may_change_count == is_urgent) {
+      number += 1
+      label = "{number}. "
+      if not body.is_empty() { body.push("") }
+      for at, line in question.lines {
+        body.push((if at == 0 { label } else { " ".repeat(label.size) }) + line)
+      }
+    }
+
+    if not body.is_empty() { lines.append(section(title, body)) }
+  }
+
+  lines
 }
 
 fn files(reunion: Reunion) -> List<Text> {

@@ -1,4 +1,5 @@
 // Joins two trees as the family asks, and holds all that the reports are made from.
+import ./dates { Span }
 import ./evidence { Pair }
 import ./generations
 import ./households { Household }
@@ -48,6 +49,10 @@ pub fn Reunion.of(take trees: Trees, request: Request) -> Reunion {
     apart,
     trees,
   }
+}
+
+pub fn Reunion.births(self, at: Size) -> List<Span> {
+  @pairing.records(at).flat_map(record => @trees.people[record].births)
 }
 
 // Returns what each file that links these two people says the child is to the parent.

@@ -1,0 +1,223 @@
+// Turns every doubt and contradiction into a question for the family.
+import shlex
+import ./dates
+import ./events { Accounts, Event }
+import ./evidence { Pair, assuming_birth, kinds_clash, sexes_differ }
+import ./labels { describe }
+import ./lookalikes
+import ./reunion { Reunion }
+import ./verdict { Doubt }
+
+// The first line asks, and any others explain.
+pub data Question { lines: List<Text>, may_change_count: Bool = false }
+
+pub fn ask(reunion: Reunion) -> List<Question> {
+  doubts = reunion.undecided.map(each => (each.pair, each.doubt))
+    + lookalikes.across_files(reunion).map(pair => (pair, Doubt.place))
+
+  asked = Set.of(doubts.map(each => each.0))
+  var questions = doubts.map(((pair, doubt)) => same_person(reunion, pair, doubt))
+  for (a, b) in lookalikes.within_files(reunion) { questions.push(entered_twice(reunion, a, b)) }
+  for at in 0..reunion.trees.people.size {
+    if reunion.pairing.identity(at) != at { continue }
+    questions.append(rival_parents(reunion, at, asked))
+    questions.append(links_to_parents(reunion, at))
+    questions.append(own_facts(reunion, at))
+  }
+
+  questions + couples_dates(reunion) + broken_links(reunion)
+}
+
+fn involves_descendant(reunion: Reunion, people: [Size]) -> Bool {
+  people.any(at => reunion.generations[at] is not none)
+}
+
+// A name and its ids, for a question in which the dates would be in the way.
+fn short(reunion: Reunion, at: Size) -> Text {
+  places = reunion.pairing.records(at).map(record => labels.place(reunion.trees, record))
+  "{labels.name_of(reunion.trees.people[reunion.pairing.identity(at)])} ({places.join(", ")})"
+}
+
+// The family pastes this into a shell, and the ids come from a file.
+fn operand(reunion: Reunion, pair: Pair) -> Text {
+  ids = "{reunion.trees.people[pair.0].id}={reunion.trees.people[pair.1].id}"
+  if ids.bytes.all(b => b.is_letter() or b.is_digit() or b == '=') { ids } else { shlex.quote(ids) }
+}
+
+fn same_person(reunion: Reunion, pair: Pair, doubt: Doubt) -> Question {
+  ids = operand(reunion, pair)
+  answer = if doubt is :ancestor {
+    "If not, add --different {ids}. If so, correct the link."
+  } else {
+    "If so, add --same {ids}. If not, add --different {ids}."
+  }
+
+  Question {
+    lines: [
+      "Are these the same person?",
+      introduce(reunion, pair.0),
+      introduce(reunion, pair.1),
+      "{doubt.reason}",
+      answer,
+    ],
+    may_change_count: involves_descendant(reunion, [pair.0, pair.1]),
+  }
+}
+
+fn introduce(reunion: Reunion, at: Size) -> Text {
+  "- {describe(reunion.trees, at)}{labels.closest_relatives(reunion.trees, at)}"
+}
+
+fn entered_twice(reunion: Reunion, a: Size, b: Size) -> Question {
+  Question {
+    lines: [
+      "Is one person entered twice?",
+      introduce(reunion, a),
+      introduce(reunion, b),
+      "Both are counted. If they're one person, correct that file.",
+    ],
+    may_change_count: true,
+  }
+}
+
+// The files give one person different birth mothers, or different birth fathers.
+fn rival_parents(reunion: Reunion, at: Size, asked: Set<Pair>) -> List<Question> {
+  [first, second] = reunion.pairing.records(at) else return []
+  var questions = List<Question>()
+  for a in unshared_birth_parents(reunion, first) {
+    for b in unshared_birth_parents(reunion, second) {
+      if asked.has((a, b)) or sexes_differ(reunion.trees.people[a], reunion.trees.people[b]) {
+        continue
+      }
+
+      var lines: List<Text> = [
+        "Which of these is a birth parent of {short(reunion, at)}?",
+        "- {describe(reunion.trees, a)}",
+        "- {describe(reunion.trees, b)}",
+        "Both are kept. One may be an adoptive parent or a step-parent.",
+      ]
+
+      if not (reunion.pairing.is_joined(a)
+          or reunion.pairing.is_joined(b)
+          or reunion.apart.has((a, b))) {
+        lines.push("If they're one person, add --same {operand(reunion, (a, b))}.")
+      }
+
+      questions.push(Question { lines, may_change_count: involves_descendant(reunion, [a, b]) })
+    }
+  }
+
+  questions
+}
+
+fn unshared_birth_parents(reunion: Reunion, record: Size) -> List<Size> {
+  reunion.trees.people[record].parents
+    .filter(
+      parent => assuming_birth(parent.kind) is :birth
+        and reunion.stated_kinds(record, parent.person).size == 1
+    )
+    .map(parent => parent.person)
+}
+
+fn links_to_parents(reunion: Reunion, at: Size) -> List<Question> {
+  var questions = List<Question>(), parents = List<Size>()
+  for record in reunion.pairing.records(at) {
+    for parent in reunion.trees.people[record].parents {
+      parents.push_unique(reunion.pairing.identity(parent.person))
+    }
+  }
+
+  for parent in parents {
+    if reunion.stated_kinds(at, parent) is [first, second] and kinds_clash(first, second) {
+      questions.push(Question {
+        lines: [
+          "How is {short(reunion, at)} related to {short(reunion, parent)}?",
+          "- {first.noun} in {reunion.trees.file_name(:first)}",
+          "- {second.noun} in {reunion.trees.file_name(:second)}",
+          "For now, the combined tree says {reunion.kind(at, parent).noun}.",
+        ],
+        may_change_count: first.is_descent != second.is_descent
+          and involves_descendant(reunion, [parent]),
+      })
+    }
+
+    if assuming_birth(reunion.kind(at, parent)) is :birth
+        and dates.is_within_childhood(reunion.births(parent), reunion.births(at)) {
+      questions.push(Question {
+        lines: [
+          "Is {short(reunion, at)} really a child of {short(reunion, parent)}?",
+          "By their dates of birth, the parent would have been under twelve.",
+        ],
+        may_change_count: involves_descendant(reunion, [parent]),
+      })
+    }
+  }
+
+  // Some programs can only call someone the stepchild of a whole couple.
+  if parents.size >= 2
+      and parents.all(parent => reunion.kind(at, parent) is :step)
+      and involves_descendant(reunion, parents) {
+    lines: List<Text> = ["Whose child is {short(reunion, at)}, who's only recorded as a stepchild?"]
+    questions.push(Question {
+      lines: lines + parents.map(parent => "- {short(reunion, parent)}"),
+      may_change_count: true,
+    })
+  }
+
+  questions
+}
+
+fn own_facts(reunion: Reunion, at: Size) -> List<Question> {
+  var questions = [Event.birth, Event.death].filter_map(event => {
+    which_date(reunion, event, short(reunion, at), events.of_person(reunion, at, event))
+  })
+
+  first = reunion.trees.people[at]
+  second = reunion.trees.people[reunion.pairing.matches[at]]
+  if sexes_differ(first, second) {
+    questions.push(Question {
+      lines: [
+        "Which sex should the tree give for {short(reunion, at)}?",
+        "- {first.sex.name} in {reunion.trees.file_name(:first)}",
+        "- {second.sex.name} in {reunion.trees.file_name(:second)}",
+      ],
+    })
+  }
+
+  questions
+}
+
+fn couples_dates(reunion: Reunion) -> List<Question> {
+  reunion.households.flat_map(household => {
+    names = household.partners.map(partner => short(reunion, partner.person))
+    couple = if names.is_empty() {
+      "family {reunion.trees.families[household.records[0]].id}"
+    } else {
+      names.join(" and ")
+    }
+
+    [Event.marriage, Event.divorce].filter_map(event => {
+      which_date(reunion, event, couple, events.of_household(reunion.trees, household, event))
+    })
+  })
+}
+
+fn which_date(reunion: Reunion, event: Event, who: Str, accounts: Accounts) -> Question? {
+  if not accounts.conflict() { return none }
+  var lines: List<Text> = ["What's the date of {event.name} for {who}?"]
+  for date in accounts.dates {
+    lines.push("- {date.value} in {events.sources(reunion.trees, date)}")
+  }
+
+  Question { lines }
+}
+
+fn broken_links(reunion: Reunion) -> List<Question> {
+  reunion.trees.broken_links.map(link => Question {
+    lines: [
+      "Who is missing from {reunion.trees.file_name(link.side)}?",
+      "Record {link.from} refers to {link.to}, which that file doesn't have, so the link is left out.",
+    ],
+    may_change_count: true,
+  })
+}

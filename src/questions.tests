@@ -1,0 +1,82 @@
+import ./reunion { Request }
+import ./sketch { trees_of }
+
+// A question that may change the count begins with a star.
+fn asked(first: Str, second: Str, same: List<(Text, Text)> = []) -> Text {
+  trees = trees_of("r F Rose; 1927\n{first}", "R F Rose\n{second}")
+  ask(Reunion.of(trees, Request { guest: ("r", "R"), same }))
+    .map(
+      question => (if question.may_change_count { "* " } else { "" }) + question.lines.join("\n")
+    )
+    .join("\n")
+}
+
+test "trees that agree raise no questions" {
+  first = "w M Walter\nt M Thomas; ABT 1951\nl F Lucy\nw+r > t l:adopted; 1948"
+  expect asked(first, "W M Walt\nT M Tom; 1 MAY 1950\nL F Lucy\nW+R > T L; JUN 1948") == ""
+}
+
+test "a doubtful match is asked about, with the way to answer" {
+  first = "h M Harold; 1 MAY 1950\n?+r > h"
+  second = "B M Bud; 1 MAY 1950\n?+R > B"
+  expect asked(first, second) == """
+    * Are these the same person?
+    - Harold, b. 1 MAY 1950 (h in a.ged), child of Rose
+    - Bud, b. 1 MAY 1950 (B in b.ged), child of Rose
+    They have the same place in the family, but their given names don't agree.
+    If so, add --same h=B. If not, add --different h=B.
+    """
+
+  expect asked(first, second, same: [("h", "B")]) == ""
+  expect asked("$(h) M Harold; 1 MAY 1950\n?+r > $(h)", second).contains("--same '$(h)=B'")
+}
+
+test "conflicting dates are asked about, with their sources" {
+  expect asked("w M Walt; 1920; 1961\nw+r; 1948", "W M Walt; 1921; (after the flood)\nW+R; 1949")
+    == """
+      What's the date of birth for Walt (w in a.ged, W in b.ged)?
+      - 1920 in a.ged
+      - 1921 in b.ged
+      What's the date of death for Walt (w in a.ged, W in b.ged)?
+      - 1961 in a.ged
+      - (after the flood) in b.ged
+      What's the date of marriage for Walt (w in a.ged, W in b.ged) and Rose (r in a.ged, R in b.ged)?
+      - 1948 in a.ged
+      - 1949 in b.ged
+      """
+}
+
+test "two birth fathers are a question, but a birth father and an adoptive one aren't" {
+  first = "w M Walt\nt M Tom; 1 MAY 1950\nw+r > t"
+  expect asked(first, "F M Fred\nT M Tom; 1 MAY 1950\nF+R > T:adopted/birth") == ""
+  expect asked(first, "F M Fred\nT M Tom; 1 MAY 1950\nF+? > T\n?+R > T") == """
+    Which of these is a birth parent of Tom (t in a.ged, T in b.ged)?
+    - Walt (w in a.ged)
+    - Fred (F in b.ged)
+    Both are kept. One may be an adoptive parent or a step-parent.
+    If they're one person, add --same w=F.
+    """
+}
+
+test "a child in one file who's a stepchild in the other is asked about" {
+  expect asked("t M Tom; 1950\n?+r > t", "T M Tom; 1950\n?+R > T:step") == """
+    * How is Tom (t in a.ged, T in b.ged) related to Rose (r in a.ged, R in b.ged)?
+    - child in a.ged
+    - stepchild in b.ged
+    For now, the combined tree says child.
+    """
+}
+
+test "other contradictions are asked about" {
+  expect asked("", "T M Tom; 1930\n?+R > T")
+    .starts_with("* Is Tom (T in b.ged) really a child of Rose")
+  expect asked("f M Fred\nt M Tom\nf+r > t:step", "")
+    .starts_with("* Whose child is Tom (t in a.ged)")
+  expect asked("?+r > gone", "")
+    .starts_with("* Who is missing from a.ged?\nRecord F1 refers to gone")
+  expect asked("p M Pat", "P F Pat", same: [("p", "P")])
+    .starts_with("Which sex should the tree give")
+  expect asked("t M Tom; 1 MAY 1950\nu M Tom; 1 MAY 1950\n?+r > t u", "")
+    .starts_with("* Is one person entered twice?")
+  expect asked("t M Tom; 1950\n?+r > t", "T M Tom; 1950").contains("different places in the family")
+}
