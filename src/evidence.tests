@@ -46,6 +46,10 @@ test "a private nickname needs the birthday and a partner or child, or it could 
   expect as_children(harold, "F Sue /Hale/; 1 MAY 1950") == :different
 }
 
+test "a child whom only a name tells from the other file's is asked about" {
+  expect as_children("M Harold; ABT 1950", each("M Bud", "M Bud; 1953")) == :unsure(:given_name)
+}
+
 test "a baby who died isn't the later child who got the name" {
   later = each("M John; 1953", "M John", "M John; ABT 1951\nW F Lin\nX+W")
   expect as_children("M John; 1950; 1951", later) == :unsure(:early_death)

@@ -59,7 +59,12 @@ fn points(is_earned: Bool, amount: i8) -> Int {
 fn is_worth_asking(evidence: Evidence) -> Bool {
   if evidence.given_name.is_positive() { return true }
   if evidence.sexes_differ or evidence.birth is :far { return false }
-  evidence.given_name is not :different or evidence.birth.is_positive() or evidence.ties() >= 2
+
+  // No list has every nickname, and a child who's missed here would be counted twice.
+  evidence.shares_a_parent
+    or evidence.given_name is not :different
+    or evidence.birth.is_positive()
+    or evidence.ties() >= 2
 }
 
 fn doubt(evidence: Evidence) -> Doubt? {
