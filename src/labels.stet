@@ -39,11 +39,13 @@ pub fn closest_relatives(trees: Trees, at: Size) -> Text {
 
 // Returns the person who has this id, or else everyone who has this name.
 pub fn look_up(trees: Trees, side: Side, query: Str) -> List<Size> {
+  id = query.trim_prefix("@").trim_suffix("@")
+  by_id = trees.people.find_where(person => person.side == side and person.id == id)
+  if by_id is some(at) and not id.is_empty() { return [at] }
+
   var found = List<Size>()
   for at, person in trees.people {
-    if person.side != side { continue }
-    if not query.is_empty() and (query == person.id or query == "@{person.id}@") { return [at] }
-    if person.names.answers_to(query) { found.push(at) }
+    if person.side == side and person.names.answers_to(query) { found.push(at) }
   }
 
   found
