@@ -16,9 +16,10 @@ pub fn Knowledge.evidence(self, a: Size, b: Size) -> Evidence {
   second = @trees.people[b]
   parents = @counterparts(a, b, :parent)
   children = @counterparts(a, b, :child)
+  shares_a_parent = not parents.is_empty() or @share_a_sibling(a, b)
 
   // A file may simply not mention that a child was adopted. But a child who was has two mothers,
-  // so there the same silence is a reason for care.
+  // so there the same silence is a reason for care, unless her own parents say who she is.
   differs_as_child = parents.any(((x, y)) => kinds_clash(kind_of(first, x), kind_of(second, y)))
   differs_as_parent = children.count(((x, y)) => {
     assuming_birth(kind_of(@trees.people[x], a)) != assuming_birth(kind_of(@trees.people[y], b))
@@ -28,7 +29,7 @@ pub fn Knowledge.evidence(self, a: Size, b: Size) -> Evidence {
     given_name: names.compare_given(first.names, second.names),
     birth: dates.best_agreement(first.births, second.births),
     death: dates.best_agreement(first.deaths, second.deaths),
-    shares_a_parent: not parents.is_empty() or @share_a_sibling(a, b),
+    shares_a_parent,
     shares_both_parents: parents.size >= 2,
     shares_a_partner: not @counterparts(a, b, :partner).is_empty(),
     shares_a_child: children.size > differs_as_parent,
@@ -36,7 +37,7 @@ pub fn Knowledge.evidence(self, a: Size, b: Size) -> Evidence {
     died_too_early: died_too_early(first, second) or died_too_early(second, first),
     surnames_differ: surnames_differ(@trees, first, second),
     parents_differ: @parents_differ(first, second, parents),
-    roles_differ: differs_as_child or differs_as_parent > 0,
+    roles_differ: differs_as_child or (differs_as_parent > 0 and not shares_a_parent),
   }
 }
 

@@ -75,6 +75,11 @@ test "a birth mother isn't taken for an adoptive mother with her name" {
   expect verdict_on("x F Mary\n?+x > r", "X F Mary\n?+X > R") == :same
 }
 
+test "a daughter is matched, though only one file says that her own child is adopted" {
+  expect as_children("F Meg\nl F Lucy; 1978\n?+x > l:adopted", "F Meg\nL F Lucy; 1978\n?+X > L")
+    == :same
+}
+
 test "a son isn't taken for a stepson with his name" {
   expect verdict_on("x M John\n?+r > x", "X M John\n?+R > X:step") == :unsure(:role)
 }
