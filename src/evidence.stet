@@ -17,12 +17,16 @@ pub fn Knowledge.evidence(self, a: Size, b: Size) -> Evidence {
   parents = @counterparts(a, b, :parent)
   children = @counterparts(a, b, :child)
   shares_a_parent = not parents.is_empty() or @share_a_sibling(a, b)
+  shares_a_partner = not @counterparts(a, b, :partner).is_empty()
 
-  // A file may simply not mention that a child was adopted. But a child who was has two mothers,
-  // so there the same silence is a reason for care, unless her own parents say who she is.
   differs_as_child = parents.any(((x, y)) => kinds_clash(kind_of(first, x), kind_of(second, y)))
   differs_as_parent = children.count(((x, y)) => {
-    assuming_birth(kind_of(@trees.people[x], a)) != assuming_birth(kind_of(@trees.people[y], b))
+    (p, q) = (kind_of(@trees.people[x], a), kind_of(@trees.people[y], b))
+    is_couples_own = shares_a_partner and [x, y].any(at => is_adopted_by_couple(@trees.people[at]))
+
+    // A file that doesn't mention an adoption may mean the birth mother, and the other the adoptive
+    // one. That's ruled out if both files have her with a partner who adopted the child too.
+    if is_couples_own { kinds_clash(p, q) } else { assuming_birth(p) != assuming_birth(q) }
   })
 
   Evidence {
@@ -31,7 +35,7 @@ pub fn Knowledge.evidence(self, a: Size, b: Size) -> Evidence {
     death: dates.best_agreement(first.deaths, second.deaths),
     shares_a_parent,
     shares_both_parents: parents.size >= 2,
-    shares_a_partner: not @counterparts(a, b, :partner).is_empty(),
+    shares_a_partner,
     shares_a_child: children.size > differs_as_parent,
     sexes_differ: sexes_differ(first, second),
     died_too_early: died_too_early(first, second) or died_too_early(second, first),
@@ -92,6 +96,10 @@ fn Knowledge.unshared_birth_parents(self, child: Person, shared_parents: [Size])
 
 fn kind_of(child: Person, parent: Size) -> Kind {
   (child.parents.first_where(each => each.person == parent) else panic("that's a parent")).kind
+}
+
+fn is_adopted_by_couple(child: Person) -> Bool {
+  child.parents.count(parent => parent.kind is :adopted) >= 2
 }
 
 pub fn assuming_birth(kind: Kind) -> Kind {

@@ -80,6 +80,14 @@ test "a daughter is matched, though only one file says that her own child is ado
     == :same
 }
 
+test "a husband is matched, though only one file says that the couple adopted their child" {
+  second = "X M Joe\nL F Lucy; 1978\nX+R > L"
+  expect verdict_on("x M Joe\nl F Lucy; 1978\nx+r > l:adopted", second) == :same
+
+  // Here he adopted her child, so the other file may mean an earlier husband.
+  expect verdict_on("x M Joe\nl F Lucy; 1978\nx+r > l:adopted/birth", second) == :unsure(:role)
+}
+
 test "a son isn't taken for a stepson with his name" {
   expect verdict_on("x M John\n?+r > x", "X M John\n?+R > X:step") == :unsure(:role)
 }

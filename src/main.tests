@@ -106,3 +106,20 @@ test "a name can't send codes to the terminal" with scenarios {
     expect run_command("a.ged b.ged --guest r=R -o out.ged").stdout.contains("Rosie\u{fffd}[2J")
   })
 }
+
+const ann: [u8] = embed "../examples/ann.ged"
+const ben: [u8] = embed "../examples/ben.ged"
+const example_report: Str = embed "../examples/report.txt"
+
+test "the README's example, before and after the family answers" with scenarios {
+  with_tool(() => {
+    write_file("ann.ged", ann)
+    write_file("ben.ged", ben)
+    command = "ann.ged ben.ged --guest 'Rose Whitlock=Rosie Marsh' --out combined.ged"
+    expect run_command(command) == CommandResult { stdout: example_report }
+
+    answered = run_command("{command} --same I4=P4").stdout
+    expect answered.contains("All descendants      8\n\n")
+    expect not answered.contains("could change")
+  })
+}

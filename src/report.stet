@@ -5,10 +5,17 @@ import ./questions { Question }
 import ./reunion { Reunion }
 
 pub fn write(reunion: Reunion) -> Text {
+  asked = questions.ask(reunion)
+  var counts = chart.counts(reunion)
+  urgent = asked.count(question => question.may_change_count)
+  if urgent > 0 {
+    counts.push("{urgent.with_noun("question", "questions")} below could change these numbers.")
+  }
+
   var lines = section("Chart", chart.draw(reunion))
-  lines.append(section("Generations", chart.counts(reunion)))
+  lines.append(section("Generations", counts))
   lines.append(section("Files", files(reunion)))
-  lines.append(question_sections(questions.ask(reunion)))
+  lines.append(question_sections(asked))
 
   // Names come from other people's files, and mustn't be able to control the terminal.
   lines.map(line => printf.replace_control_chars(line)).join("\n")

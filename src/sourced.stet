@@ -24,9 +24,19 @@ pub fn merge<T: Equal + Copy + Owned>(first: [T], second: [T]) -> List<Sourced<T
   }
 
   var values = List<T>()
-  for value in first { values.push_unique(value) }
-  for value in second { values.push_unique(value) }
+  add_missing(edit values, first)
+  add_missing(edit values, second)
   values.map(value => Sourced { value, in_first: first.has(value), in_second: second.has(value) })
+}
+
+fn add_missing<T: Equal + Copy + Owned>(edit values: List<T>, more: [T]) {
+  claim every value in old values { values.has(value) }
+  claim every value in more { values.has(value) }
+  claim every value in values { (old values).has(value) or more.has(value) }
+
+  for value in more {
+    if not values.has(value) { values.push(value) }
+  }
 }
 
 expect merge([1950, 1927], [1927, 1951]).map(each => (each.value, each.sides()))
