@@ -14,3 +14,35 @@ SPEC.md leaves these open. Each has the answer that the program uses today.
 5. Every descendant is counted, and only once.
 6. When it isn't clear who is who, the family is asked, and nobody is joined on a guess.
 7. The cousins' own files are never changed.
+
+## Matching
+- Two records are joined if their given names are the same or nicknames, nothing below speaks against it, and no other candidate for either fits nearly as well. Which file comes first makes no difference.
+- A pair is *confirmed* if it has relatives in common on two of three sides: parents, partners and children.
+- A given name that's only similar (a middle name, an initial, one letter off, or a clashing middle name) needs the same day of birth, or births that agree in a confirmed pair.
+- A given name that's different or missing needs the same day of birth in a confirmed pair. Words such as Unknown, Living and Baby aren't names.
+- Births over two years apart need a confirmed pair. Deaths that far apart need that or the same day of birth.
+- Different surnames need the same day of birth, a confirmed pair, or a common parent and births that agree. Anyone who isn't recorded as male may have a partner's surname.
+- Different birth parents need the same day of birth, or births that agree in a confirmed pair.
+- A disagreement about an adoption, a stepchild or a foster child needs births that agree. A file may leave an adoption unmentioned, unless that could confuse a birth parent with an adoptive one.
+- Records of different sexes, or of a child who died and someone who was born later or had a family, are only joined by `--same`.
+- A `--same` that would break rule 1 or 2, or that's also given as `--different`, stops the run with nothing written. So does a file in which someone is already their own ancestor.
+
+## Questions
+- A pair that fails the rules above is asked about, unless it's plainly two people. Any two unmatched children of one parent are asked about, unless their names disagree and so do their sexes or their births, by over two years.
+- A descendant who looks like someone elsewhere in the other file is asked about, and never joined without an answer. In a branch of these, only the head is asked about.
+- Two descendants in one file with the same given name and day of birth are both counted, and asked about.
+- These are asked about too: two birth fathers or mothers, a birth parent under twelve, different sexes, a child who's only recorded as a couple's stepchild, and a link to a record that's missing.
+- If one file makes a child a descendant and the other says stepchild or foster child, they're counted and asked about. The combined tree has only the first account.
+- Conflicting dates of birth, death, marriage and divorce are asked about. Those of other events are kept without a question.
+
+## Dates
+- "About", "estimated" and "calculated" mean up to two years each way. A span of over ten years says nothing in favor of a match.
+- Where dates agree, the chart shows the most exact one.
+- A date that can't be read, such as a phrase, 3/4/1950 or one in another calendar, is kept as written. It conflicts with any date that's written differently.
+
+## Files
+- They can be in UTF-8, UTF-16 with a byte-order mark, or Windows-1252 if the header says ANSI. ANSEL with accents is refused, and so is a file that has no trailer.
+- Adoptions and stepchildren are read from PEDI, ADOP, _FREL and _MREL. A kind of child that isn't recognized isn't counted.
+- The combined tree is GEDCOM 5.5.1 in UTF-8, and replaces any file at `--out`. It has everyone from both files, descendant or not, with their notes, sources and unknown tags. It leaves out the headers, CHAN and RIN.
+- Its people and families have new ids, and cite their old ones. Questions and answers use the old ids.
+- Two families become one if they have the same couple, the same single parent (or none) and a child in common, or if one adds nothing to the other. A child never gains a parent that neither file gave them.
