@@ -16,7 +16,7 @@ SPEC.md leaves these open. Each has the answer that the program uses today.
 7. The cousins' own files are never changed.
 
 ## Matching
-- Two records are joined if their given names are the same or nicknames, nothing below speaks against it, and no other candidate for either fits nearly as well. Which file comes first makes no difference.
+- Two records are joined if their given names are the same or nicknames, nothing below speaks against it, and no other candidate for either fits nearly as well. Having the same name, where the other candidate has its nickname, isn't enough to settle that. Which file comes first makes no difference.
 - A pair is *confirmed* if it has relatives in common on two of three sides: parents, partners and children.
 - A given name that's only similar (a middle name, an initial, one letter off, or a clashing middle name) needs the same day of birth, or births that agree in a confirmed pair.
 - A given name that's different or missing needs the same day of birth in a confirmed pair. Words such as Unknown, Living and Baby aren't names.
@@ -24,6 +24,7 @@ SPEC.md leaves these open. Each has the answer that the program uses today.
 - Different surnames need the same day of birth, a confirmed pair, or a common parent and births that agree. Anyone who isn't recorded as male may have a partner's surname.
 - Different birth parents need the same day of birth, or births that agree in a confirmed pair.
 - A disagreement about an adoption, a stepchild or a foster child needs births that agree. A file may leave an adoption unmentioned, unless that could confuse a birth parent with an adoptive one.
+- Someone who may have died as a child needs the same day of birth, deaths that agree, or a record of a birth that surely came before the death.
 - Records of different sexes, or of a child who died and someone who was born later or had a family, are only joined by `--same`.
 - A `--same` that would break rule 1 or 2, or that's also given as `--different`, stops the run with nothing written. So does a file in which someone is already their own ancestor.
 

@@ -39,6 +39,8 @@ pub fn Knowledge.evidence(self, a: Size, b: Size) -> Evidence {
     shares_a_child: children.size > differs_as_parent,
     sexes_differ: sexes_differ(first, second),
     died_too_early: died_too_early(first, second) or died_too_early(second, first),
+    name_may_have_passed: name_may_have_passed(first, second)
+      or name_may_have_passed(second, first),
     surnames_differ: surnames_differ(@trees, first, second),
     parents_differ: @parents_differ(first, second, parents),
     roles_differ: differs_as_child or (differs_as_parent > 0 and not shares_a_parent),
@@ -137,5 +139,21 @@ fn died_too_early(person: Person, other: Person) -> Bool {
   if not dates.is_within_childhood(person.births, person.deaths) { return false }
   if not (other.partners.is_empty() and other.children.is_empty()) { return true }
   not dates.best_agreement(person.births, other.births).is_positive()
+    and not dates.best_agreement(person.deaths, other.deaths).is_positive()
+}
+
+// Returns true if the person may have died as a child, and the other may have been born afterward.
+// Births that roughly agree don't rule that out, since "about 1951" fits the next child too.
+fn name_may_have_passed(person: Person, other: Person) -> Bool {
+  births = if person.births.is_empty() { other.births } else { person.births }
+  may_have_died_young = if births.is_empty() {
+    not person.deaths.is_empty() and person.partners.is_empty() and person.children.is_empty()
+  } else {
+    dates.is_within_childhood(births, person.deaths)
+  }
+
+  may_have_died_young
+    and not dates.is_surely_before(other.births, person.deaths)
+    and dates.best_agreement(person.births, other.births) is not :same_day
     and not dates.best_agreement(person.deaths, other.deaths).is_positive()
 }

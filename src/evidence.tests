@@ -56,6 +56,16 @@ test "a baby who died isn't the later child who got the name" {
   expect as_children("M John; 1950; 1951", "M John; 1950") == :same
 }
 
+test "a baby who died isn't joined with a child whose rough date of birth may be later" {
+  baby = "M John; {each("1950; 1950", "25 APR 1950; ABT 1950", "; 1950")}"
+  expect as_children(baby, each("M John; ABT 1951", "M John; 1950", "M John"))
+    == :unsure(:early_death)
+
+  expect as_children(baby, "M John; ABT 1951; 1950") == :same
+  expect as_children("M John; 25 APR 1950; 1950", "M John; 25 APR 1950") == :same
+  expect as_children("M John; ; 2005", "M John; 1950") == :same
+}
+
 test "two husbands with one given name aren't taken for one man" {
   expect as_husbands("John /Hale/; ABT 1920", "John /Marsh/; ABT 1921") == :unsure(:surname)
 }

@@ -18,6 +18,10 @@ test "a child whom the files put under different sisters is found, until the fam
   expect found(first, "L F Lucy; 1980\n?+B > L", different: [("l", "L")]) == ""
 }
 
+test "a baby whose death is in only one file is found too" {
+  expect found("l F Lucy; 1980; 1980\n?+a > l", "L F Lucy; 1980\n?+B > L") == "l?L"
+}
+
 test "only the head of a branch is asked about" {
   first = "k F Kim; 2005\nl F Lucy; 1980\n?+a > l\n?+l > k"
   second = "K F Kim; 2005\nL F Lucy; 1980\n?+B > L\n?+L > K"

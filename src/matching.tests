@@ -48,6 +48,23 @@ test "a tie is left undecided, and a date settles it" {
   expect outcome_of(two_johns, "J M John\nK M John; 1955\n?+R > J K") == "j=J k=K"
 }
 
+test "a nickname doesn't settle which of two namesakes is meant" {
+  expect outcome_of("j M John\nk M Jack\n?+r > j k", "J M John\n?+R > J")
+    == "j?J:namesake k?J:namesake"
+}
+
+test "a baby and the child who got the name aren't swapped, whichever has the nickname" {
+  first = "j M Jack; ; 1950\nk M John; ABT 1951\n?+r > j k"
+  second = "J M John; 24 JUL 1950; ABT 1950\nK M Jack; ABT 1950\n?+R > J K"
+  expect outcome_of(first, second) == "j?J:namesake j?K:early_death k?J:early_death k?K:namesake"
+  expect outcome_of(first, second, same: ["j=J"]) == "j=J k=K"
+}
+
+test "a son isn't taken for a stepson of his age, when the other file has both" {
+  second = "S M William; 1950\nW M William\n?+R > S:step W"
+  expect outcome_of("w M William; ABT 1951\n?+r > w", second) == "w?S:namesake w?W:namesake"
+}
+
 test "the family's answer settles a tie, either way" {
   expect outcome_of(two_johns, "J M John\n?+R > J", same: ["k=J"]) == "k=J"
   expect outcome_of(two_johns, "J M John\n?+R > J", different: ["k=J"]) == "j=J"

@@ -15,7 +15,8 @@ pub data Evidence {
   shares_a_child: Bool = false,
 
   sexes_differ: Bool = false,
-  died_too_early: Bool = false,  // One's death doesn't fit what's known of the other's life.
+  died_too_early: Bool = false,        // One's death doesn't fit what's known of the other's life.
+  name_may_have_passed: Bool = false,  // From one who died as a child to one who came later.
   surnames_differ: Bool = false,
   parents_differ: Bool = false,
   roles_differ: Bool = false,  // As a birth mother's does from an adoptive mother's.
@@ -41,7 +42,9 @@ pub fn judge(evidence: Evidence) -> Verdict {
   claim if result is :same { evidence.ties() >= 1 }
 
   // Neither a brother and his sister nor a baby and the child who was named for it become one.
-  claim if result is :same { not evidence.sexes_differ and not evidence.died_too_early }
+  claim if result is :same {
+    not evidence.sexes_differ and not evidence.died_too_early and not evidence.name_may_have_passed
+  }
 
   if not is_worth_asking(evidence) { return :different }
   if doubt(evidence) is some(reason) { :unsure(reason) } else { :same }
@@ -87,7 +90,7 @@ fn doubt(evidence: Evidence) -> Doubt? {
 
   if evidence.ties() == 0 { return :place }
   if evidence.sexes_differ { return :sex }
-  if evidence.died_too_early { return :early_death }
+  if evidence.died_too_early or evidence.name_may_have_passed { return :early_death }
   if not given_name_fits { return :given_name }
   if evidence.birth is :far and not is_confirmed { return :birth }
   if evidence.death is :far and not (same_day or is_confirmed) { return :death }
@@ -111,11 +114,14 @@ pub fn weight(evidence: Evidence) -> Int {
     + points(evidence.shares_both_parents, 2)
     - points(evidence.parents_differ, 2)
     - points(evidence.surnames_differ, 2)
+    - points(evidence.roles_differ, 2)
     - points(evidence.sexes_differ or evidence.died_too_early, 4)
 }
 
+// A nickname is within the winning margin of the name itself, since either of two Johns may be
+// Jack.
 table name_weight(likeness: Likeness) -> Int {
-  :same      => 5
+  :same      => 4
   :nickname  => 3
   :similar   => 2
   :unknown   => 1
