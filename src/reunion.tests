@@ -1,8 +1,8 @@
 // Joins generated trees that are full of namesakes and contradictions, and checks the rules in
-// NOTES.md against the combined file and the chart, with slow and obvious code.
-import ./chart
+// NOTES.md against the combined file and the printed report, with slow and obvious code.
 import ./export
 import ./gedcom { Node, Record }
+import ./report
 import ./sketch { gedcom_of, trees_of }
 
 const size = 6
@@ -10,23 +10,63 @@ const size = 6
 type Someone = Int where 0 <= it < size
 type Given = rose | rosie | john
 
-table Born | text: Str {
+table Surname | text: Str {
+  missing     | ""
+  hale        | "/Hale/"
+  marsh       | "/Marsh/"
+}
+
+table Sex | letter: Str {
+  unknown | "U"
+  female  | "F"
+  male    | "M"
+}
+
+table When | text: Str {
   undated  | ""
   day      | "1 MAY 1950"
   about    | "ABT 1951"
   later    | "1952"
+  far      | "1990"
 }
 
-data Member { given: Given, born: Born }
-data Link { child: Someone, father: Someone?, mother: Someone?, kind: Kind }
+data Member { given: Given, surname: Surname, sex: Sex, born: When, died: When? }
+
+data Link {
+  child: Someone,
+  sibling: Someone?,
+  father: Someone?,
+  mother: Someone?,
+  kind: Kind,
+  married: When,
+}
+
 data Tree { members: [Member; size], links: List<Link> }
 
+// Small changes leave two records alike enough to be joined, or to be in doubt.
+type Change = member(Member) | given(Given) | born(When) | died(When)
+
 // The second file is mostly a copy of the first, or few records would be joined.
-data World { first: Tree, changes: List<(Someone, Member)>, extra_links: List<Link>, kept: u8 }
+data World {
+  first: Tree,
+  changes: List<(Someone, Change)>,
+  extra_links: List<Link>,
+  kept: u8,
+  remarried: When?,
+}
 
 fn World.second(self) -> Tree {
   var tree = Tree { members: @first.members, links: @first.links.last_items(@kept) + @extra_links }
-  for (at, member) in @changes.first_items(2) { tree.members[at] = member }
+  for (at, change) in @changes.first_items(4) {
+    match change {
+      :member(member) => tree.members[at] = member
+      :given(given) => tree.members[at].given = given
+      :born(born) => tree.members[at].born = born
+      :died(died) => tree.members[at].died = died
+    }
+  }
+
+  for edit link in tree.links { link.married = @remarried else link.married }
   tree
 }
 
@@ -35,19 +75,43 @@ fn World.second(self) -> Tree {
 fn Tree.sketch(self, prefix: Str, turn: Someone) -> Text {
   var lines = List<Text>()
   for at, member in @members {
-    lines.push("{prefix}{at} U {member.given.name}; {member.born.text}")
+    name = "{member.given.name} {member.surname.text}"
+    died = member.died else :undated
+    lines.push("{prefix}{at} {member.sex.letter} {name}; {member.born.text}; {died.text}")
   }
 
   for link in @links {
+    children = [link.child, link.sibling else link.child]
     couple = [link.father, link.mother].map(parent => {
-      if parent is some(at) and at < link.child { "{prefix}{(at + turn) % size}" } else { "?" }
+      if parent is some(at) and children.all(child => at < child) {
+        "{prefix}{(at + turn) % size}"
+      } else {
+        "?"
+      }
     })
 
-    lines.push("{couple.join("+")} > {prefix}{(link.child + turn) % size}:{link.kind.name}")
+    entries = children.map(child => "{prefix}{(child + turn) % size}:{link.kind.name}")
+    lines.push("{couple.join("+")} > {entries.join(" ")}; {link.married.text}")
   }
 
   lines.join("\n")
 }
+
+// An answer is about someone and their copy, unless it names another.
+data Answer { is_same: Bool, first: Someone, second: Someone? }
+
+// The guest is a0 and b0.
+fn request_of(answers: [Answer]) -> Request {
+  var request = Request { guest: ("a0", "b0") }
+  for answer in answers.first_items(3) {
+    pair = ("a{answer.first}", "b{answer.second else answer.first}")
+    if answer.is_same { request.same.push(pair) } else { request.different.push(pair) }
+  }
+
+  request
+}
+
+fn Request.known(self) -> List<NamedPair> { [@guest] + @same }
 
 fn lines_of(record: Record, tag: Str) -> List<Node> {
   record.node.children.filter(line => line.tag == tag)
@@ -104,7 +168,7 @@ fn relations_in(records: [Record]) -> Set<(Text, Text, Text)> {
 
       for other in records {
         shares_parent = (targets(other, "HUSB") + targets(other, "WIFE")).any(id => couple.has(id))
-        if not shares_parent { continue }
+        if not shares_parent and other.id != family.id { continue }
         for sibling in targets(other, "CHIL") { found.add(("sibling", child, sibling)) }
       }
     }
@@ -113,17 +177,54 @@ fn relations_in(records: [Record]) -> Set<(Text, Text, Text)> {
   found
 }
 
-data Run { first: List<Record>, second: List<Record>, combined: List<Record>, reunion: Reunion }
+fn has_loop(links: Set<(Text, Text)>) -> Bool {
+  Set.of(links.map(link => link.0)).any(person => {
+    var below = Set.of([person])
+    for _ in 0..2 * size {
+      below = children_of(links, below)
+      if below.has(person) { return true }
+    }
 
-// The guest is a0 and b0.
-fn run(first: Str, second: Str, guest: NamedPair = ("a0", "b0")) -> Run {
-  reunion = Reunion.of(trees_of(first, second), Request { guest })
+    false
+  })
+}
+
+// Returns true if the answers contradict each other, or would break a rule.
+fn is_impossible(request: Request, first: Str, second: Str) -> Bool {
+  known = request.known()
+  if known.any(pair => request.different.has(pair)) { return true }
+  if known.any(x => known.any(y => (x.0 == y.0) != (x.1 == y.1))) { return true }
+  renamed = Map.of(known, ((a, b)) => (b, a))
+  var links = descent_in(gedcom.read(gedcom_of(first)))
+  for (parent, child) in descent_in(gedcom.read(gedcom_of(second))) {
+    links.add((renamed.get(parent) else parent, renamed.get(child) else child))
+  }
+
+  has_loop(links)
+}
+
+data Run {
+  request: Request,
+  first: List<Record>,
+  second: List<Record>,
+  combined: List<Record>,
+  printed: Text,
+}
+
+fn run(first: Str, second: Str, request: Request) -> Run {
+  reunion = Reunion.of(trees_of(first, second), request)
   Run {
+    request,
     first: gedcom.read(gedcom_of(first)),
     second: gedcom.read(gedcom_of(second)),
     combined: gedcom.read(export.write(reunion.trees, reunion.pairing, reunion.households)),
-    reunion,
+    printed: report.write(reunion),
   }
+}
+
+fn Run.original(self, id: Str) -> read Record {
+  (if id.starts_with("a") { @first } else { @second }).first_where(record => record.id == id)
+    else panic("each file has every member")
 }
 
 fn Run.new_id(self, original: Str) -> Text {
@@ -136,16 +237,7 @@ fn Run.joined(self) -> List<(Text, Text)> {
   people_in(@combined).filter_map(person => if origins(person) is [a, b] { (a, b) } else { none })
 }
 
-fn Run.check_nobody_is_their_own_ancestor(self) {
-  links = descent_in(@combined)
-  for person in people_in(@combined) {
-    var below = Set.of([person.id])
-    for _ in 0..2 * size {
-      below = children_of(links, below)
-      expect not below.has(person.id)
-    }
-  }
-}
+fn Run.check_nobody_is_their_own_ancestor(self) { expect not has_loop(descent_in(@combined)) }
 
 fn Run.check_one_record_from_each_file(self) {
   for person in people_in(@combined) {
@@ -153,12 +245,26 @@ fn Run.check_one_record_from_each_file(self) {
   }
 }
 
-fn Run.check_matches_spread_from_the_guest(self) {
+fn Run.check_answers_are_followed(self) {
+  joined = @joined()
+  expect @request.known().all(pair => joined.has(pair))
+  expect not @request.different.any(pair => joined.has(pair))
+  for (a, b) in joined {
+    if not @request.known().has((a, b)) { expect not @sexes_differ(a, b) }
+  }
+}
+
+fn Run.sexes_differ(self, a: Str, b: Str) -> Bool {
+  [a, b].map(id => "{@original(id).node.value_of("SEX") else ""}").join("") is "FM" | "MF"
+}
+
+fn Run.check_matches_spread_from_known_ones(self) {
   first = relations_in(@first)
   second = relations_in(@second)
-  var reached: List<(Text, Text)> = [("a0", "b0")]
+  joined = @joined()
+  var reached = @request.known()
   for _ in 0..size {
-    for (a, b) in @joined() {
+    for (a, b) in joined {
       is_relative = reached.any(((x, y)) => {
         ["parent", "child", "partner", "sibling"].any(
           how => first.has(("{how}", x, a)) and second.has(("{how}", y, b))
@@ -169,50 +275,81 @@ fn Run.check_matches_spread_from_the_guest(self) {
     }
   }
 
-  expect Set.of(reached) == Set.of(@joined())
+  expect Set.of(reached) == Set.of(joined)
+}
+
+// Returns the dates of an event, or just those that cite a file.
+fn dates_in(record: Record, tag: Str, source: Str? = none) -> List<Text> {
+  lines_of(record, tag)
+    .filter(event => source is none or event.children.any(part => part.value == source))
+    .map(event => event.children[0].value)
 }
 
 fn Run.check_dates_and_links_are_kept(self) {
   var links = Set<(Text, Text)>()
   for (source, records) in [("@S1@", @first), ("@S2@", @second)] {
     for (parent, child) in descent_in(records) { links.add((@new_id(parent), @new_id(child))) }
-    for person in people_in(records) {
-      merged =
-        @combined.first_where(record => record.id == @new_id(person.id)) else panic("it's there")
-      cited =
-        lines_of(merged, "BIRT").filter(birth => birth.children.any(part => part.value == source))
-      expect cited.map(birth => birth.children[0])
-        == lines_of(person, "BIRT").map(birth => birth.children[0])
+    for record in records {
+      holders = @combined.filter(each => {
+        lines_of(each, "SOUR")
+          .any(line => line.value == source and line.value_of("PAGE") == record.id)
+      })
+
+      expect holders.size == 1
+      for tag in ["BIRT", "DEAT", "MARR"] {
+        expect dates_in(holders[0], tag, source) == dates_in(record, tag)
+      }
     }
   }
 
   expect descent_in(@combined) == links
 }
 
+// Returns the lines under one of the report's headings.
+fn Run.section(self, title: Str) -> List<Str> {
+  rest = @printed.cut_text("{title}\n-").1 else panic("the report has that heading")
+  copy rest.cut_text("\n\n").0.lines()[1..]
+}
+
 fn Run.check_each_descendant_is_counted_once(self) {
   links = descent_in(@combined)
-  drawn = chart.draw(@reunion).map(line => line.replace("│ ", ""))
-  var generation = Set.of([@new_id("a0")]), seen = Set<Text>()
+  drawn = @section("Chart").map(line => line.replace("│ ", ""))
+  var generation = Set.of([@new_id("a0")]), seen = Set<Text>(), expected = List<Text>()
   for number in 1..=2 * size {
     seen.add_all(generation)
     generation = children_of(links, generation).difference(seen)
-    expect generations.count(@reunion.pairing, @reunion.generations, number) == generation.size
     expect drawn.count(line => line.starts_with("{number} ")) == generation.size
+    if not generation.is_empty() { expected.push("{number} {generation.size}") }
   }
+
+  rows = @section("Generations").filter(line => not line.contains("could change"))
+  expect rows.map(row => "{row.words().first() else ""} {row.words().list().last() else ""}")
+    == expected + ["All {seen.size - 1}"]
 }
 
-test "the combined tree keeps every rule" (world: World, turn: Someone?) {
-  result = run(world.first.sketch("a", 0), world.second().sketch("b", turn else 0))
+test "the combined tree keeps every rule" (world: World, turn: Someone?, answers: List<Answer>) {
+  set_time_limit(120s)
+  first = world.first.sketch("a", 0)
+  second = world.second().sketch("b", turn else 0)
+  var request = request_of(answers)
+  if is_impossible(request, first, second) {
+    expect Reunion.of(trees_of(first, second), request) fails Refused { .. }
+    request = request_of([])
+  }
+
+  result = run(first, second, request)
   result.check_nobody_is_their_own_ancestor()
   result.check_one_record_from_each_file()
-  result.check_matches_spread_from_the_guest()
+  result.check_answers_are_followed()
+  result.check_matches_spread_from_known_ones()
   result.check_dates_and_links_are_kept()
   result.check_each_descendant_is_counted_once()
 }
 
 test "who is joined doesn't depend on which file comes first" (world: World) {
+  set_time_limit(120s)
   first = world.first.sketch("a", 0)
   second = world.second().sketch("b", 0)
-  swapped = run(second, first, ("b0", "a0")).joined().map(((b, a)) => (a, b))
-  expect Set.of(run(first, second).joined()) == Set.of(swapped)
+  swapped = run(second, first, Request { guest: ("b0", "a0") }).joined().map(((b, a)) => (a, b))
+  expect Set.of(run(first, second, request_of([])).joined()) == Set.of(swapped)
 }
