@@ -22,12 +22,12 @@ table Sex | letter: Str {
   male    | "M"
 }
 
-table When | text: Str {
-  undated  | ""
-  day      | "1 MAY 1950"
-  about    | "ABT 1951"
-  later    | "1952"
-  far      | "1990"
+table When | text: Str    | earliest: Int | latest: Int {
+  undated  | ""           | 0             | 9999
+  day      | "1 MAY 1950" | 1950          | 1950
+  about    | "ABT 1951"   | 1949          | 1953
+  later    | "1952"       | 1952          | 1952
+  far      | "1990"       | 1990          | 1990
 }
 
 data Member { given: Given, surname: Surname, sex: Sex, born: When, died: When? }
@@ -327,7 +327,82 @@ fn Run.check_each_descendant_is_counted_once(self) {
     == expected + ["All {seen.size - 1}"]
 }
 
-test "the combined tree keeps every rule" (world: World, turn: Someone?, answers: List<Answer>) {
+// Returns the report's questions, without their numbers or indentation.
+fn Run.questions(self) -> List<Text> {
+  @printed.split_text("\n\n").filter_map(paragraph => {
+    lines = paragraph.lines()
+    start = try lines.find_where(line => line.ends_with("?"))
+    (try lines[start..].map(line => line.trim()).join("\n").cut_text(". ").1) + ""
+  })
+}
+
+// Returns how many years lie between two dates, which is 0 if they can both be right.
+fn years_apart(first: [Text], second: [Text]) -> Int {
+  [a, b] = [first, second].map(dates => {
+    When.all.first_where(each => each.text == (dates.first() else "")) else panic("it's a When")
+  }) else panic("there are two")
+
+  max(0, max(a.earliest - b.latest, b.earliest - a.latest))
+}
+
+fn Run.check_conflicting_dates_are_asked_about(self) {
+  asked = @questions().filter(question => question.starts_with("What's the date"))
+  var conflicts = 0
+  for record in @combined {
+    for (tag, event) in [("BIRT", "birth"), ("DEAT", "death"), ("MARR", "marriage")] {
+      (first, second) = (dates_in(record, tag, "@S1@"), dates_in(record, tag, "@S2@"))
+      if years_apart(first, second) == 0 { continue }
+      conflicts += 1
+      who = if origins(record) is [a, b] and tag != "MARR" {
+        "({a} in a.ged, {b} in b.ged)"
+      } else {
+        ""
+      }
+
+      expect asked.any(question => {
+        question.starts_with("What's the date of {event} for ")
+          and question.ends_with("{who}?\n- {first[0]} in a.ged\n- {second[0]} in b.ged")
+      })
+    }
+  }
+
+  expect asked.size == conflicts
+}
+
+// Returns true if NOTES.md says to ask about two records that have the same place in the family.
+fn Run.is_doubtful(self, a: Str, b: Str, relation: Str) -> Bool {
+  (first, second) = (@original(a), @original(b))
+  is_john = [first, second].map(each => (each.node.value_of("NAME") else "").starts_with("john"))
+  births = years_apart(dates_in(first, "BIRT"), dates_in(second, "BIRT"))
+  is_john[0] == is_john[1] or (relation == "child" and not @sexes_differ(a, b) and births <= 2)
+}
+
+fn Run.check_doubtful_pairs_are_asked_about(self) {
+  joined = @joined()
+  second = relations_in(@second)
+  for (relation, x, a) in relations_in(@first) {
+    for (_, y, b) in second.keys().filter(each => each.0 == relation) {
+      is_settled = joined.any(pair => pair.0 == a or pair.1 == b) or @request.different.has((a, b))
+      if joined.has((x, y)) and not is_settled and @is_doubtful(a, b, relation) {
+        expect @printed.count("add --different {a}={b}.") == 1
+      }
+    }
+  }
+}
+
+// The family isn't asked what it has answered, or offered an answer for someone who's joined.
+fn Run.check_settled_pairs_are_not_asked_about(self) {
+  for (a, b) in @request.different { expect not @printed.contains(" {a}={b}.") }
+  for (a, b) in @joined() {
+    expect not @printed.contains(" {a}=") and not @printed.contains("={b}.")
+  }
+}
+
+test "the combined tree and the report keep every rule" (
+  world: World,
+  turn: Someone?,
+  answers: List<Answer>,
+) {
   set_time_limit(120s)
   first = world.first.sketch("a", 0)
   second = world.second().sketch("b", turn else 0)
@@ -344,6 +419,9 @@ test "the combined tree keeps every rule" (world: World, turn: Someone?, answers
   result.check_matches_spread_from_known_ones()
   result.check_dates_and_links_are_kept()
   result.check_each_descendant_is_counted_once()
+  result.check_conflicting_dates_are_asked_about()
+  result.check_doubtful_pairs_are_asked_about()
+  result.check_settled_pairs_are_not_asked_about()
 }
 
 test "who is joined doesn't depend on which file comes first" (world: World) {
