@@ -17,6 +17,7 @@ SPEC.md leaves these open. Each has the answer that the program uses today.
 
 ## Matching
 - Two records are joined if their given names are the same or nicknames, nothing below speaks against it, and no other candidate for either fits nearly as well. Having the same name, where the other candidate has its nickname, isn't enough to settle that. Which file comes first makes no difference.
+- Matches that are found together, and together would make someone their own ancestor, are all asked about.
 - A pair is *confirmed* if it has relatives in common on two of three sides: parents, partners and children.
 - A given name that's only similar (a middle name, an initial, one letter off, or a clashing middle name) needs the same day of birth, or births that agree in a confirmed pair.
 - A given name that's different or missing needs the same day of birth in a confirmed pair. Words such as Unknown, Living and Baby aren't names.

@@ -33,12 +33,12 @@ pub fn pair_up(trees: Trees, known: [Pair], apart: Set<Pair>) -> Outcome {
       return Outcome { undecided: candidates.map(undecided), pairing }
     }
 
-    newly_joined.clear()
-    for pair in winners {
-      match pairing.join(pair.0, pair.1) {
-        none => newly_joined.push(pair)
-        some(:own_ancestor) => circular.add(pair)
-        some(:same_file | :already_joined) => panic("a winner has one free record from each file")
+    // If two winners can't both be right, joining whichever came first would be a guess.
+    circular.extend(pairing.loops_among(winners))
+    newly_joined = winners.filter(pair => not circular.has(pair))
+    for pair in newly_joined {
+      if pairing.join(pair.0, pair.1) is not none {
+        panic("a winner has one free record from each file, and closes no loop")
       }
     }
   }
@@ -72,7 +72,7 @@ fn add_leads(edit leads: Set<Pair>, trees: Trees, pairing: Pairing, through: Pai
   }
 }
 
-// Leaves out the pairs that are plainly two people. `circular` are those that `join` has refused.
+// Leaves out the pairs that are plainly two people. `circular` are those that would close a loop.
 fn weigh(knowledge: Knowledge, leads: Set<Pair>, circular: Set<Pair>) -> List<Candidate> {
   leads.keys().filter_map(pair => {
     found = knowledge.evidence(pair.0, pair.1)

@@ -94,6 +94,13 @@ test "a match that would make someone their own ancestor is left undecided" {
   expect outcome_of(ann_above, ann_below, same: ["t=T"]) == "t=T a?A:ancestor"
 }
 
+test "of two matches that together would make someone their own ancestor, neither is guessed" {
+  first = "a F Ann; 1950\nb F Bea; 1950\n?+r > a b\n?+a > b"
+  second = "A F Ann; 1950\nB F Bea; 1950\n?+R > A B\n?+B > A"
+  expect outcome_of(first, second) == "a?A:ancestor a?B:given_name b?A:given_name b?B:ancestor"
+  expect outcome_of(first, second, different: ["a=A"]) == "b=B"
+}
+
 test "even the family's answers can't break the rules" {
   expect outcome_of(ann_above, ann_below, same: ["t=T", "a=A"]) fails :impossible_match(
     _, :own_ancestor,

@@ -55,7 +55,7 @@ pub fn Pairing.add_parent(edit self, child: Size, parent: Size) -> Bool {
   claim @matches == old @matches and @first_file_size == old @first_file_size
   claim if result { @parents[child].has(parent) } else { @parents == old @parents }
 
-  above = @with_ancestors([parent])
+  above = with_ancestors(@parents, @matches, [parent])
   if above.has(child) { return false }
   spec drop = (@order.ranks[parent] - @order.ranks[child]).abs() + 1
   @order = proof_only(Order { ranks: lowered(@order.ranks, above, drop) })
@@ -73,7 +73,7 @@ pub fn Pairing.join(edit self, a: Size, b: Size) -> Refusal? {
   if (a < @first_file_size) == (b < @first_file_size) { return :same_file }
   if @matches[a] == b { return none }
   if @is_joined(a) or @is_joined(b) { return :already_joined }
-  above = @with_ancestors(@parents[a] + @parents[b])
+  above = with_ancestors(@parents, @matches, @parents[a] + @parents[b])
   if above.has(a) or above.has(b) { return :own_ancestor }
 
   // Both take the earlier of their ranks, and their ancestors move back to stay ahead of it.
@@ -90,6 +90,18 @@ pub fn Pairing.join(edit self, a: Size, b: Size) -> Refusal? {
   none
 }
 
+// Returns those of these pairs who'd be their own ancestors if all of them were joined. No record
+// may be in two pairs, or be joined already.
+pub fn Pairing.loops_among(self, pairs: [(Size, Size)]) -> List<(Size, Size)> {
+  var matches = copy @matches
+  for (a, b) in pairs {
+    matches[a] = b
+    matches[b] = a
+  }
+
+  pairs.filter(((a, b)) => with_ancestors(@parents, matches, @parents[a] + @parents[b]).has(a))
+}
+
 spec fn lowered(ranks: [Int], people: Set<Size>, drop: Int) -> [Int] {
   claim result.size == ranks.size
   claim every at in 0..ranks.size {
@@ -100,20 +112,20 @@ spec fn lowered(ranks: [Int], people: Set<Size>, drop: Int) -> [Int] {
 }
 
 // Returns both records of each of these people, and of all their ancestors in either file.
-fn Pairing.with_ancestors(self, people: [Size]) -> Set<Size> {
+fn with_ancestors(parents: [List<Size>], matches: [Size], people: [Size]) -> Set<Size> {
   claim every at in people { result.has(at) }
-  claim every at in result { at < @matches.size and @has_next_steps(result, at) }
+  claim every at in result { has_next_steps(parents, matches, result, at) }
 
   var found = Set<Size>(), waiting = List<Size>()
   discover(edit found, edit waiting, people)
   while waiting.pop() is some(at) {
     invariant every each in people { found.has(each) }
     invariant every each in found {
-      waiting.has(each) or (each < @matches.size and @has_next_steps(found, each))
+      waiting.has(each) or has_next_steps(parents, matches, found, each)
     }
 
-    discover(edit found, edit waiting, @parents[at])
-    discover(edit found, edit waiting, [@matches[at]])
+    discover(edit found, edit waiting, parents[at])
+    discover(edit found, edit waiting, [matches[at]])
   }
 
   found
@@ -133,8 +145,11 @@ fn discover(edit found: Set<Size>, edit waiting: List<Size>, people: [Size]) {
   }
 }
 
-spec fn Pairing.has_next_steps(self, found: Set<Size>, at: Int) -> Bool {
-  found.has(@matches[at]) and every parent in @parents[at] { found.has(parent) }
+spec fn has_next_steps(parents: [List<Size>], matches: [Size], found: Set<Size>, at: Size) -> Bool {
+  at < matches.size
+    and at < parents.size
+    and found.has(matches[at])
+    and every parent in parents[at] { found.has(parent) }
 }
 
 pub spec fn Pairing.are_one_person(self, a: Size, b: Size) -> Bool {

@@ -431,3 +431,13 @@ test "who is joined doesn't depend on which file comes first" (world: World) {
   swapped = run(second, first, Request { guest: ("b0", "a0") }).joined().map(((b, a)) => (a, b))
   expect Set.of(run(first, second, request_of([])).joined()) == Set.of(swapped)
 }
+
+test "two matches that can't both be right aren't settled by which file comes first" {
+  links = "?+#0 > #2:adopted #3:adopted\n?+#2 > #3:adopted"
+  first =
+    "a0 U rose\na2 U rosie /Hale/; ABT 1951\na3 M rosie /Hale/; 1990\n{links.replace("#", "a")}"
+  second =
+    "b0 U rose\nb2 U rosie /Hale/; 1990\nb3 M rosie /Hale/; ABT 1951\n{links.replace("#", "b")}"
+  expect run(first, second, Request { guest: ("a0", "b0") }).joined() == [("a0", "b0")]
+  expect run(second, first, Request { guest: ("b0", "a0") }).joined() == [("b0", "a0")]
+}
