@@ -2,7 +2,7 @@
 // relatives of those who've been joined, and joins the pairs that have no close rival.
 import ./evidence { Knowledge, Pair }
 import ./pairing { Pairing, Refusal }
-import ./trees { Relation, Trees }
+import ./trees { Parent, Relation, Trees }
 import ./verdict { Doubt, Verdict }
 
 // Two records that may be one person, and weren't joined.
@@ -14,10 +14,25 @@ pub type Error =
   | loop_in_file(child: Size, parent: Size)
   | impossible_match(pair: Pair, refusal: Refusal)
 
+// The Pairing has a place for each record, and exactly the files' links by birth and adoption.
+pub spec fn has_links_of(pairing: Pairing, trees: Trees) -> Bool {
+  pairing.matches.size == trees.people.size
+    and every child, person in trees.people { pairing.parents[child] == forebears(person.parents) }
+}
+
+// A child whose kind isn't stated is taken to be one of the two.
+pub spec fn forebears(parents: [Parent]) -> [Size] {
+  parents
+    .filter(parent => parent.kind is :birth | :adopted | :unstated)
+    .map(parent => parent.person)
+}
+
 data Candidate { pair: Pair, verdict: Verdict, weight: Int }
 
 // `known` are the pairs that the family says are one person, and `apart` those it says are two.
 pub fn pair_up(trees: Trees, known: [Pair], apart: Set<Pair>) -> Outcome {
+  claim if succeeds { has_links_of(result.pairing, trees) }
+
   var pairing = unjoined(trees)
   for pair in known {
     if pairing.join(pair.0, pair.1) is some(refusal) { fail Error.impossible_match(pair, refusal) }
@@ -46,9 +61,20 @@ pub fn pair_up(trees: Trees, known: [Pair], apart: Set<Pair>) -> Outcome {
 
 // Returns a Pairing that has each file's parents and children, and no matches.
 fn unjoined(trees: Trees) -> Pairing {
+  claim if succeeds { has_links_of(result, trees) }
+  claim if succeeds {
+    every at, other in result.matches { other == at }
+  }
+
   var pairing = Pairing.new(trees.people.count(person => person.side is :first), trees.people.size)
   for child, person in trees.people {
-    for parent in person.parents {
+    invariant has_links_before(pairing, trees, child)
+    invariant pairing.parents.size == child or pairing.parents[child].is_empty()
+
+    for done, parent in person.parents {
+      invariant has_links_before(pairing, trees, child)
+      invariant pairing.parents[child] == forebears(person.parents[..done])
+
       if parent.kind.is_descent and not pairing.add_parent(child, parent.person) {
         fail Error.loop_in_file(child, parent.person)
       }
@@ -56,6 +82,15 @@ fn unjoined(trees: Trees) -> Pairing {
   }
 
   pairing
+}
+
+// The records before this one have their links, those after it have none, and nobody is joined.
+spec fn has_links_before(pairing: Pairing, trees: Trees, child: Int) -> Bool {
+  pairing.matches.size == trees.people.size and every at, person in trees.people {
+    pairing.matches[at] == at
+      and (at >= child or pairing.parents[at] == forebears(person.parents))
+      and (at <= child or pairing.parents[at].is_empty())
+  }
 }
 
 fn is_open(pairing: Pairing, pair: Pair) -> Bool {

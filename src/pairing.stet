@@ -31,6 +31,9 @@ pub type Pairing {
 pub type Refusal = same_file | already_joined | own_ancestor
 
 pub fn Pairing.new(first_file_size: Size, size: Size) -> Pairing {
+  claim result.first_file_size == first_file_size and result.matches.size == size
+  claim every at in 0..size { result.matches[at] == at and result.parents[at].is_empty() }
+
   Pairing {
     first_file_size,
     matches: List.filled_by(size, at => Size(at)),
@@ -53,7 +56,8 @@ pub fn Pairing.records(self, at: Size) -> List<Size> {
 pub fn Pairing.add_parent(edit self, child: Size, parent: Size) -> Bool {
   require child < @matches.size and parent < @matches.size
   claim @matches == old @matches and @first_file_size == old @first_file_size
-  claim if result { @parents[child].has(parent) } else { @parents == old @parents }
+  claim @parents[child] == (old @parents)[child] + if result { [parent] } else { [] }
+  claim every at in 0..@matches.size { at == child or @parents[at] == (old @parents)[at] }
 
   above = with_ancestors(@parents, @matches, [parent])
   if above.has(child) { return false }
@@ -68,7 +72,11 @@ pub fn Pairing.join(edit self, a: Size, b: Size) -> Refusal? {
   require a < @matches.size and b < @matches.size
   claim @parents == old @parents and @first_file_size == old @first_file_size
   claim if result is none { @matches[a] == b } else { @matches == old @matches }
-  claim every at in 0..@matches.size { at == a or at == b or @matches[at] == (old @matches)[at] }
+
+  // Nobody else is joined, and no earlier match is undone.
+  claim every at, other in old @matches {
+    @matches[at] == other or (other == at and (at == a or at == b))
+  }
 
   if (a < @first_file_size) == (b < @first_file_size) { return :same_file }
   if @matches[a] == b { return none }
