@@ -27,11 +27,19 @@ pub spec fn forebears(parents: [Parent]) -> [Size] {
     .map(parent => parent.person)
 }
 
+// No person has two records from one file.
+pub spec fn joins_across_files(pairing: Pairing, trees: Trees) -> Bool {
+  pairing.matches.size == trees.people.size
+    and every a, b in pairing.matches { a == b or trees.people[a].side != trees.people[b].side }
+}
+
 data Candidate { pair: Pair, verdict: Verdict, weight: Int }
 
 // `known` are the pairs that the family says are one person, and `apart` those it says are two.
 pub fn pair_up(trees: Trees, known: [Pair], apart: Set<Pair>) -> Outcome {
+  proved require trees.is_in_file_order()
   claim if succeeds { has_links_of(result.pairing, trees) }
+  claim if succeeds { joins_across_files(result.pairing, trees) }
 
   var pairing = unjoined(trees)
   for pair in known {
@@ -62,6 +70,7 @@ pub fn pair_up(trees: Trees, known: [Pair], apart: Set<Pair>) -> Outcome {
 // Returns a Pairing that has each file's parents and children, and no matches.
 fn unjoined(trees: Trees) -> Pairing {
   claim if succeeds { has_links_of(result, trees) }
+  claim if succeeds { result.first_file_size == trees.first_file_size() }
   claim if succeeds {
     every at, other in result.matches { other == at }
   }

@@ -13,20 +13,23 @@ pub type NamedPair = (Text, Text)
 
 pub data Request { guest: NamedPair, same: List<NamedPair> = [], different: List<NamedPair> = [] }
 
-pub data Reunion {
-  trees: Trees,
-  guest: Size,
-  pairing: Pairing,
-  apart: Set<Pair>,
-  undecided: List<Undecided>,
-  households: List<Household>,
-  generations: List<Size?>,
+pub type Reunion {
+  pub readonly trees: Trees,
+  pub readonly guest: Size,
+  pub readonly pairing: Pairing,
+  pub readonly apart: Set<Pair>,
+  pub readonly undecided: List<Undecided>,
+  pub readonly households: List<Household>,
+  pub readonly generations: List<Size?>,
 }
+  claim matching.has_links_of(@pairing, @trees) and matching.joins_across_files(@pairing, @trees)
 
 // Why the trees can't be joined as asked. It has a line for the reason, and one for each detail.
 pub data Refused { lines: List<Text> }
 
 pub fn Reunion.of(take trees: Trees, request: Request) -> Reunion {
+  proved require trees.is_in_file_order()
+
   guest = find_pair(trees, request.guest)
   known = [guest] + request.same.map(pair => find_pair(trees, pair))
   apart = Set.of(request.different.map(pair => find_pair(trees, pair)))

@@ -78,11 +78,37 @@ pub data Trees {
 pub fn Trees.file_name(self, side: Side) -> Str { @file_names[Int(side)] }
 
 pub fn Trees.of(take file_names: [Text; 2], first: [Record], second: [Record]) -> Trees {
+  claim result.people.size == people_in(first) + people_in(second)
+  claim result.first_file_size() == people_in(first) and result.is_in_file_order()
+
   var trees = Trees { file_names }
   trees.add_file(:first, first)
   trees.add_file(:second, second)
   for at, family in trees.families { note_relatives(edit trees.people, at, family) }
+  proof first_file_ends_at(trees.people, people_in(first))
   trees
+}
+
+pub spec fn people_in(records: [Record]) -> Int {
+  records.count(record => record.node.tag == "INDI")
+}
+
+pub spec fn Trees.first_file_size(self) -> Int { @people.count(person => person.side is :first) }
+
+// A Pairing relies on this, since it tells the files apart by position.
+pub spec fn Trees.is_in_file_order(self) -> Bool {
+  every at, person in @people { (person.side is :first) == (at < @first_file_size()) }
+}
+
+proof fn first_file_ends_at(people: [Person], end: Int) {
+  require 0 <= end and every at, person in people { (person.side is :first) == (at < end) }
+  claim people.count(person => person.side is :first) == min(end, people.size)
+
+  if people.size > 0 { first_file_ends_at(people[..people.size - 1], end) }
+}
+
+spec fn has_same_sides(people: [Person], before: [Person]) -> Bool {
+  people.size == before.size and every at, person in people { person.side == before[at].side }
 }
 
 // Siblings include half-siblings, and children of a family whose parents aren't known.
@@ -108,6 +134,11 @@ pub fn Trees.relatives(self, at: Size, relation: Relation) -> List<Size> {
 data Positions { people: Map<Text, Size> = Map(), families: Map<Text, Size> = Map() }
 
 fn Trees.add_file(edit self, side: Side, records: [Record]) {
+  claim @people.size == old @people.size + people_in(records)
+  claim every at, person in @people {
+    person.side == if at < old @people.size { (old @people)[at].side } else { side }
+  }
+
   var positions = Positions {}
   var people = List<(Size, read Record)>()
   var families = List<(Size, read Record)>()
@@ -287,6 +318,8 @@ fn read_kind(word: Str) -> Kind {
 }
 
 fn note_relatives(edit people: [Person], at: Size, family: Family) {
+  claim has_same_sides(people, old people)
+
   for child in family.children { people[child.person].childhood_families.push(at) }
   for partner in family.partners {
     for other in family.partners {
