@@ -8,7 +8,10 @@ import ./verdict { Doubt, Verdict }
 // Two records that may be one person, and weren't joined.
 pub data Undecided { pair: Pair, doubt: Doubt }
 
-pub data Outcome { pairing: Pairing, undecided: List<Undecided> }
+// `history` has the pairs in the order that they were joined.
+pub data Outcome { pairing: Pairing, undecided: List<Undecided>, history: ProofOnly<History> }
+
+pub spec data History { pairs: List<Pair> }
 
 pub type Error =
   | loop_in_file(child: Size, parent: Size)
@@ -33,6 +36,29 @@ pub spec fn joins_across_files(pairing: Pairing, trees: Trees) -> Bool {
     and every a, b in pairing.matches { a == b or trees.people[a].side != trees.people[b].side }
 }
 
+// These pairs are joined, and no others are.
+pub spec fn joins_exactly(pairing: Pairing, pairs: [Pair]) -> Bool {
+  (every pair in pairs { pairing.matches.get(pair.0) == pair.1 and pair.0 != pair.1 })
+    and every a, b in pairing.matches { a == b or pairs.has((a, b)) or pairs.has((b, a)) }
+}
+
+// Each pair was given by the family, or else follows from one that came before it.
+pub spec fn spreads_from(known: [Pair], trees: Trees, pairs: [Pair]) -> Bool {
+  every at, pair in pairs { known.has(pair) or follows_from(pairs[..at], trees, pair) }
+}
+
+// The two are the same kind of relative of one of the earlier pairs.
+spec fn follows_from(earlier: [Pair], trees: Trees, pair: Pair) -> Bool {
+  any through in earlier { is_lead(trees, through, pair) }
+}
+
+spec fn is_lead(trees: Trees, through: Pair, pair: Pair) -> Bool {
+  any relation: Relation {
+    trees.is_relative(pair.0, relation, through.0)
+      and trees.is_relative(pair.1, relation, through.1)
+  }
+}
+
 data Candidate { pair: Pair, verdict: Verdict, weight: Int }
 
 // `known` are the pairs that the family says are one person, and `apart` those it says are two.
@@ -41,30 +67,76 @@ pub fn pair_up(trees: Trees, known: [Pair], apart: Set<Pair>) -> Outcome {
   claim if succeeds { has_links_of(result.pairing, trees) }
   claim if succeeds { joins_across_files(result.pairing, trees) }
 
+  // A shared name alone never makes a match.
+  claim if succeeds { joins_exactly(result.pairing, result.history.pairs) }
+  claim if succeeds { spreads_from(known, trees, result.history.pairs) }
+
+  // The family's answers are followed.
+  claim if succeeds {
+    every pair in known { result.pairing.matches[pair.0] == pair.1 }
+  }
+
+  claim if succeeds {
+    every pair in result.history.pairs { known.has(pair) or not apart.has(pair) }
+  }
+
   var pairing = unjoined(trees)
-  for pair in known {
+  for done, pair in known {
+    invariant joins_exactly(pairing, known[..done])
+
     if pairing.join(pair.0, pair.1) is some(refusal) { fail Error.impossible_match(pair, refusal) }
   }
 
   var leads = Set<Pair>(), circular = Set<Pair>(), newly_joined = copy known
+  spec var history = known
   loop {
+    invariant joins_exactly(pairing, history) and spreads_from(known, trees, history)
+    invariant every pair in known { history.has(pair) }
+    invariant every pair in newly_joined { history.has(pair) }
+    invariant every pair in history { known.has(pair) or not apart.has(pair) }
+    invariant every pair in leads { follows_from(history, trees, pair) }
+
     for pair in newly_joined { add_leads(edit leads, trees, pairing, pair) }
     leads.retain(pair => is_open(pairing, pair) and not apart.has(pair))
     candidates = weigh(Knowledge { trees, pairing, apart }, leads, circular)
     winners = clear_winners(candidates)
     if winners.is_empty() {
-      return Outcome { undecided: candidates.map(undecided), pairing }
+      return Outcome {
+        undecided: candidates.map(undecided),
+        pairing,
+        history: proof_only(History { pairs: history }),
+      }
     }
 
     // If two winners can't both be right, joining whichever came first would be a guess.
     circular.extend(pairing.loops_among(winners))
     newly_joined = winners.filter(pair => not circular.has(pair))
-    for pair in newly_joined {
-      if pairing.join(pair.0, pair.1) is not none {
-        panic("a winner has one free record from each file, and closes no loop")
-      }
+    join_winners(edit pairing, newly_joined, proof_only(History { pairs: history }))
+    proof spreads_further(known, trees, history, newly_joined)
+    prove every pair in leads { follows_from(history + newly_joined, trees, pair) }
+    spec history = history + newly_joined
+  }
+}
+
+fn join_winners(edit pairing: Pairing, winners: [Pair], history: ProofOnly<History>) {
+  proved require joins_exactly(pairing, history.pairs)
+  claim joins_exactly(pairing, history.pairs + winners)
+  claim pairing.parents == old pairing.parents
+    and pairing.first_file_size == old pairing.first_file_size
+
+  for done, pair in winners {
+    invariant joins_exactly(pairing, history.pairs + winners[..done])
+
+    if pairing.join(pair.0, pair.1) is not none {
+      panic("a winner has one free record from each file, and closes no loop")
     }
   }
+}
+
+proof fn spreads_further(known: [Pair], trees: Trees, pairs: [Pair], more: [Pair]) {
+  require spreads_from(known, trees, pairs)
+  require every pair in more { follows_from(pairs, trees, pair) }
+  claim spreads_from(known, trees, pairs + more)
 }
 
 // Returns a Pairing that has each file's parents and children, and no matches.
@@ -107,6 +179,8 @@ fn is_open(pairing: Pairing, pair: Pair) -> Bool {
 }
 
 fn add_leads(edit leads: Set<Pair>, trees: Trees, pairing: Pairing, through: Pair) {
+  claim every pair in leads { (old leads).has(pair) or is_lead(trees, through, pair) }
+
   for relation in Relation.all {
     others = trees.relatives(through.1, relation).filter(b => not pairing.is_joined(b))
     for a in trees.relatives(through.0, relation) {
@@ -118,6 +192,8 @@ fn add_leads(edit leads: Set<Pair>, trees: Trees, pairing: Pairing, through: Pai
 
 // Leaves out the pairs that are plainly two people. `circular` are those that would close a loop.
 fn weigh(knowledge: Knowledge, leads: Set<Pair>, circular: Set<Pair>) -> List<Candidate> {
+  claim every candidate in result { leads.has(candidate.pair) }
+
   leads.keys().filter_map(pair => {
     found = knowledge.evidence(pair.0, pair.1)
     judged: Verdict = if circular.has(pair) { :unsure(:ancestor) } else { verdict.judge(found) }
@@ -129,6 +205,10 @@ fn weigh(knowledge: Knowledge, leads: Set<Pair>, circular: Set<Pair>) -> List<Ca
 // Returns the matches that clearly outweigh every other candidate for either of their two records.
 // So a tie is never settled by the order of the files.
 fn clear_winners(candidates: [Candidate]) -> List<Pair> {
+  claim every pair in result {
+    any each in candidates { each.pair == pair and each.verdict is :same }
+  }
+
   var weights = Map<Size, List<Int>>()
   for candidate in candidates {
     for at in [candidate.pair.0, candidate.pair.1] {

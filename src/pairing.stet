@@ -71,7 +71,7 @@ pub fn Pairing.add_parent(edit self, child: Size, parent: Size) -> Bool {
 pub fn Pairing.join(edit self, a: Size, b: Size) -> Refusal? {
   require a < @matches.size and b < @matches.size
   claim @parents == old @parents and @first_file_size == old @first_file_size
-  claim if result is none { @matches[a] == b } else { @matches == old @matches }
+  claim if result is none { @matches[a] == b and a != b } else { @matches == old @matches }
 
   // Nobody else is joined, and no earlier match is undone.
   claim every at, other in old @matches {

@@ -113,6 +113,8 @@ spec fn has_same_sides(people: [Person], before: [Person]) -> Bool {
 
 // Siblings include half-siblings, and children of a family whose parents aren't known.
 pub fn Trees.relatives(self, at: Size, relation: Relation) -> List<Size> {
+  claim every other in result { @is_relative(other, relation, at) }
+
   person = @people[at]
   match relation {
     :parent => person.parents.map(parent => parent.person)
@@ -127,6 +129,29 @@ pub fn Trees.relatives(self, at: Size, relation: Relation) -> List<Size> {
       for parent in person.parents { found.extend(@people[parent.person].children) }
       found.keys().filter(sibling => sibling != at)
     }
+  }
+}
+
+// True if `other` is this kind of relative of the person at `at`, in their own file.
+pub spec fn Trees.is_relative(self, other: Size, relation: Relation, at: Size) -> Bool {
+  person = @people.get(at) else return false
+  match relation {
+    :parent => any parent in person.parents { parent.person == other }
+    :partner => person.partners.has(other)
+    :child => person.children.has(other)
+    :sibling => other != at and (@share_a_family(person, other) or @share_a_parent(person, other))
+  }
+}
+
+spec fn Trees.share_a_family(self, person: Person, other: Size) -> Bool {
+  any family in person.childhood_families {
+    family < @families.size and any child in @families[family].children { child.person == other }
+  }
+}
+
+spec fn Trees.share_a_parent(self, person: Person, other: Size) -> Bool {
+  any parent in person.parents {
+    parent.person < @people.size and @people[parent.person].children.has(other)
   }
 }
 
