@@ -59,6 +59,14 @@ spec fn is_lead(trees: Trees, through: Pair, pair: Pair) -> Bool {
   }
 }
 
+spec fn are_man_and_woman(trees: Trees, pair: Pair) -> Bool {
+  trees.people.get(pair.0) is some(a)
+    and trees.people.get(pair.1) is some(b)
+    and a.sex != b.sex
+    and a.sex is not :unknown
+    and b.sex is not :unknown
+}
+
 data Candidate { pair: Pair, verdict: Verdict, weight: Int }
 
 // `known` are the pairs that the family says are one person, and `apart` those it says are two.
@@ -80,6 +88,11 @@ pub fn pair_up(trees: Trees, known: [Pair], apart: Set<Pair>) -> Outcome {
     every pair in result.history.pairs { known.has(pair) or not apart.has(pair) }
   }
 
+  // Only the family can say that a brother in one file is a sister in the other.
+  claim if succeeds {
+    every pair in result.history.pairs { known.has(pair) or not are_man_and_woman(trees, pair) }
+  }
+
   var pairing = unjoined(trees)
   for done, pair in known {
     invariant joins_exactly(pairing, known[..done])
@@ -94,6 +107,7 @@ pub fn pair_up(trees: Trees, known: [Pair], apart: Set<Pair>) -> Outcome {
     invariant every pair in known { history.has(pair) }
     invariant every pair in newly_joined { history.has(pair) }
     invariant every pair in history { known.has(pair) or not apart.has(pair) }
+    invariant every pair in history { known.has(pair) or not are_man_and_woman(trees, pair) }
     invariant every pair in leads { follows_from(history, trees, pair) }
 
     for pair in newly_joined { add_leads(edit leads, trees, pairing, pair) }
@@ -193,6 +207,9 @@ fn add_leads(edit leads: Set<Pair>, trees: Trees, pairing: Pairing, through: Pai
 // Leaves out the pairs that are plainly two people. `circular` are those that would close a loop.
 fn weigh(knowledge: Knowledge, leads: Set<Pair>, circular: Set<Pair>) -> List<Candidate> {
   claim every candidate in result { leads.has(candidate.pair) }
+  claim every candidate in result {
+    if candidate.verdict is :same { not are_man_and_woman(knowledge.trees, candidate.pair) }
+  }
 
   leads.keys().filter_map(pair => {
     found = knowledge.evidence(pair.0, pair.1)
@@ -206,23 +223,36 @@ fn weigh(knowledge: Knowledge, leads: Set<Pair>, circular: Set<Pair>) -> List<Ca
 // So a tie is never settled by the order of the files.
 fn clear_winners(candidates: [Candidate]) -> List<Pair> {
   claim every pair in result {
-    any each in candidates { each.pair == pair and each.verdict is :same }
-  }
-
-  var weights = Map<Size, List<Int>>()
-  for candidate in candidates {
-    for at in [candidate.pair.0, candidate.pair.1] {
-      weights.get_or_insert(at, []).push(candidate.weight)
+    any each in candidates {
+      each.pair == pair and each.verdict is :same and is_unrivaled(candidates, each)
     }
   }
 
+  by_first = candidates.group_by(each => each.pair.0)
+  by_second = candidates.group_by(each => each.pair.1)
   candidates
-    .filter(candidate => {
-      candidate.verdict is :same and [candidate.pair.0, candidate.pair.1].all(at => {
-        weights[at].count(weight => weight > candidate.weight - verdict.winning_margin) == 1
-      })
+    .filter(each => {
+      each.verdict is :same
+        and stands_out(each, by_first[each.pair.0])
+        and stands_out(each, by_second[each.pair.1])
     })
-    .map(candidate => candidate.pair)
+    .map(each => each.pair)
+}
+
+fn stands_out(candidate: Candidate, group: [Candidate]) -> Bool {
+  group.all(rival => {
+    rival.pair == candidate.pair or rival.weight <= candidate.weight - verdict.winning_margin
+  })
+}
+
+// The margin is written out here, so that narrowing it breaks the claim.
+spec fn is_unrivaled(candidates: [Candidate], winner: Candidate) -> Bool {
+  every rival in candidates {
+    if rival.pair != winner.pair
+        and (rival.pair.0 == winner.pair.0 or rival.pair.1 == winner.pair.1) {
+      rival.weight + 2 <= winner.weight
+    }
+  }
 }
 
 fn undecided(candidate: Candidate) -> Undecided {
