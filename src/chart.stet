@@ -1,23 +1,42 @@
 // Draws the guest of honor's descendants as an outline, and counts each generation.
 import unicode
 import ./events { Accounts, Event }
-import ./generations
+import ./generations { descendants, people_in_generation }
 import ./households { Household }
 import ./labels
 import ./reunion { Reunion }
 
 pub fn counts(reunion: Reunion) -> List<Text> {
-  var rows = List<List<Text>>(), total = 0, generation: Size = 1
-  loop {
-    count = generations.count(reunion.pairing, reunion.generations, generation)
-    if count == 0 { break }
-    rows.push(["{generation}", generation_name(generation), count.with_commas()])
-    total += count
-    generation += 1
+  unicode.format_table(count_rows(reunion), [:right, :left, :right]).lines().map(line => "{line}")
+}
+
+// Returns the table's cells: a row for each generation, and then one for the total.
+fn count_rows(reunion: Reunion) -> List<List<Text>> {
+  claim result.size >= 1 and every row in result { row.size == 3 }
+  claim every at, row in result[..result.size - 1] {
+    row[0] == signed_decimal(at + 1)
+      and row[2]
+        == decimal_with_commas(people_in_generation(reunion.pairing, reunion.guest, at + 1))
   }
 
-  rows.push(["", "All descendants", total.with_commas()])
-  unicode.format_table(rows, [:right, :left, :right]).lines().map(line => "{line}")
+  // No generation is left without a row.
+  claim every generation: Size {
+    generation < result.size
+      or people_in_generation(reunion.pairing, reunion.guest, generation) == 0
+  }
+
+  claim result.last() is some(row)
+    and row[1] == "All descendants"
+    and row[2] == decimal_with_commas(descendants(reunion.pairing, reunion.guest))
+
+  sizes = generations.sizes(reunion.pairing, reunion.guest, reunion.generations)
+  var rows = List<List<Text>>()
+  for at, size in sizes {
+    rows.push(["{at + 1}", generation_name(at + 1), size.with_commas()])
+  }
+
+  rows.push(["", "All descendants", sizes.sum().with_commas()])
+  rows
 }
 
 fn generation_name(generation: Size) -> Text {

@@ -55,3 +55,15 @@ test "a child who's in two of a parent's families is drawn once, with both birth
 }
 
 expect drawn("") == "Rose\n  All descendants  0"
+
+test "a long line has a row for every generation" {
+  people = "a F Ann\nb F Bea\nc F Cleo\nd F Dot\ne F Eve\n"
+  expect drawn(people + "?+r > a\n?+a > b\n?+b > c\n?+c > d\n?+d > e").ends_with("""
+    1  Children                   1
+    2  Grandchildren              1
+    3  Great-grandchildren        1
+    4  Great-great-grandchildren  1
+    5  3x great-grandchildren     1
+       All descendants            5
+    """)
+}

@@ -23,6 +23,7 @@ pub type Reunion {
   pub readonly generations: List<Size?>,
 }
   claim matching.has_links_of(@pairing, @trees) and matching.joins_across_files(@pairing, @trees)
+  claim generations.is_numbering(@pairing, @guest, @generations)
 
 // Why the trees can't be joined as asked. It has a line for the reason, and one for each detail.
 pub data Refused { lines: List<Text> }
