@@ -16,6 +16,16 @@ pub table Event | tag: Str | abbreviation: Str {
 pub data Accounts { dates: List<Sourced<Text>> }
 
 pub fn of_person(reunion: Reunion, at: Size, event: Event) -> Accounts {
+  // Neither record's dates are lost, or put down to the wrong file.
+  claim every record in [at, reunion.pairing.matches[at]] {
+    person = reunion.trees.people[record]
+    every date in dates_of(person.facts, event.tag) {
+      any each in result.dates {
+        each.value == date and if person.side is :first { each.in_first } else { each.in_second }
+      }
+    }
+  }
+
   var by_side = [List<Text>(), List<Text>()]
   for record in reunion.pairing.records(at) {
     person = reunion.trees.people[record]

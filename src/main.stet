@@ -32,6 +32,18 @@ Options is cli.Cli {
 
 type PairText = Text where it.count("=") == 1, "needs a person from each file, as in I1=I27"
 
+// The cousins' own files are never changed: only --out is written, and only once it's known to be
+// neither of them.
+claim before io.save_or_print(path, _) {
+  any cli.read<Options>(_, _, _, _, _) returned options {
+    path == options.out.path()
+      and io.is_same_file(options.out.path(), options.first.path()) returned false
+      and io.is_same_file(options.out.path(), options.second.path()) returned false
+  }
+}
+
+claim never uses files except [io.read, io.is_same_file, io.save_or_print]
+
 table Trouble | exit_code: u8 {
   bad_tree    | 1
   bad_usage   | 2
