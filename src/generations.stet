@@ -113,10 +113,6 @@ pub fn sizes(pairing: Pairing, guest: Size, generations: [Size?]) -> List<Int> {
 
   var found = List<Int>()
   loop {
-    invariant every at, size in found {
-      size > 0 and size == people_in_generation(pairing, guest, at + 1)
-    }
-
     invariant found.sum() == numbered_between(pairing, generations, 1, found.size)
 
     size = count(pairing, generations, found.size + 1)

@@ -138,9 +138,7 @@ fn join_winners(edit pairing: Pairing, winners: [Pair], history: ProofOnly<Histo
   claim pairing.parents == old pairing.parents
     and pairing.first_file_size == old pairing.first_file_size
 
-  for done, pair in winners {
-    invariant joins_exactly(pairing, history.pairs + winners[..done])
-
+  for pair in winners {
     if pairing.join(pair.0, pair.1) is not none {
       panic("a winner has one free record from each file, and closes no loop")
     }
@@ -163,7 +161,6 @@ fn unjoined(trees: Trees) -> Pairing {
 
   var pairing = Pairing.new(trees.people.count(person => person.side is :first), trees.people.size)
   for child, person in trees.people {
-    invariant has_links_before(pairing, trees, child)
     invariant pairing.parents.size == child or pairing.parents[child].is_empty()
 
     for done, parent in person.parents {

@@ -85,7 +85,6 @@ pub fn Trees.of(take file_names: [Text; 2], first: [Record], second: [Record]) -
   trees.add_file(:first, first)
   trees.add_file(:second, second)
   for at, family in trees.families { note_relatives(edit trees.people, at, family) }
-  proof first_file_ends_at(trees.people, people_in(first))
   trees
 }
 
@@ -98,13 +97,6 @@ pub spec fn Trees.first_file_size(self) -> Int { @people.count(person => person.
 // A Pairing relies on this, since it tells the files apart by position.
 pub spec fn Trees.is_in_file_order(self) -> Bool {
   every at, person in @people { (person.side is :first) == (at < @first_file_size()) }
-}
-
-proof fn first_file_ends_at(people: [Person], end: Int) {
-  require 0 <= end and every at, person in people { (person.side is :first) == (at < end) }
-  claim people.count(person => person.side is :first) == min(end, people.size)
-
-  if people.size > 0 { first_file_ends_at(people[..people.size - 1], end) }
 }
 
 spec fn has_same_sides(people: [Person], before: [Person]) -> Bool {

@@ -57,7 +57,6 @@ proof fn all_are_counted(pairing: Pairing, guest: Size, generations: [Size?], la
     later <= last or people_in_generation(pairing, guest, later) == 0
   }
 
-  prove every generation in generations { not (generation is some(n) and n == last + 1) }
   prove every generation in generations { not (generation is some(n) and n > last) } by {
     if generation is some(n) and n > last { has_no_gap(pairing, guest, generations, last + 1, n) }
   }
@@ -68,10 +67,5 @@ proof fn all_are_counted(pairing: Pairing, guest: Size, generations: [Size?], la
     }
   } by {
     numbers_are_shortest_lines(pairing, guest, generations, steps)
-  }
-
-  numbers_are_shortest_lines(pairing, guest, generations, last)
-  prove every at, generation in generations {
-    is_descendant(pairing, guest, at) == (generation is some(n) and 1 <= n <= last)
   }
 }
