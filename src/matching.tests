@@ -65,6 +65,11 @@ test "a son isn't taken for a stepson of his age, when the other file has both" 
   expect outcome_of("w M William; ABT 1951\n?+r > w", second) == "w?S:namesake w?W:namesake"
 }
 
+test "a son isn't taken for a stepson with his name, when he may be there under a private nickname" {
+  second = "S M Harold; ABT 1945\nB M Bud; 1950\n?+R > S:step B"
+  expect outcome_of("h M Harold; ABT 1949\n?+r > h", second) == "h?S:namesake h?B:given_name"
+}
+
 test "the family's answer settles a tie, either way" {
   expect outcome_of(two_johns, "J M John\n?+R > J", same: ["k=J"]) == "k=J"
   expect outcome_of(two_johns, "J M John\n?+R > J", different: ["k=J"]) == "j=J"

@@ -114,7 +114,7 @@ pub fn weight(evidence: Evidence) -> Int {
     + points(evidence.shares_both_parents, 2)
     - points(evidence.parents_differ, 2)
     - points(evidence.surnames_differ, 2)
-    - points(evidence.roles_differ, 2)
+    - points(evidence.roles_differ, 3)
     - points(evidence.sexes_differ or evidence.died_too_early, 4)
 }
 
