@@ -24,7 +24,7 @@ SPEC.md leaves these open. Each has the answer that the program uses today.
 - Births over two years apart need a confirmed pair. Deaths that far apart need that or the same day of birth.
 - Different surnames need the same day of birth, a confirmed pair, or a common parent and births that agree. Anyone who isn't recorded as male may have a partner's surname.
 - Different birth parents need the same day of birth, or births that agree in a confirmed pair.
-- A disagreement about an adoption, a stepchild or a foster child needs births that agree. A file may leave an adoption unmentioned, unless that could confuse a birth parent with an adoptive one.
+- A disagreement about an adoption, a stepchild or a foster child needs births that agree, and counts against the pair if there's another candidate. A file may leave an adoption unmentioned, unless that could confuse a birth parent with an adoptive one.
 - Someone who may have died as a child needs the same day of birth, deaths that agree, or a record of a birth that surely came before the death.
 - Records of different sexes, or of a child who died and someone who was born later or had a family, are only joined by `--same`.
 - A `--same` that would break rule 1 or 2, or that's also given as `--different`, stops the run with nothing written. So does a file in which someone is already their own ancestor.

@@ -31,12 +31,24 @@ The exit code is 0 even if there are questions, 1 for a damaged file or an answe
 
 ## What you can rely on
 
-**Proved** of the code that joins records, counts them and merges their facts:
-- No join makes someone their own ancestor, by birth or adoption.
+**Proved**, for any two trees that have been read and any answers, if the run finishes:
+- No join makes someone their own ancestor, by either file's links of birth and adoption. No such link is dropped or invented while people are matched and counted.
 - Two records from one file are never joined, not even through a third.
-- Everyone who descends from the guest gets one generation, by their shortest line, and nobody else gets any. Each generation's count has each of its people once, however many files they're in.
-- Merging two records' lists of facts drops none and invents none, and marks each with exactly the files that had it.
+- A shared name alone never makes a match. Each joined pair was given by the family, or the two are both parents, both partners, both children or both siblings of a pair that was joined before them.
+- Every pair that's given as the same is joined, and none that's given as different is. A man and a woman are only joined if the family says so.
+- In the table of generations, each row has the number of people whose shortest line from the guest is that long, and no generation lacks a row. "All descendants" is the number of people who descend from her. Two joined records count as one person.
+- Merging two records' lists of facts drops none and invents none, and marks each with exactly the files that had it. The list of a person's dates that the report draws on has each date from both records, marked with its file.
+- The only file that's written is `--out`, and only after the system has said that it's neither of the two trees. Another program could still swap the files in between.
 
-Reading the people, links and facts out of the files, joining their families, and writing the combined file and the chart are **only tested**. So is deciding who is who, including that a shared name alone never makes a match. The tests check those rules in the output for generated trees that are full of namesakes. They also invent families, have two cousins record each one badly, and check that no two different people are joined and that the counts are right once the questions are answered. A family of 30,000 takes about four seconds.
+The proofs start from each person's parents, partners, children and facts as they were read, and from the records that an answer was taken to name. They stop at the table's cells. They don't show that a run finishes, that good input is accepted, or that anyone is matched without an answer.
 
-Matching is a judgment, so read the chart before you print it. NOTES.md has its rules, and src/nicknames.txt has the nicknames that it knows, which are mostly English.
+**Checked on every run:** a match that the program has chosen is tested again as it's joined, and the program stops if that would break one of the first two rules.
+
+**Only tested:**
+- Reading the files, finding the people that an answer names, joining families, writing the combined file, drawing the chart and laying out the table.
+- Weighing names, dates and relatives to decide who is who. That the chosen match has no close rival is proved of the weights, but not that the weights are right.
+- That doubtful pairs and conflicting dates reach the printed questions, and that only impossible answers are refused.
+
+The tests check the rules in the combined file and the printed report, for generated trees that are full of namesakes, with generated answers. They also invent families with twins, stepchildren, marriages between descendants and children named for one who died. Two cousins record each one badly, and the tests check that no two different people are joined, and that the counts are right once the questions are answered. A family of 30,000 takes up to four seconds.
+
+Matching is a judgment, so read the chart before you print it. Two people can be joined by mistake if they have the same place, given name and age, and each file has only one of them there. That can happen to two wives when one is listed under her married name, or to a baby whose death isn't recorded and the child who got the name. `--different` parts them. NOTES.md has the rules for matching, and src/nicknames.txt has the nicknames that it knows, which are mostly English.
