@@ -101,3 +101,14 @@ test "a husband is matched, though only one file says that the couple adopted th
 test "a son isn't taken for a stepson with his name" {
   expect verdict_on("x M John\n?+r > x", "X M John\n?+R > X:step") == :unsure(:role)
 }
+
+test "two sisters aren't taken for one because of a word that isn't a given name" {
+  (first, second) = each(
+    ("Ann (Hale) /Park/; 1950", "Bea (Hale) /Jones/; ABT 1951"),
+    ("Ann (twin) /Hale/; 1 MAY 1950", "Bea (twin) /Hale/; 1 MAY 1950"),
+    ("Daughter of Rose /Hale/; 1950", "Daughter of Rose /Hale/; 1952"),
+    ("И. /Hale/; 1950", "И. /Hale/; 1952"),
+  )
+
+  expect as_children("F {first}", "F {second}") == :unsure(:given_name)
+}

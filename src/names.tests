@@ -52,3 +52,8 @@ test "names that agree have a key in common" {
   b = named(each("Al", "Albert", "Bert", "Robert", "Quentin"))
   expect compare_given(a, b).is_positive() == a.keys().any(key => b.keys().has(key))
 }
+
+test "a GIVN line doesn't hide a middle name that tells two sisters apart" {
+  anna = named("Maria Anna", [Node { tag: "GIVN", value: each("Maria, Anna", "Maria") }])
+  expect compare_given(anna, named("Maria Rosa")) == :similar
+}
