@@ -57,3 +57,51 @@ test "a GIVN line doesn't hide a middle name that tells two sisters apart" {
   anna = named("Maria Anna", [Node { tag: "GIVN", value: each("Maria, Anna", "Maria") }])
   expect compare_given(anna, named("Maria Rosa")) == :similar
 }
+
+// The ways in which a file may write a woman's name, with all that goes around it.
+type Style =
+  | plain
+  | titled
+  | maiden_name
+  | nee
+  | remark
+  | remark_about_sister
+  | child_of
+  | pet_name
+  | listed_parts
+  | first_part_only
+  | married_name_too
+
+fn written(style: Style, name: Str, sister: Str) -> Names {
+  first = name.cut(' ').0
+  match style {
+    :plain => named("{name} /Hale/")
+    :titled => named("Mrs. {name} /Hale/")
+    :maiden_name => named("{name} (Hale) /Park/")
+    :nee => named("{name} (née Hale) /Park/")
+    :remark => named("{name} (eldest) /Hale/")
+    :remark_about_sister => named("{name} (twin of {sister}) /Hale/")
+    :child_of => named("{name} daughter of Rose /Hale/")
+    :pet_name => named("{name} \"Little {name}\" /Hale/")
+    :listed_parts => named("{name} /Hale/", [Node { tag: "GIVN", value: name.replace(" ", ", ") }])
+    :first_part_only => named("{name} /Hale/", [Node { tag: "GIVN", value: first }])
+    :married_name_too =>
+      Names.of(["{name} /Hale/", "{first} /Park/"].map(value => Node { tag: "NAME", value }))
+  }
+}
+
+test "however they're written, two sisters' names never agree, and one woman's always do" {
+  (name, sister) = each(("Ann", "Bea"), ("Maria Anna", "Maria Rosa"), ("Ия", "Яна"), ("明", "芳"))
+  ours = written(each(Style.all), name, sister)
+  for style in Style.all {
+    expect not compare_given(ours, written(style, sister, name)).is_positive()
+    expect compare_given(ours, written(style, name, sister)).is_positive()
+  }
+}
+
+test "a description or an initial never agrees, even with itself" {
+  who = each("Daughter", "Infant son", "Twin", "Wife", "Second wife", "Spouse", "Female")
+  for words in [who, "{who} of Rose", "({who})", "É.", "И.", "Ω"] {
+    expect not compare("{words} /Hale/", "{words} /Hale/").is_positive()
+  }
+}
