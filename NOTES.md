@@ -20,7 +20,8 @@ SPEC.md leaves these open. Each has the answer that the program uses today.
 - Matches that are found together, and together would make someone their own ancestor, are all asked about.
 - A pair is *confirmed* if it has relatives in common on two of three sides: parents, partners and children.
 - A given name that's only similar (a middle name, an initial, one letter off, or a clashing middle name) needs the same day of birth, or births that agree in a confirmed pair.
-- A given name that's different or missing needs the same day of birth in a confirmed pair. Words such as Unknown, Living and Baby aren't names.
+- A given name that's different or missing needs the same day of birth in a confirmed pair. Words such as Unknown, Baby, Twin and "Daughter of Rose" aren't names.
+- One word in parentheses may be a nickname, so it can match the other record's given name. It can't match another word in parentheses, since both may be a maiden name or a remark.
 - Births over two years apart need a confirmed pair. Deaths that far apart need that or the same day of birth.
 - Different surnames need the same day of birth, a confirmed pair, or a common parent and births that agree. Anyone who isn't recorded as male may have a partner's surname.
 - Different birth parents need the same day of birth, or births that agree in a confirmed pair.

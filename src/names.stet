@@ -9,7 +9,8 @@ pub type Likeness = same | nickname | similar | unknown | different
 
 pub fn Likeness.is_positive(self) -> Bool { self is :same | :nickname }
 
-data GivenName { first: Text, middle: List<Text> }
+// An aside is a word in parentheses. It may be a nickname, but also a maiden name or a remark.
+data GivenName { first: Text, middle: List<Text>, is_aside: Bool = false }
 
 // All the names that one record gives a person, in lower case and without accents.
 pub type Names { given: List<GivenName> = [], pub readonly surnames: List<Text> = [] }
@@ -22,6 +23,10 @@ const fillers: Set<Text> = Set.of(
     """.words()
     .map(word => "{word}")
 )
+
+// Words that describe someone where their given name should be. Some of them are real surnames.
+const descriptions: Set<Text> =
+  Set.of("twin male female spouse first second third little big".words().map(word => "{word}"))
 
 const particles: List<Text> = [
   "da", "de", "del", "der", "di", "la", "le", "mac", "mc", "van", "von",
@@ -48,7 +53,8 @@ pub fn Names.of(facts: [Node]) -> Names {
     names.add(fact.value)
     for part in fact.children {
       match part.tag {
-        "GIVN" | "NICK" | "_AKA" => for name in part.value.split(',') { names.add(name) }
+        "GIVN" => names.add(part.value)
+        "NICK" | "_AKA" => for name in part.value.split(',') { names.add(name) }
         "SURN" | "_MARNM" =>
           names.add(if part.value.has('/') { part.value } else { "/{part.value}/" })
         else => {}
@@ -56,6 +62,9 @@ pub fn Names.of(facts: [Node]) -> Names {
     }
   }
 
+  // Maria Anna may also be listed as Maria, which doesn't make her any likelier to be Maria Rosa.
+  in_full = names.given.filter(name => not name.middle.is_empty()).map(name => name.first)
+  names.given.retain(name => not (name.middle.is_empty() and in_full.has(name.first)))
   names
 }
 
@@ -69,13 +78,45 @@ fn Names.add(edit self, name: Str) {
 
   // Some languages put the given names last.
   given = if before.is_blank() { after else "" } else { before }
-  var formal = List<Text>(), nicknames = List<Text>()
-  for at, piece in unicode.split_where(given, c => c is '"' | '“' | '”' | '(' | ')') {
-    if at % 2 == 0 { formal.append(words_in(piece)) } else { nicknames.append(words_in(piece)) }
+  var formal = List<Text>(), nicknames = List<List<Text>>(), asides = List<Text>()
+  for level, outer in unicode.split_where(given, c => c is '(' | ')') {
+    if level % 2 == 1 {
+      asides.append(outer.split(',').filter_map(aside => only_word(aside)))
+      continue
+    }
+
+    for at, piece in unicode.split_where(outer, c => c is '"' | '“' | '”') {
+      if at % 2 == 0 {
+        formal.append(given_words(piece))
+      } else {
+        nicknames.append(unicode.split_where(piece, c => c == ',').map(each => given_words(each)))
+      }
+    }
   }
 
   middle = copy formal[min(1, formal.size)..]
-  for first in formal.first_items(1) + nicknames { @given.push_unique(GivenName { first, middle }) }
+  for words in [formal] + nicknames {
+    first = words.first() else continue
+    @given.push_unique(GivenName {
+      first,
+      middle: if words.size > 1 { words[1..] } else { middle },
+    })
+  }
+
+  for first in asides {
+    @given.push_unique(GivenName { first, middle, is_aside: true })
+  }
+}
+
+// Several words in parentheses, such as "twin of Bea", are a remark and not a name.
+fn only_word(aside: Str) -> Text? {
+  if words_in(aside).size == 1 { given_words(aside).first() } else { none }
+}
+
+// In "Ann, daughter of Rose", what follows "of" is someone else's name.
+fn given_words(text: Str) -> List<Text> {
+  words = words_in(text)
+  words[..words.find("of") else words.size].filter(word => not descriptions.has(word))
 }
 
 fn words_in(text: Str) -> List<Text> {
@@ -117,6 +158,8 @@ pub fn compare_given(first: Names, second: Names) -> Likeness {
 }
 
 fn likeness(a: GivenName, b: GivenName) -> Likeness {
+  // Sisters have the same maiden name, and twins get the same remark.
+  if a.is_aside and b.is_aside { return :different }
   if are_forms_of_one_name(a.first, b.first) {
     if is_initial(a.first) or middle_names_clash(a, b) { return :similar }
     return if a.first == b.first { :same } else { :nickname }
@@ -129,7 +172,10 @@ fn likeness(a: GivenName, b: GivenName) -> Likeness {
   if is_similar { :similar } else { :different }
 }
 
-fn is_initial(word: Str) -> Bool { word.size == 1 }
+// In a script that has no capitals, such as Chinese, one character is a whole name.
+fn is_initial(word: Str) -> Bool {
+  word.size == 1 or (word.char_count() == 1 and unicode.upper(word) != word)
+}
 
 // Maria Anna and Maria Rosa are often sisters.
 fn middle_names_clash(a: GivenName, b: GivenName) -> Bool {
