@@ -112,3 +112,27 @@ test "two sisters aren't taken for one because of a word that isn't a given name
 
   expect as_children("F {first}", "F {second}") == :unsure(:given_name)
 }
+
+// Judges x and X, the wives of Rose's son Tom Hale.
+fn as_wives(first: Str, second: Str) -> Verdict {
+  verdict_on("t M Tom /Hale/\n?+r > t\n{first}", "T M Tom /Hale/\n?+R > T\n{second}")
+}
+
+test "a man's two wives aren't taken for one woman because they have one given name" {
+  mary = "F Mary /Hale/"
+  (first, second) = each(
+    ("x {mary}\nt+x; 1970", "X {mary}\nT+X; 1995"),
+    ("x {mary}; ; 1975\nt+x", "X {mary}\nT+X; 1976"),
+    ("x F Mary /Smith Hale/\nt+x", "X F Mary /Jones Hale/\nT+X"),
+    ("x F Mary (Smith) /Hale/\nt+x", "X F Mary (Jones) /Hale/\nT+X"),
+    ("x F Mary /Child/\nt+x", "X F Mary /Le/\nT+X"),
+
+    // This is the family that test/reunion.py invents from the seed 3140.
+    (
+      "x F Lucille /Hale/; 11 APR 1771\nn M Ned; ABT 1791\nt+x > n",
+      "X F Lucille /Greenworth/; ABT 1768\nS F Sue; 21 JUL 1802\nT+X > S",
+    ),
+  )
+
+  expect as_wives(first, second) is :unsure(_)
+}

@@ -172,6 +172,7 @@ def check(seed, size):
     print(f"seed {seed}: {len(people)} people, {len(joined)} joined, {len(answers)} answers, {slowest:.2f} s")
 
 
-for seed in range(40):
+# In each of the last two, a man had two wives with one name.
+for seed in [*range(40), 3140, 11897]:
     check(seed, 150)
 check(40, int(sys.argv[1]) if len(sys.argv) > 1 else 5_000)
