@@ -52,6 +52,11 @@ pub fn is_surely_before(first: [Span], second: [Span]) -> Bool {
     and first.all(a => second.all(b => a.latest < b.earliest))
 }
 
+// Returns true if the first event surely came more than two years before the second.
+pub fn is_long_before(first: [Span], second: [Span]) -> Bool {
+  is_surely_before(first, second) and best_agreement(first, second) is :far
+}
+
 // Returns true if both events have dates, and by all of them the second came before the person who
 // was born at the first turned twelve.
 pub fn is_within_childhood(births: [Span], events: [Span]) -> Bool {

@@ -2,7 +2,7 @@
 import ./dates
 import ./names
 import ./pairing { Pairing }
-import ./trees { Kind, Person, Relation, Trees }
+import ./trees { Kind, Marriage, Person, Relation, Trees }
 import ./verdict { Evidence }
 
 // A record of the first file, and one of the second.
@@ -17,7 +17,8 @@ pub fn Knowledge.evidence(self, a: Size, b: Size) -> Evidence {
   parents = @counterparts(a, b, :parent)
   children = @counterparts(a, b, :child)
   shares_a_parent = not parents.is_empty() or @share_a_sibling(a, b)
-  shares_a_partner = not @counterparts(a, b, :partner).is_empty()
+  partners = @counterparts(a, b, :partner)
+  shares_a_partner = not partners.is_empty()
 
   differs_as_child = parents.any(((x, y)) => kinds_clash(kind_of(first, x), kind_of(second, y)))
   differs_as_parent = children.count(((x, y)) => {
@@ -38,10 +39,11 @@ pub fn Knowledge.evidence(self, a: Size, b: Size) -> Evidence {
     shares_a_partner,
     shares_a_child: children.size > differs_as_parent,
     sexes_differ: sexes_differ(first, second),
-    died_too_early: died_too_early(first, second) or died_too_early(second, first),
+    died_too_early: died_too_early(@trees, first, second) or died_too_early(@trees, second, first),
     name_may_have_passed: name_may_have_passed(first, second)
       or name_may_have_passed(second, first),
     surnames_differ: surnames_differ(@trees, first, second),
+    marriages_differ: marriages_differ(@trees, first, second, partners),
     parents_differ: @parents_differ(first, second, parents),
     roles_differ: differs_as_child or (differs_as_parent > 0 and not shares_a_parent),
   }
@@ -118,10 +120,49 @@ pub fn sexes_differ(a: Person, b: Person) -> Bool {
 }
 
 fn surnames_differ(trees: Trees, a: Person, b: Person) -> Bool {
-  not a.names.surnames.is_empty()
-    and not b.names.surnames.is_empty()
-    and not could_have_surname_of(trees, a, b)
-    and not could_have_surname_of(trees, b, a)
+  if a.names.surnames.is_empty() or b.names.surnames.is_empty() { return false }
+
+  // One man's wives may all have his surname, so that doesn't make up for two maiden names.
+  (ours, theirs) = own_surnames(trees, a, b)
+  if not ours.is_empty() and not theirs.is_empty() { return not names.share_surname(ours, theirs) }
+
+  not could_have_surname_of(trees, a, b) and not could_have_surname_of(trees, b, a)
+}
+
+// Returns each record's surnames, without those that may have come from a partner in either file.
+fn own_surnames(trees: Trees, a: Person, b: Person) -> (List<Text>, List<Text>) {
+  married = [a, b]
+    .flat_map(person => if person.sex is :male { [] } else { person.partners })
+    .flat_map(at => trees.people[at].names.surnames)
+
+  (
+    a.names.surnames.filter(name => not names.share_surname([name], married)),
+    b.names.surnames.filter(name => not names.share_surname([name], married)),
+  )
+}
+
+// Returns true if the two have a partner in common, but may be from two of that partner's
+// marriages.
+fn marriages_differ(trees: Trees, first: Person, second: Person, partners: [Pair]) -> Bool {
+  if partners.is_empty() { return false }
+  if names.asides_clash(first.names, second.names) { return true }
+  (ours, theirs) = own_surnames(trees, first, second)
+  has_one_surname = names.share_surname(ours, theirs)
+  not partners.any(((x, y)) => {
+    first.marriages.any(a => second.marriages.any(b => {
+      // Each cousin may know different children, but it takes a surname to show that.
+      a.partner == x
+        and b.partner == y
+        and not dates_differ(a, b)
+        and (has_one_surname or not (a.has_children and b.has_children))
+    }))
+  })
+}
+
+fn dates_differ(a: Marriage, b: Marriage) -> Bool {
+  dates.best_agreement(a.weddings, b.weddings) is :far
+    or dates.is_surely_before(a.divorces, b.weddings)
+    or dates.is_surely_before(b.divorces, a.weddings)
 }
 
 // A woman may be listed under a partner's surname. That isn't assumed of a man, or a widow's second
@@ -133,9 +174,14 @@ fn could_have_surname_of(trees: Trees, person: Person, other: Person) -> Bool {
       and person.partners.any(at => names.share_surname(trees.people[at].names.surnames, surnames)))
 }
 
-// Parents often gave a dead child's name to a later one.
-fn died_too_early(person: Person, other: Person) -> Bool {
-  if dates.is_surely_before(person.deaths, other.births) { return true }
+// Parents often gave a dead child's name to a later one, and a widower may marry another Mary.
+fn died_too_early(trees: Trees, person: Person, other: Person) -> Bool {
+  if dates.is_surely_before(person.deaths, other.births)
+      or other.marriages.any(each => dates.is_surely_before(person.deaths, each.weddings))
+      or other.children.any(at => dates.is_long_before(person.deaths, trees.people[at].births)) {
+    return true
+  }
+
   if not dates.is_within_childhood(person.births, person.deaths) { return false }
   if not (other.partners.is_empty() and other.children.is_empty()) { return true }
   not dates.best_agreement(person.births, other.births).is_positive()

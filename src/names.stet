@@ -13,20 +13,26 @@ pub fn Likeness.is_positive(self) -> Bool { self is :same | :nickname }
 data GivenName { first: Text, middle: List<Text>, is_aside: Bool = false }
 
 // All the names that one record gives a person, in lower case and without accents.
-pub type Names { given: List<GivenName> = [], pub readonly surnames: List<Text> = [] }
+pub type Names {
+  given: List<GivenName> = [],
+  asides: List<Text> = [],
+  pub readonly surnames: List<Text> = [],
+}
 
 // Words that stand in for a name or go with one, and so say nothing about who someone is.
 const fillers: Set<Text> = Set.of(
   """
-    unknown unk unnamed nn fnu lnu living private baby infant stillborn boy girl son daughter child
-    wife husband mr mrs ms miss dr rev aunt uncle grandma grandpa jr sr ii iii nee
+    unknown unk unnamed nn fnu lnu living private baby infant stillborn girl daughter wife
+    mr mrs ms miss dr rev aunt uncle grandma grandpa jr sr ii iii nee
     """.words()
     .map(word => "{word}")
 )
 
 // Words that describe someone where their given name should be. Some of them are real surnames.
-const descriptions: Set<Text> =
-  Set.of("twin male female spouse first second third little big".words().map(word => "{word}"))
+const descriptions: Set<Text> = Set.of(
+  "boy son child husband twin male female spouse first second third little big".words()
+    .map(word => "{word}")
+)
 
 const particles: List<Text> = [
   "da", "de", "del", "der", "di", "la", "le", "mac", "mc", "van", "von",
@@ -72,8 +78,12 @@ pub fn Names.of(facts: [Node]) -> Names {
 fn Names.add(edit self, name: Str) {
   (before, rest) = name.cut('/')
   (surname, after) = (rest else "").cut('/')
-  for word in words_in(surname) {
-    if not particles.has(word) { @surnames.push_unique(word) }
+  for part in surname.split('-') {
+    words = words_in(part)
+    for word in words {
+      // Le is a particle in "Le Brun", but it's also a whole surname.
+      if words.size == 1 or not particles.has(word) { @surnames.push_unique(word) }
+    }
   }
 
   // Some languages put the given names last.
@@ -104,13 +114,16 @@ fn Names.add(edit self, name: Str) {
   }
 
   for first in asides {
-    @given.push_unique(GivenName { first, middle, is_aside: true })
+    @asides.push_unique(first)
+    if not descriptions.has(first) {
+      @given.push_unique(GivenName { first, middle, is_aside: true })
+    }
   }
 }
 
 // Several words in parentheses, such as "twin of Bea", are a remark and not a name.
 fn only_word(aside: Str) -> Text? {
-  if words_in(aside).size == 1 { given_words(aside).first() } else { none }
+  if words_in(aside) is [word] { word } else { none }
 }
 
 // In "Ann, daughter of Rose", what follows "of" is someone else's name.
@@ -157,6 +170,13 @@ pub fn compare_given(first: Names, second: Names) -> Likeness {
     else :unknown
 }
 
+// Mary (Smith) Hale and Mary (Jones) Hale may be one man's two wives.
+pub fn asides_clash(first: Names, second: Names) -> Bool {
+  not first.asides.is_empty()
+    and not second.asides.is_empty()
+    and not first.asides.any(a => second.asides.any(b => are_forms_of_one_name(a, b)))
+}
+
 fn likeness(a: GivenName, b: GivenName) -> Likeness {
   // Sisters have the same maiden name, and twins get the same remark.
   if a.is_aside and b.is_aside { return :different }
@@ -200,7 +220,7 @@ pub fn share_surname(first: [Text], second: [Text]) -> Bool {
 // One letter is added or changed. It can't be the first, or Larry would be Harry, and the names
 // can't be short, or Jean would be Joan.
 fn is_respelling(a: Str, b: Str) -> Bool {
-  if max(a.size, b.size) < 5 or a.get(0) != b.get(0) { return false }
+  if a.get(0) != b.get(0) or max(a.char_count(), b.char_count()) < 5 { return false }
   x = a.char_list()
   y = b.char_list()
   shorter = min(x.size, y.size)

@@ -27,6 +27,9 @@ pub type Relation = parent | partner | child | sibling
 
 pub data Parent { person: Size, kind: Kind }
 
+// What one family's record says about a couple, whether or not they had a wedding.
+pub data Marriage { partner: Size, weddings: List<Span>, divorces: List<Span>, has_children: Bool }
+
 pub data Person {
   side: Side,
   id: Text,
@@ -37,6 +40,7 @@ pub data Person {
   deaths: List<Span>,
   parents: List<Parent> = [],
   partners: List<Size> = [],
+  marriages: List<Marriage> = [],
   children: List<Size> = [],
   childhood_families: List<Size> = [],
 }
@@ -253,8 +257,8 @@ fn read_person(side: Side, record: Record) -> Person {
     id: record.id,
     names: Names.of(facts),
     sex,
-    births: dates_of(facts, "BIRT").filter_map(date => dates.parse(date)),
-    deaths: dates_of(facts, "DEAT").filter_map(date => dates.parse(date)),
+    births: spans_of(facts, "BIRT"),
+    deaths: spans_of(facts, "DEAT"),
     facts,
   }
 }
@@ -267,6 +271,11 @@ pub fn dates_of(facts: [Node], tag: Str) -> List<Text> {
       fact => fact.children.filter(part => part.tag == "DATE" and not part.value.is_blank())
     )
     .map(date => "{date.value.trim()}")
+}
+
+// Returns those of the dates that can be read.
+pub fn spans_of(facts: [Node], tag: Str) -> List<Span> {
+  dates_of(facts, tag).filter_map(date => dates.parse(date))
 }
 
 fn Family.add_partner(edit self, person: Size, role: Role, link: Node) {
@@ -342,6 +351,12 @@ fn note_relatives(edit people: [Person], at: Size, family: Family) {
     for other in family.partners {
       if other.person != partner.person {
         people[partner.person].partners.push_unique(other.person)
+        people[partner.person].marriages.push(Marriage {
+          partner: other.person,
+          weddings: spans_of(family.facts, "MARR"),
+          divorces: spans_of(family.facts, "DIV"),
+          has_children: not family.children.is_empty(),
+        })
       }
     }
 

@@ -18,6 +18,7 @@ pub data Evidence {
   died_too_early: Bool = false,        // One's death doesn't fit what's known of the other's life.
   name_may_have_passed: Bool = false,  // From one who died as a child to one who came later.
   surnames_differ: Bool = false,
+  marriages_differ: Bool = false,  // They may be one person's first partner and second.
   parents_differ: Bool = false,
   roles_differ: Bool = false,  // As a birth mother's does from an adoptive mother's.
 }
@@ -30,6 +31,7 @@ pub table Doubt | reason: Str {
   death         | "Their dates of death are years apart."
   parents       | "The files give them different parents."
   surname       | "Their surnames differ."
+  marriage      | "They may be from two different marriages."
   role          | "The files differ on an adoption, a stepchild or a foster child."
   namesake      | "More than one person could fit."
   ancestor      | "If they were, someone would be their own ancestor, so a link may be wrong."
@@ -100,6 +102,7 @@ fn doubt(evidence: Evidence) -> Doubt? {
 
   if not surname_fits { return :surname }
   if evidence.roles_differ and not births_agree { return :role }
+  if evidence.marriages_differ and not (same_day or is_confirmed) { return :marriage }
   none
 }
 
