@@ -136,3 +136,17 @@ test "a man's two wives aren't taken for one woman because they have one given n
 
   expect as_wives(first, second) is :unsure(_)
 }
+
+test "a baby who died isn't joined with a later child because a date is vague or in numbers" {
+  (baby, later) = each(
+    ("BEF 1951; 1951", "ABT 1952"),
+    ("1950; BET 1950 AND 1965", "1952"),
+    ("3/4/1950; 5/4/1950", "1965"),
+  )
+
+  expect as_children("M John; {baby}", "M John; {later}") == :unsure(:early_death)
+}
+
+test "births that are years apart count against a pair, even if they're written in numbers" {
+  expect as_children("M John; 3/4/1950", "M John; 5/6/1965") == :unsure(:birth)
+}
