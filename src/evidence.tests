@@ -150,3 +150,37 @@ test "a baby who died isn't joined with a later child because a date is vague or
 test "births that are years apart count against a pair, even if they're written in numbers" {
   expect as_children("M John; 3/4/1950", "M John; 5/6/1965") == :unsure(:birth)
 }
+
+// Returns true ways to write a day in that year.
+fn ways_to_write(year: Int) -> List<Text> {
+  [
+    "3 APR {year}",
+    "{year}",
+    "ABT {year - 1}",
+    "ABT {year + 1}",
+    "BEF {year + 1}",
+    "BEF {year + 40}",
+    "AFT {year - 1}",
+    "BET {year - 1} AND {year + 20}",
+    "3/4/{year}",
+    "3.4.{year}",
+    "{year}/04/03",
+    "3 AVRIL {year}",
+  ]
+}
+
+test "a baby who died is never joined with the next child, however the dates are written" {
+  born = each(ways_to_write(1950) + [""])
+  for died in ways_to_write(1951) {
+    for later in ways_to_write(1952) + [""] {
+      expect as_children("M John; {born}; {died}", "M John; {later}") is :unsure(_)
+    }
+  }
+}
+
+test "a man who had a family is joined, however the dates are written" {
+  born = each(ways_to_write(1950) + [""])
+  for died in ways_to_write(2010) {
+    expect as_children("M John; {born}; {died}\nw F Lin\nx+w", "M John; 1950") == :same
+  }
+}
