@@ -1,5 +1,6 @@
 // Reads the dates that people put in family trees, and says how well two of them agree.
 import time { Date, DayNumber }
+import unicode
 
 // How far off a date such as "about 1950" may be, and how far apart two dates may be before they
 // suggest different people. It's two years.
@@ -63,6 +64,21 @@ pub fn is_within_childhood(births: [Span], events: [Span]) -> Bool {
   not births.is_empty()
     and not events.is_empty()
     and births.all(birth => events.all(event => event.latest - birth.earliest < childhood_days))
+}
+
+// Returns true if by some reading of their dates, the second event came before that birthday.
+pub fn may_be_within_childhood(births: [Span], events: [Span]) -> Bool {
+  births.any(birth => events.any(event => event.earliest - birth.latest < childhood_days))
+}
+
+// Reads a date for matching people. If only its day or month is unclear, as in 3/4/1950 or
+// 3 AVRIL 1950, the year still counts.
+pub fn estimate(text: Str) -> Span? {
+  if parse(text) is some(span) { return span }
+  parts = unicode.split_where(text, c => c is ' ' | '/' | '.' | '-').filter(part => part != "")
+  [first, _, last] = parts else return none
+  (year, day) = if first.size == 4 { (first, last) } else { (last, first) }
+  if year.size == 4 and day.size <= 2 and day.to_int() is not none { parse(year) } else { none }
 }
 
 // Returns none for a phrase, an impossible date or another calendar.

@@ -25,6 +25,11 @@ test "a date that can't be read isn't guessed" {
   expect parse("@#DJULIAN@ 1 JAN 1700") is none
 }
 
+test "a year is only taken from a date that has a day and a month beside it" {
+  expect estimate(each("3/4/1950", "1950.04.03", "3 AVRIL 1950", "30 FEB 1950")) == span("1950")
+  expect estimate(each("4/3/50", "AVANT MAI 1950", "1950-1951-1952", "(not in 1950)")) is none
+}
+
 test "approximate dates reach two years each way" {
   about = each("ABT 1950", "c. 1950", "~1950", "EST 1950")
   expect compare(about, each("1 JAN 1948", "31 DEC 1952")) == :overlap

@@ -192,10 +192,13 @@ fn died_too_early(trees: Trees, person: Person, other: Person) -> Bool {
 // Births that roughly agree don't rule that out, since "about 1951" fits the next child too.
 fn name_may_have_passed(person: Person, other: Person) -> Bool {
   births = if person.births.is_empty() { other.births } else { person.births }
-  may_have_died_young = if births.is_empty() {
-    not person.deaths.is_empty() and person.partners.is_empty() and person.children.is_empty()
-  } else {
+  had_a_family = not (person.partners.is_empty() and person.children.is_empty())
+  may_have_died_young = if had_a_family {
     dates.is_within_childhood(births, person.deaths)
+  } else if births.is_empty() {
+    not person.deaths.is_empty()
+  } else {
+    dates.may_be_within_childhood(births, person.deaths)
   }
 
   may_have_died_young

@@ -273,9 +273,9 @@ pub fn dates_of(facts: [Node], tag: Str) -> List<Text> {
     .map(date => "{date.value.trim()}")
 }
 
-// Returns those of the dates that can be read.
+// Returns those of the dates whose year can be read.
 pub fn spans_of(facts: [Node], tag: Str) -> List<Span> {
-  dates_of(facts, tag).filter_map(date => dates.parse(date))
+  dates_of(facts, tag).filter_map(date => dates.estimate(date))
 }
 
 fn Family.add_partner(edit self, person: Size, role: Role, link: Node) {
