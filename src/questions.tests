@@ -80,3 +80,8 @@ test "other contradictions are asked about" {
     .starts_with("* Is one person entered twice?")
   expect asked("t M Tom; 1950\n?+r > t", "T M Tom; 1950").contains("different places in the family")
 }
+
+test "a question about a husband is urgent, if the answer would bring in a grandchild" {
+  first = "h M Harold\nc F Cleo; 1950\ng F Gwen\nh+r\nh+? > c\n?+c > g"
+  expect asked(first, "B M Bud\nC F Cleo; 1950\nB+R > C").starts_with("* Are these the same")
+}
