@@ -1,5 +1,7 @@
+import ./chart
 import ./reunion { Request }
 import ./sketch { trees_of }
+import ./trees { Relation }
 
 // A question that may change the count begins with a star.
 fn asked(first: Str, second: Str, same: List<(Text, Text)> = []) -> Text {
@@ -84,4 +86,45 @@ test "other contradictions are asked about" {
 test "a question about a husband is urgent, if the answer would bring in a grandchild" {
   first = "h M Harold\nc F Cleo; 1950\ng F Gwen\nh+r\nh+? > c\n?+c > g"
   expect asked(first, "B M Bud\nC F Cleo; 1950\nB+R > C").starts_with("* Are these the same")
+}
+
+// Links two people in a sketch, so that the second is this relative of the first.
+fn link(from: Str, relation: Relation, to: Str) -> Text {
+  match relation {
+    :parent => "{to}+? > {from}"
+    :partner => "{from}+{to}"
+    :child => "{from}+? > {to}"
+    :sibling => "?+? > {from} {to}"
+  }
+}
+
+// Rose's husband is the first of a chain of in-laws, which ends with p0, p1, p2 or p3.
+fn in_laws(husband: Str, chain: [Relation]) -> Text {
+  var lines: List<Text> = ["p0 M {husband}; 1920", "p0+r"]
+  for at, relation in chain {
+    lines.push("p{at + 1} U {["Quinn", "Avery", "Morgan"][at]}; 1920")
+    lines.push(link("p{at}", relation, "p{at + 1}"))
+  }
+
+  lines.join("\n")
+}
+
+test "a question about an in-law is urgent just when its answer changes the count" (
+  relations: List<Relation>,
+  is_adopted_by_rose: Bool,
+) {
+  chain = relations.first_items(3)
+  last = "p{chain.size}"
+
+  // Only the first file has the last one's child, and only the second can have the adoption.
+  adoption = if is_adopted_by_rose and chain.size > 0 { "\n?+r > {last}:adopted" } else { "" }
+  trees = trees_of(
+    "r F Rose\n{in_laws("Harold", chain)}\ng F Gwen\n?+{last} > g",
+    "r F Rose\n{in_laws("Bud", chain)}{adoption}",
+  )
+
+  before = Reunion.of(trees, Request { guest: ("r", "r") })
+  after = Reunion.of(trees, Request { guest: ("r", "r"), same: [("p0", "p0")] })
+  question = ask(before).first_where(each => each.lines.any(line => line.contains("p0=p0")))
+  expect question?.may_change_count == (chart.counts(before) != chart.counts(after))
 }
