@@ -1,7 +1,7 @@
 // Finds descendants who may have been counted twice because their records aren't in the same place
 // in the family. These are only ever asked about, and never joined.
 import ./dates
-import ./evidence { Knowledge, Pair }
+import ./evidence { Pair }
 import ./names
 import ./reunion { Reunion }
 import ./trees { Relation }
@@ -42,12 +42,7 @@ fn look_alike(reunion: Reunion, a: Size, b: Size) -> Bool {
   is_same_age =
     birth.is_positive() or (birth is not :far and reunion.generations[a] == reunion.generations[b])
   if not is_same_age or reunion.apart.has((a, b)) { return false }
-  found = Knowledge {
-    trees: reunion.trees,
-    pairing: reunion.pairing,
-    apart: reunion.apart,
-  }.evidence(a, b)
-
+  found = reunion.evidence(a, b)
   found.given_name.is_positive()
     and not found.sexes_differ
     and not found.died_too_early

@@ -6,6 +6,7 @@ import ./evidence { Pair, assuming_birth, kinds_clash, sexes_differ }
 import ./labels { describe }
 import ./lookalikes
 import ./reunion { Reunion }
+import ./trees { Relation }
 import ./verdict { Doubt }
 
 // The first line asks, and any others explain.
@@ -30,6 +31,34 @@ pub fn ask(reunion: Reunion) -> List<Question> {
 
 fn involves_descendant(reunion: Reunion, people: [Size]) -> Bool {
   people.any(at => reunion.generations[at] is not none)
+}
+
+// Matching spreads from an answer, so one about two in-laws can still change the count.
+fn leads_to_descendant(reunion: Reunion, start: Pair) -> Bool {
+  if involves_descendant(reunion, [start.0, start.1]) { return true }
+  var seen = Set.of([start]), waiting: List<Pair> = [start]
+  while waiting.pop() is some(through) {
+    for (a, b) in unjoined_relatives(reunion, through) {
+      if seen.has((a, b)) or reunion.apart.has((a, b)) { continue }
+      seen.add((a, b))
+      found = reunion.evidence(a, b)
+      if verdict.judge(found) is :different { continue }
+      if involves_descendant(reunion, [a, b]) { return true }
+      if verdict.may_become_same(found) { waiting.push((a, b)) }
+    }
+  }
+
+  false
+}
+
+// Returns each two records that aren't joined, and are the same kind of relative of this pair.
+fn unjoined_relatives(reunion: Reunion, pair: Pair) -> List<Pair> {
+  Relation.all
+    .flat_map(relation => {
+      others = reunion.trees.relatives(pair.1, relation)
+      reunion.trees.relatives(pair.0, relation).flat_map(a => others.map(b => (a, b)))
+    })
+    .filter(((a, b)) => not reunion.pairing.is_joined(a) and not reunion.pairing.is_joined(b))
 }
 
 // A name and its ids, for a question in which the dates would be in the way.
@@ -60,7 +89,7 @@ fn same_person(reunion: Reunion, pair: Pair, doubt: Doubt) -> Question {
       "{doubt.reason}",
       answer,
     ],
-    may_change_count: involves_descendant(reunion, [pair.0, pair.1]),
+    may_change_count: leads_to_descendant(reunion, pair),
   }
 }
 
@@ -103,7 +132,7 @@ fn rival_parents(reunion: Reunion, at: Size, asked: Set<Pair>) -> List<Question>
         lines.push("If they're one person, add --same {operand(reunion, (a, b))}.")
       }
 
-      questions.push(Question { lines, may_change_count: involves_descendant(reunion, [a, b]) })
+      questions.push(Question { lines, may_change_count: leads_to_descendant(reunion, (a, b)) })
     }
   }
 

@@ -1,12 +1,13 @@
 // Joins two trees as the family asks, and holds all that the reports are made from.
 import ./dates { Span }
-import ./evidence { Pair }
+import ./evidence { Knowledge, Pair }
 import ./generations
 import ./households { Household }
 import ./labels { describe }
 import ./matching { Undecided }
 import ./pairing { Pairing }
 import ./trees { Kind, Side, Trees }
+import ./verdict { Evidence }
 
 // Two people as the user names them, from the first file and the second.
 pub type NamedPair = (Text, Text)
@@ -57,6 +58,10 @@ pub fn Reunion.of(take trees: Trees, request: Request) -> Reunion {
 
 pub fn Reunion.births(self, at: Size) -> List<Span> {
   @pairing.records(at).flat_map(record => @trees.people[record].births)
+}
+
+pub fn Reunion.evidence(self, a: Size, b: Size) -> Evidence {
+  Knowledge { trees: @trees, pairing: @pairing, apart: @apart }.evidence(a, b)
 }
 
 // Returns what each file that links these two people says the child is to the parent.

@@ -52,6 +52,13 @@ pub fn judge(evidence: Evidence) -> Verdict {
   if doubt(evidence) is some(reason) { :unsure(reason) } else { :same }
 }
 
+// Returns false if the two need the family's answer, however many of their relatives are joined.
+pub fn may_become_same(evidence: Evidence) -> Bool {
+  claim if judge(evidence) is :same { result }
+
+  evidence.given_name is :same | :nickname | :similar or evidence.birth is :same_day
+}
+
 // Counts the sides of the family on which the two have someone in common.
 fn Evidence.ties(self) -> Int {
   points(@shares_a_parent, 1) + points(@shares_a_partner, 1) + points(@shares_a_child, 1)
