@@ -85,3 +85,39 @@ test "a person gets one sex, and a disagreement is noted" {
   expect combined(gedcom_of("r M Rose"), gedcom_of("R F Rose"))
     .contains("1 SEX U\n1 NOTE Sex: male in a.ged, female in b.ged\n")
 }
+
+// Joins the people who have these ids in both files, and reads the combined tree back.
+fn read_back(ids: [Str], first: Str, second: Str) -> Trees {
+  trees = trees_from_gedcom(file(first), file(second))
+  known = ids.map(id => {
+    last = trees.people.find_last_where(person => person.id == id) else panic("both files have it")
+    (position(trees, id), Size(last))
+  })
+
+  pairing = matching.pair_up(trees, known, Set()).pairing
+  trees_from_gedcom(write(trees, pairing, households.combine(trees, pairing)), gedcom_of(""))
+}
+
+test "joining two families doesn't make a stepchild a descendant" {
+  (first, second) = each(
+    // Only the first file has the stepfather, and only the second has the adoption.
+    (
+      "0 @f@ FAM\n1 HUSB @w@\n1 WIFE @r@\n1 CHIL @l@\n2 _FREL step",
+      "1 ADOP\n2 FAMC @f@\n0 @f@ FAM\n1 WIFE @r@",
+    ),
+    // The files put the couple in opposite places.
+    (
+      "0 @f@ FAM\n1 HUSB @w@\n1 WIFE @r@\n1 CHIL @l@\n2 _FREL step",
+      "1 ADOP\n2 FAMC @f@\n3 ADOP HUSB\n0 @f@ FAM\n1 HUSB @r@\n1 WIFE @w@\n1 CHIL @l@\n2 _MREL step",
+    ),
+    // The first file has two wives.
+    (
+      "1 FAMC @f@\n2 PEDI step\n0 @f@ FAM\n1 WIFE @w@\n1 WIFE @r@",
+      "0 @f@ FAM\n1 HUSB @w@\n1 WIFE @r@\n1 CHIL @l@\n2 _FREL step",
+    ),
+  )
+
+  people = "0 @w@ INDI\n0 @r@ INDI\n0 @l@ INDI\n"
+  back = read_back(["w", "r", "l"], people + first, people + second)
+  expect back.people[2].parents.map(parent => parent.kind.is_descent) == [false, true]
+}
