@@ -121,3 +121,64 @@ test "joining two families doesn't make a stepchild a descendant" {
   back = read_back(["w", "r", "l"], people + first, people + second)
   expect back.people[2].parents.map(parent => parent.kind.is_descent) == [false, true]
 }
+
+// One file's account of a family, in any of the ways that GEDCOM allows or that programs write.
+type Place = husb | wife | own_record
+type Adopter = husb | wife | both
+type Pedigree = birth | adopted | step
+
+data ChildLink { pedi: Pedigree?, frel: Pedigree?, mrel: Pedigree?, adoption: Adopter? }
+data Account { adults: [Place?; 3], children: [ChildLink?; 2] }
+
+fn detail(tag: Str, word: Pedigree?) -> Text {
+  if word is some(kind) { "2 {tag} {kind.name}\n" } else { "" }
+}
+
+fn Account.records(self) -> Text {
+  var people = "", family = "0 @f@ FAM\n"
+  for at, adult in @adults {
+    people.add("0 @p{at}@ INDI\n")
+    match adult else continue {
+      :own_record => people.add("1 FAMS @f@\n")
+      :husb => family.add("1 HUSB @p{at}@\n")
+      :wife => family.add("1 WIFE @p{at}@\n")
+    }
+  }
+
+  for at, child in @children {
+    people.add("0 @c{at}@ INDI\n")
+    link = child else continue
+    people.add("1 FAMC @f@\n{detail("PEDI", link.pedi)}")
+    family.add("1 CHIL @c{at}@\n{detail("_FREL", link.frel)}{detail("_MREL", link.mrel)}")
+    if link.adoption is some(adopter) { people.add("1 ADOP\n2 FAMC @f@\n3 ADOP {adopter.name}\n") }
+  }
+
+  people + family
+}
+
+fn tree_of(records: Str) -> Trees { trees_from_gedcom(file(records), gedcom_of("")) }
+
+fn kinds_between(trees: Trees, child: Size, parent: Size) -> List<Kind> {
+  trees.people[child].parents.filter(each => each.person == parent).map(each => each.kind)
+}
+
+test "the combined file has the two files' parents, and no kind of link that they don't" (
+  a: Account,
+  b: Account,
+) {
+  back = read_back(["p0", "p1", "p2", "c0", "c1"], a.records(), b.records())
+  files = [a, b].map(account => tree_of(account.records()))
+
+  // A file may give a birth and an adoption for one link, and then the combined file has both too.
+  without_births = [a, b].map(account => tree_of(account.records().replace("REL birth", "REL")))
+  for child in 3..5 {
+    for parent in 0..3 {
+      stated = files.flat_map(trees => kinds_between(trees, child, parent))
+      is_adopted = without_births.any(trees => kinds_between(trees, child, parent).has(:adopted))
+      written = kinds_between(back, child, parent)
+      expect written.is_empty() == stated.is_empty()
+      expect written.all(kind => stated.has(kind) or (kind is :adopted and is_adopted))
+      expect written.any(kind => kind.is_descent) == stated.any(kind => kind.is_descent)
+    }
+  }
+}
