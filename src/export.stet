@@ -4,24 +4,36 @@ import ./gedcom { Node, Record, pointer }
 import ./households { Household }
 import ./pairing { Pairing }
 import ./sourced
-import ./trees { Child, Kind, Side, Trees }
+import ./trees { Child, Kind, Role, Side, Trees }
 
 // `new_ids` says what each of the files' people and families is called in the combined tree.
-data Export { trees: read Trees, pairing: read Pairing, new_ids: Map<(Side, Text), Text> }
+// `swapped` has the families whose partners are in the opposite places there.
+data Export {
+  trees: read Trees,
+  pairing: read Pairing,
+  new_ids: Map<(Side, Text), Text>,
+  swapped: Set<(Side, Text)>,
+}
 
 pub fn write(trees: Trees, pairing: Pairing, households: [Household]) -> Text {
-  var new_ids = Map<(Side, Text), Text>()
+  var new_ids = Map<(Side, Text), Text>(), swapped = Set<(Side, Text)>()
   for at, person in trees.people {
     new_ids[(person.side, person.id)] = person_id(pairing.identity(at))
   }
 
   for at, household in households {
     for record in household.records {
-      new_ids[(trees.families[record].side, trees.families[record].id)] = family_id(at)
+      family = trees.families[record]
+      new_ids[(family.side, family.id)] = family_id(at)
+      if family.partners.any(
+        each => household.role_of(pairing.identity(each.person)) != each.role
+      ) {
+        swapped.add((family.side, family.id))
+      }
     }
   }
 
-  export = Export { trees, pairing, new_ids }
+  export = Export { trees, pairing, new_ids, swapped }
   var links = List.filled(trees.people.size, List<Node>()), families = List<Record>()
   for at, household in households {
     families.push(export.family(family_id(at), household))
@@ -66,6 +78,7 @@ fn Export.new_id(self, side: Side, id: Str) -> Text {
 }
 
 fn Export.renamed(self, side: Side, node: Node) -> Node {
+  is_swapped = node.target() is some(family) and @swapped.has((side, "{family}"))
   Node {
     tag: node.tag,
     value: if node.target() is some(id) and id != "VOID" {
@@ -73,8 +86,18 @@ fn Export.renamed(self, side: Side, node: Node) -> Node {
     } else {
       node.value
     },
-    children: node.children.map(child => @renamed(side, child)),
+    children: node.children.map(child => {
+      var part = @renamed(side, child)
+      if is_swapped and part.tag == "ADOP" { part.value = other_place(part.value) }
+      part
+    }),
   }
+}
+
+// Turns HUSB into WIFE and WIFE into HUSB, and leaves any other word alone.
+fn other_place(word: Str) -> Text {
+  role = Role.all.first_where(each => each.tag == word.trim().upper_ascii()) else return word
+  role.opposite().tag
 }
 
 fn line(tag: Str, value: Str) -> Node { Node { tag, value } }
@@ -100,9 +123,15 @@ fn Export.facts(self, originals: [Original]) -> List<Node> {
   var by_side = [List<Node>(), List<Node>()]
   for original in originals {
     for fact in original.facts {
-      if not gedcom.is_bookkeeping(fact) {
-        by_side[Int(original.side)].push(@renamed(original.side, fact))
+      if gedcom.is_bookkeeping(fact) { continue }
+      var kept = @renamed(original.side, fact)
+
+      // A family's event may give the husband's age and the wife's.
+      if @swapped.has((original.side, "{original.id}")) {
+        for edit part in kept.children { part.tag = other_place(part.tag) }
       }
+
+      by_side[Int(original.side)].push(kept)
     }
   }
 

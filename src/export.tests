@@ -182,3 +182,10 @@ test "the combined file has the two files' parents, and no kind of link that the
     }
   }
 }
+
+test "the ages at a wedding stay with the right partners, if the files list them in opposite orders" {
+  people = "0 @w@ INDI\n0 @r@ INDI\n0 @f@ FAM\n"
+  second = "1 HUSB @r@\n1 WIFE @w@\n1 MARR\n2 HUSB\n3 AGE 21y"
+  back = read_back(["w", "r"], people + "1 HUSB @w@\n1 WIFE @r@", people + second)
+  expect back.families[0].facts[0].children[0].tag == "WIFE"
+}

@@ -2,7 +2,7 @@
 // a parent that neither file gave them.
 import ./gedcom
 import ./pairing { Pairing }
-import ./trees { Child, Family, Kind, Partner, Trees }
+import ./trees { Child, Family, Kind, Partner, Role, Trees }
 
 // A family of the combined tree. Its people are given by `Pairing.identity`, and without details.
 pub data Household { records: List<Size>, partners: List<Partner>, children: List<Child> }
@@ -13,6 +13,10 @@ pub fn Household.members(self) -> List<Size> {
 
 pub fn Household.has_partner(self, person: Size) -> Bool {
   @partners.any(partner => partner.person == person)
+}
+
+pub fn Household.role_of(self, person: Size) -> Role? {
+  @partners.first_where(partner => partner.person == person)?.role
 }
 
 fn Household.has_child(self, person: Size) -> Bool {
@@ -70,6 +74,13 @@ fn Household.of(pairing: Pairing, at: Size, family: Family) -> Household {
 }
 
 fn fit(trees: Trees, a: Household, b: Household) -> Fit? {
+  // Three partners share two places, so they can't be moved without changing what's said of them.
+  if max(a.partners.size, b.partners.size) > 2
+      and not (a.partners.size == b.partners.size
+        and a.partners.all(each => b.partners.has(each))) {
+    return none
+  }
+
   if has_partners_of(a, b) and has_partners_of(b, a) {
     if a.children.any(child => b.has_child(child.person)) { return :same_couple_and_child }
 
@@ -89,11 +100,14 @@ fn has_partners_of(whole: Household, part: Household) -> Bool {
 }
 
 // This is how it looks when one file has a mother's children, and the other knows their father too.
+// But an adoption by her mustn't come to include him.
 fn adds_nothing_to(trees: Trees, part: Household, whole: Household) -> Bool {
+  family = trees.families[part.records[0]]
   has_partners_of(whole, part)
     and not part.children.is_empty()
     and part.children.all(child => whole.has_child(child.person))
-    and trees.families[part.records[0]].facts.all(fact => gedcom.is_bookkeeping(fact))
+    and not family.has_adoption
+    and family.facts.all(fact => gedcom.is_bookkeeping(fact))
 }
 
 fn joined(first: Household, second: Household) -> Household {

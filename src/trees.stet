@@ -23,6 +23,10 @@ pub table Role | tag: Str | kind_tag: Str {
   wife         | "WIFE"   | "_MREL"
 }
 
+pub fn Role.opposite(self) -> Role {
+  if self is :husband { :wife } else { :husband }
+}
+
 pub type Relation = parent | partner | child | sibling
 
 pub data Parent { person: Size, kind: Kind }
@@ -66,6 +70,7 @@ pub data Family {
   facts: List<Node>,  // All of the record's lines, apart from its links to people.
   partners: List<Partner> = [],
   children: List<Child> = [],
+  has_adoption: Bool = false,  // An ADOP event in a child's record points here.
 }
 
 // A link between a person and a family, one of which isn't in the file.
@@ -88,6 +93,7 @@ pub fn Trees.of(take file_names: [Text; 2], first: [Record], second: [Record]) -
   var trees = Trees { file_names }
   trees.add_file(:first, first)
   trees.add_file(:second, second)
+  for edit family in trees.families { family.separate_roles() }
   for at, family in trees.families { note_relatives(edit trees.people, at, family) }
   trees
 }
@@ -215,6 +221,7 @@ fn Trees.add_own_links(edit self, person: Size, record: Record, positions: Posit
       link = line.children.first_where(part => is_link(part, ["FAMC"])) else continue
       at = @follow(side, record, link, positions.families) else continue
       adopter = (link.value_of("ADOP") else "").upper_ascii()
+      @families[at].has_adoption = true
       edit child = @families[at].child(person)
       for role in Role.all {
         if adopter == role.tag or adopter is not "HUSB" | "WIFE" { child.note_kind(role, :adopted) }
@@ -282,6 +289,19 @@ fn Family.add_partner(edit self, person: Size, role: Role, link: Node) {
   if not @partners.any(each => each.person == person) { @partners.push(Partner { person, role }) }
   edit partner = @partners.first_where(each => each.person == person) else panic("it's listed")
   for detail in link.children { partner.details.push_unique(detail) }
+}
+
+// A file may have two husbands or two wives. The second takes the empty place, so that a child can
+// be something different to each of them.
+fn Family.separate_roles(edit self) {
+  if @partners.size != 2 or @partners[0].role != @partners[1].role { return }
+  taken = @partners[0].role
+  @partners[1].role = taken.opposite()
+  for edit child in @children {
+    if child.kinds[Int(taken.opposite())] is :unstated {
+      child.kinds[Int(taken.opposite())] = child.kinds[Int(taken)]
+    }
+  }
 }
 
 // Returns the family's entry for this child, which is added if it's new.
