@@ -38,3 +38,8 @@ test "someone who's entered twice in one file is found" {
   expect found("l F Lucy; 1 MAY 1980\nm F Lucy; 1 MAY 1980\n?+a > l\n?+b > m", "") == "l?m"
   expect found("l F Lucy; 1 MAY 1980\nm F May; 1 MAY 1980\n?+a > l m", "") == ""
 }
+
+test "someone who's entered twice is found, though the files have one birthday each" {
+  second = "L F Lucy\nM F Lucy; 1 MAY 1980\n?+A > L\n?+B > M"
+  expect found("l F Lucy; 1 MAY 1980\n?+a > l", second) == "l?M"
+}
