@@ -390,6 +390,42 @@ fn Run.check_doubtful_pairs_are_asked_about(self) {
   }
 }
 
+// Returns the guest and her descendants, by their ids in the combined tree.
+fn Run.counted(self) -> Set<Text> {
+  links = descent_in(@combined)
+  var found = Set.of([@new_id("a0")])
+  for _ in 0..2 * size { found.add_all(children_of(links, found)) }
+  found
+}
+
+// If some file has two people on the chart, and they have one name and birthday, that's asked
+// about.
+fn Run.check_doubles_are_asked_about(self) {
+  counted = @counted()
+  ids = (people_in(@first) + people_in(@second))
+    .filter(person => dates_in(person, "BIRT").has(When.day.text))
+    .map(person => person.id)
+    .filter(id => counted.has(@new_id(id)))
+
+  joined = @joined().flat_map(((a, b)) => [a, b])
+  var doubles = Set<(Text, Text)>()
+  for at, a in ids {
+    for b in ids[at + 1..] {
+      (x, y) = (@new_id(a), @new_id(b))
+      is_john = [a, b].map(id => (@original(id).node.value_of("NAME") else "").starts_with("john"))
+      if x != y
+          and (a[0] == b[0] or joined.has(a) or joined.has(b))
+          and is_john[0] == is_john[1]
+          and not @sexes_differ(a, b)
+          and not @request.different.has((a, b)) {
+        doubles.add(if x < y { (x, y) } else { (y, x) })
+      }
+    }
+  }
+
+  expect @printed.count("Is one person entered twice?") == doubles.size
+}
+
 // The family isn't asked what it has answered, or offered an answer for someone who's joined.
 fn Run.check_settled_pairs_are_not_asked_about(self) {
   for (a, b) in @request.different { expect not @printed.contains(" {a}={b}.") }
@@ -421,6 +457,7 @@ test "the combined tree and the report keep every rule" (
   result.check_each_descendant_is_counted_once()
   result.check_conflicting_dates_are_asked_about()
   result.check_doubtful_pairs_are_asked_about()
+  result.check_doubles_are_asked_about()
   result.check_settled_pairs_are_not_asked_about()
 }
 
