@@ -35,7 +35,7 @@ SPEC.md leaves these open. Each has the answer that the program uses today.
 - A pair that fails the rules above is asked about, unless it's plainly two people. Any two unmatched children of one parent are asked about, unless their names disagree and so do their sexes or their births, by over two years.
 - A descendant who looks like someone elsewhere in the other file is asked about, and never joined without an answer. In a branch of these, only the head is asked about.
 - A question about two in-laws is listed as one that could change the count, if matching could spread from them to a descendant.
-- Two descendants in one file with the same given name and day of birth are both counted, and asked about.
+- Two descendants in one file with the same given name and day of birth are both counted, and asked about. The name and the date may come from the other file's record of one of them.
 - These are asked about too: two birth fathers or mothers, a birth parent under twelve, different sexes, a child who's only recorded as a couple's stepchild, and a link to a record that's missing.
 - If one file makes a child a descendant and the other says stepchild or foster child, they're counted and asked about. The combined tree has only the first account.
 - Conflicting dates of birth, death, marriage and divorce are asked about. Those of other events are kept without a question.

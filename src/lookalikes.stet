@@ -60,7 +60,8 @@ fn follows_from(reunion: Reunion, pair: Pair, in_doubt: Set<Pair>) -> Bool {
   })
 }
 
-// Returns two records of one file that are both counted, and have the same name and birthday.
+// Returns two records that are both counted and have the same name and birthday, where one file has
+// both people. If either is joined, the two records may be from different files.
 pub fn within_files(reunion: Reunion) -> List<(Size, Size)> {
   var by_birthday = Map<Int, List<Size>>(), found = List<(Size, Size)>(), seen = Set<(Size, Size)>()
   for at, person in reunion.trees.people {
@@ -69,8 +70,15 @@ pub fn within_files(reunion: Reunion) -> List<(Size, Size)> {
     edit others = by_birthday.get_or_insert(birthday.earliest, [])
     for earlier in others {
       other = reunion.trees.people[earlier]
-      people = (reunion.pairing.identity(earlier), reunion.pairing.identity(at))
-      if other.side == person.side
+      (a, b) = (reunion.pairing.identity(earlier), reunion.pairing.identity(at))
+      people = (min(a, b), max(a, b))
+      share_a_file = other.side == person.side
+        or reunion.pairing.is_joined(earlier)
+        or reunion.pairing.is_joined(at)
+
+      if a != b
+          and share_a_file
+          and not reunion.apart.has((earlier, at))
           and names.compare_given(other.names, person.names).is_positive()
           and not evidence.sexes_differ(other, person)
           and not seen.has(people) {

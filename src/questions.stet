@@ -103,7 +103,7 @@ fn entered_twice(reunion: Reunion, a: Size, b: Size) -> Question {
       "Is one person entered twice?",
       introduce(reunion, a),
       introduce(reunion, b),
-      "Both are counted. If they're one person, correct that file.",
+      "Both are counted. If they're one person, correct the file that has them both.",
     ],
     may_change_count: true,
   }
