@@ -1,5 +1,5 @@
 import ./reunion { Request }
-import ./sketch { trees_of }
+import ./sketch { gedcom_of, trees_from_gedcom, trees_of }
 
 fn drawn(first: Str, second: Str = "") -> Text {
   trees = trees_of("r F Rose\n{first}", "R F Rose\n{second}")
@@ -66,4 +66,12 @@ test "a long line has a row for every generation" {
     5  3x great-grandchildren     1
        All descendants            5
     """)
+}
+
+test "a child whose link is marked as disproven isn't counted" {
+  ann = "0 @a@ INDI\n1 NAME Ann\n1 FAMC @F1@\n2 STAT disproven\n0 TRLR"
+  first = gedcom_of("r F Rose\n?+r > a").replace("0 TRLR", ann)
+  trees = trees_from_gedcom(first, gedcom_of("R F Rose"))
+  reunion = Reunion.of(trees, Request { guest: ("r", "R") })
+  expect draw(reunion) == ["Rose", "│ - Ann (disproven child, not counted)"]
 }
