@@ -127,7 +127,14 @@ type Place = husb | wife | own_record
 type Adopter = husb | wife | both
 type Pedigree = birth | adopted | step
 
-data ChildLink { pedi: Pedigree?, frel: Pedigree?, mrel: Pedigree?, adoption: Adopter? }
+data ChildLink {
+  pedi: Pedigree?,
+  frel: Pedigree?,
+  mrel: Pedigree?,
+  adoption: Adopter?,
+  is_disproven: Bool,
+}
+
 data Account { adults: [Place?; 3], children: [ChildLink?; 2] }
 
 fn detail(tag: Str, word: Pedigree?) -> Text {
@@ -149,6 +156,7 @@ fn Account.records(self) -> Text {
     people.add("0 @c{at}@ INDI\n")
     link = child else continue
     people.add("1 FAMC @f@\n{detail("PEDI", link.pedi)}")
+    if link.is_disproven { people.add("2 STAT disproven\n") }
     family.add("1 CHIL @c{at}@\n{detail("_FREL", link.frel)}{detail("_MREL", link.mrel)}")
     if link.adoption is some(adopter) { people.add("1 ADOP\n2 FAMC @f@\n3 ADOP {adopter.name}\n") }
   }

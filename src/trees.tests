@@ -62,3 +62,13 @@ test "a link to nobody is noted" {
   trees = couple_and_child("1 CHIL @gone@\n1 CHIL @VOID@", "")
   expect trees.broken_links == [BrokenLink { side: :first, from: "f", to: "gone" }]
 }
+
+test "a link makes a descendant unless it's a step or foster link, or is disproven" {
+  pedigree = each("", "birth", "adopted", "step", "foster")
+  status = each("", "proven", "challenged", "disproven", "DISPROVEN")
+  details = ["2 PEDI {pedigree}", "2 STAT {status}"]
+  lines = each(details, [details[1], details[0]]).join("\n")
+  found = each(kinds("1 CHIL @c@", "1 FAMC @f@\n{lines}"), kinds("1 CHIL @c@\n{lines}", ""))
+  is_descent = pedigree is not "step" | "foster" and status.lower_ascii() != "disproven"
+  expect found.map(kind => kind.is_descent) == [is_descent, is_descent]
+}
