@@ -215,7 +215,7 @@ fn common_kind(household: Household, child: Child) -> Kind? {
 
 fn pedigree(household: Household, child: Child) -> List<Node> {
   if common_kind(household, child) is some(kind) and kind is not :unstated {
-    [line("PEDI", kind.name)]
+    [line(if kind is :disproven { "STAT" } else { "PEDI" }, kind.name)]
   } else {
     []
   }

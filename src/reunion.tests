@@ -139,7 +139,7 @@ fn descent_in(records: [Record]) -> Set<(Text, Text)> {
       pedigree = lines_of(child, "FAMC").first_where(link => link.value == "@{family.id}@")
       for (role, tag) in [("HUSB", "_FREL"), ("WIFE", "_MREL")] {
         kind = line.value_of(tag) else pedigree?.value_of("PEDI") else "birth"
-        if kind is not "birth" | "adopted" { continue }
+        if kind is not "birth" | "adopted" or pedigree?.value_of("STAT") == "disproven" { continue }
         for parent in targets(family, role) { links.add((parent, child.id)) }
       }
     }

@@ -15,6 +15,7 @@ pub table Kind | is_descent: Bool | noun: Str {
   step         | false            | "stepchild"
   foster       | false            | "foster child"
   other        | false            | "child of some other kind"
+  disproven    | false            | "disproven child"
 }
 
 // GEDCOM's two places in a couple, which say nothing about anyone's sex.
@@ -313,6 +314,12 @@ fn Family.child(edit self, person: Size) -> edit Child {
 fn Family.add_child(edit self, person: Size, link: Node) {
   edit child = @child(person)
   for detail in link.children {
+    if detail.tag == "STAT" and read_kind(detail.value) is :disproven {
+      child.couple_kind = :disproven
+      for note in detail.children { child.details.push_unique(note) }
+      continue
+    }
+
     if detail.tag is not "PEDI" | "_FREL" | "_MREL" {
       child.details.push_unique(detail)
       continue
@@ -321,7 +328,7 @@ fn Family.add_child(edit self, person: Size, link: Node) {
     kind = read_kind(detail.value)
     if Role.all.first_where(each => each.kind_tag == detail.tag) is some(role) {
       child.note_kind(role, kind)
-    } else {
+    } else if child.couple_kind is not :disproven {
       child.couple_kind = better_informed(child.couple_kind, kind)
     }
 
@@ -358,6 +365,7 @@ fn read_kind(word: Str) -> Kind {
     "adopted" | "adoptive" => :adopted
     "step" | "stepchild" => :step
     "foster" | "guardian" => :foster
+    "disproven" => :disproven
     "" | "unknown" | "private" | "sealing" => :unstated
     else => :other
   }
