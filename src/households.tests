@@ -46,3 +46,19 @@ test "a couple who married twice keep both families" {
 test "a child stays a descendant if either file says so" {
   expect combined("w+r > t a", "W+R > T:step A:adopted") == "w+r > t:/ a:adopted/adopted"
 }
+
+test "a couple's second wedding isn't joined with their first, when a file has both" {
+  expect weddings([1948, 1970], [1970, 1948]) == [[1948, 1948], [1970, 1970]]
+}
+
+// Each file has one couple's weddings in these years. Returns the years in each combined family.
+fn weddings(first: [Int], second: [Int]) -> List<List<Int>> {
+  trees = trees_of(
+    "r F Rose\nw M Walter\n" + first.map(year => "w+r; {year}").join("\n"),
+    "R F Rose\nW M Walter\n" + second.map(year => "W+R; {year}").join("\n"),
+  )
+
+  years = first + second
+  combine(trees, matching.pair_up(trees, [(0, 2), (1, 3)], Set()).pairing)
+    .map(household => household.records.map(at => years[at]))
+}
