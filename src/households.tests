@@ -62,3 +62,13 @@ fn weddings(first: [Int], second: [Int]) -> List<List<Int>> {
   combine(trees, matching.pair_up(trees, [(0, 2), (1, 3)], Set()).pairing)
     .map(household => household.records.map(at => years[at]))
 }
+
+test "each wedding is joined with itself, whichever a file has and in whatever order" {
+  slip = each(0, 1)
+  orders: List<List<Int>> = [[1948], [1970], [1948, 1970], [1970, 1948], [1990, 1948, 1970]]
+  (first, second) = (each(orders), each(orders))
+  found = weddings(first, second.map(year => year + slip))
+  for year in first {
+    if second.has(year) { expect found.has([year, year + slip]) }
+  }
+}
