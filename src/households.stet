@@ -1,8 +1,9 @@
 // Works out which of the two files' families are the same one. Joining families never gives a child
 // a parent that neither file gave them.
+import ./dates
 import ./gedcom
 import ./pairing { Pairing }
-import ./trees { Child, Family, Kind, Partner, Role, Trees }
+import ./trees { Child, Family, Kind, Partner, Role, Trees, spans_of }
 
 // A family of the combined tree. Its people are given by `Pairing.identity`, and without details.
 pub data Household { records: List<Size>, partners: List<Partner>, children: List<Child> }
@@ -24,7 +25,7 @@ fn Household.has_child(self, person: Size) -> Bool {
 }
 
 // How well two families fit, from the best.
-type Fit = same_couple_and_child | same_couple | part_of_the_other
+type Fit = same_couple_and_child | same_couple_and_wedding | same_couple | part_of_the_other
 
 pub fn combine(trees: Trees, pairing: Pairing) -> List<Household> {
   var households = List<Household>(), rest = List<Household>()
@@ -85,7 +86,10 @@ fn fit(trees: Trees, a: Household, b: Household) -> Fit? {
     if a.children.any(child => b.has_child(child.person)) { return :same_couple_and_child }
 
     // With one parent unknown, these could be the children of two marriages.
-    return if a.partners.size >= 2 { :same_couple } else { none }
+    if a.partners.size < 2 { return none }
+    weddings = [a, b].map(each => spans_of(trees.families[each.records[0]].facts, "MARR"))
+    is_one_wedding = dates.best_agreement(weddings[0], weddings[1]) is not :unknown | :far
+    return if is_one_wedding { :same_couple_and_wedding } else { :same_couple }
   }
 
   if adds_nothing_to(trees, a, b) or adds_nothing_to(trees, b, a) {
