@@ -197,3 +197,8 @@ test "the ages at a wedding stay with the right partners, if the files list them
   back = read_back(["w", "r"], people + "1 HUSB @w@\n1 WIFE @r@", people + second)
   expect back.families[0].facts[0].children[0].tag == "WIFE"
 }
+
+test "the source for someone's sex is kept when two records are joined" {
+  out = combined(file("0 @r@ INDI\n1 SEX F\n2 NOTE A letter"), file("0 @R@ INDI\n1 SEX F"))
+  expect out.contains("1 SEX F\n2 NOTE A letter\n")
+}
