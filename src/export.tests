@@ -202,3 +202,33 @@ test "the source for someone's sex is kept when two records are joined" {
   out = combined(file("0 @r@ INDI\n1 SEX F\n2 NOTE A letter"), file("0 @R@ INDI\n1 SEX F"))
   expect out.contains("1 SEX F\n2 NOTE A letter\n")
 }
+
+test "a note under any line of a person or a family reaches the combined file" {
+  lines = """
+    0 @r@ INDI
+    1 NAME Rose /Hale/
+    1 SEX F
+    1 BIRT
+    2 DATE 1927
+    1 _PET Rex
+    1 FAMS @f@
+    0 @l@ INDI
+    1 NAME Lucy /Hale/
+    1 FAMC @f@
+    2 PEDI adopted
+    2 STAT proven
+    1 ADOP
+    2 FAMC @f@
+    0 @f@ FAM
+    1 WIFE @r@
+    1 CHIL @l@
+    2 _MREL adopted
+    1 MARR
+    """.lines()
+
+  at = each(0..lines.size)
+  level = lines[at][..1].to_int() else panic("a line begins with its level")
+  noted = "{lines[..at + 1].join("\n")}\n{level + 1} NOTE A letter\n{lines[at + 1..].join("\n")}"
+  (first, second) = each((noted, lines.join("\n")), (lines.join("\n"), noted))
+  expect combined(file(first), file(second.replace("@r@", "@R@"))).count("NOTE A letter") == 1
+}
