@@ -161,12 +161,15 @@ fn Export.person(self, at: Size, links: [Node]) -> Record {
   if facts.count(fact => fact.tag == "SEX") > 1 {
     var stated = records.map(each => @trees.people[each].sex).filter(sex => sex is not :unknown)
     stated.dedup()
-    facts.retain(fact => fact.tag != "SEX")
-    facts.push(line("SEX", match stated {
+    letter = match stated {
       [:female] => "F"
       [:male] => "M"
       else => "U"
-    }))
+    }
+
+    notes = facts.filter(fact => fact.tag == "SEX").flat_map(fact => fact.children)
+    facts.retain(fact => fact.tag != "SEX")
+    facts.push(Node { tag: "SEX", value: letter, children: notes })
 
     if stated is [first, second] {
       facts.push(

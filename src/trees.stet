@@ -314,22 +314,24 @@ fn Family.child(edit self, person: Size) -> edit Child {
 fn Family.add_child(edit self, person: Size, link: Node) {
   edit child = @child(person)
   for detail in link.children {
-    if detail.tag == "STAT" and read_kind(detail.value) is :disproven {
-      child.couple_kind = :disproven
-      for note in detail.children { child.details.push_unique(note) }
-      continue
-    }
-
-    if detail.tag is not "PEDI" | "_FREL" | "_MREL" {
+    kind = read_kind(detail.value)
+    if detail.tag is not "PEDI" | "_FREL" | "_MREL"
+        and not (detail.tag == "STAT" and kind is :disproven) {
       child.details.push_unique(detail)
       continue
     }
 
-    kind = read_kind(detail.value)
     if Role.all.first_where(each => each.kind_tag == detail.tag) is some(role) {
       child.note_kind(role, kind)
-    } else if child.couple_kind is not :disproven {
+    } else if kind is :disproven or child.couple_kind is :disproven {
+      child.couple_kind = :disproven
+    } else {
       child.couple_kind = better_informed(child.couple_kind, kind)
+    }
+
+    // The line itself is written afresh, so its notes and citations move up to the link.
+    for note in detail.children {
+      if note.tag != "PHRASE" { child.details.push_unique(note) }
     }
 
     if kind is :other {
