@@ -1,9 +1,12 @@
-import ./sketch { position, trees_of }
+import ./sketch { gedcom_of, position, trees_from_gedcom, trees_of }
 import ./verdict { Verdict }
 
 // Judges x and X, in two files that each have these lines and a mother, Rose, who's joined.
 fn verdict_on(first: Str, second: Str) -> Verdict {
-  trees = trees_of("r F Rose /Hale/\n{first}", "R F Rose /Hale/\n{second}")
+  verdict_in(trees_of("r F Rose /Hale/\n{first}", "R F Rose /Hale/\n{second}"))
+}
+
+fn verdict_in(trees: Trees) -> Verdict {
   var pairing = Pairing.new(position(trees, "R"), trees.people.size)
   expect pairing.join(position(trees, "r"), position(trees, "R")) is none
   apart = Set<Pair>()
@@ -183,4 +186,16 @@ test "a man who had a family is joined, however the dates are written" {
   for died in ways_to_write(2010) {
     expect as_children("M John; {born}; {died}\nw F Lin\nx+w", "M John; 1950") == :same
   }
+}
+
+// Judges a John whose death has an age and no date, against the second file's John.
+fn with_age_at_death(age: Str, second: Str) -> Verdict {
+  first =
+    gedcom_of("r F Rose\n?+r > x\nx M John; 1950").replace("0 TRLR", "1 DEAT\n2 AGE {age}\n0 TRLR")
+
+  verdict_in(trees_from_gedcom(first, gedcom_of("R F Rose\n?+R > X\nX M John; {second}")))
+}
+
+test "a baby whose death has no date isn't joined with a man who married" {
+  expect with_age_at_death("INFANT", "1952\nW F Lin\nX+W") == :unsure(:early_death)
 }
