@@ -199,3 +199,14 @@ fn with_age_at_death(age: Str, second: Str) -> Verdict {
 test "a baby whose death has no date isn't joined with a man who married" {
   expect with_age_at_death("INFANT", "1952\nW F Lin\nX+W") == :unsure(:early_death)
 }
+
+test "an age at death stops a match just if it's under twelve, however it's written" {
+  (age, is_child) = each(
+    ["STILLBORN", "Infant", "CHILD", "<1y", "< 8y", "0", "3d", "2w", "18m", "11y 11m"].map(
+      age => (age, true)
+    ) + ["12y", "74", "74y 3m", "> 8y", "<80y", "", "unknown"].map(age => (age, false))
+  )
+
+  found = with_age_at_death(age, each("1950", "ABT 1951", "1952", "", "1950\nW F Lin\nX+W"))
+  expect found == if is_child { :unsure(:early_death) } else { :same }
+}
