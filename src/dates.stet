@@ -71,6 +71,17 @@ pub fn may_be_within_childhood(births: [Span], events: [Span]) -> Bool {
   births.any(birth => events.any(event => event.earliest - birth.latest < childhood_days))
 }
 
+// Returns true for an age such as INFANT, 3m, <1y or 11y 2m.
+pub fn is_childhood_age(age: Str) -> Bool {
+  plain = age.trim_prefix("<").lower_ascii()
+  word = plain.words().first() else return false
+  if word is "stillborn" | "infant" | "child" { return true }
+  if word.trim_suffix("y").to_int() is some(years) { return years < 12 }
+  word.trim_chars(short_units).to_int() is not none
+}
+
+const short_units = ascii_set("mwd")
+
 // Reads a date for matching people. If only its day or month is unclear, as in 3/4/1950 or
 // 3 AVRIL 1950, the year still counts.
 pub fn estimate(text: Str) -> Span? {

@@ -182,7 +182,10 @@ fn died_too_early(trees: Trees, person: Person, other: Person) -> Bool {
     return true
   }
 
-  if not dates.is_within_childhood(person.births, person.deaths) { return false }
+  if not (person.has_childhood_death or dates.is_within_childhood(person.births, person.deaths)) {
+    return false
+  }
+
   if not (other.partners.is_empty() and other.children.is_empty()) { return true }
   not dates.best_agreement(person.births, other.births).is_positive()
     and not dates.best_agreement(person.deaths, other.deaths).is_positive()
@@ -201,7 +204,7 @@ fn name_may_have_passed(person: Person, other: Person) -> Bool {
     dates.may_be_within_childhood(births, person.deaths)
   }
 
-  may_have_died_young
+  (may_have_died_young or person.has_childhood_death)
     and not dates.is_surely_before(other.births, person.deaths)
     and dates.best_agreement(person.births, other.births) is not :same_day
     and not dates.best_agreement(person.deaths, other.deaths).is_positive()

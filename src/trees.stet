@@ -43,6 +43,7 @@ pub data Person {
   sex: Sex,
   births: List<Span>,
   deaths: List<Span>,
+  has_childhood_death: Bool,  // By its age, whether or not it has a date.
   parents: List<Parent> = [],
   partners: List<Size> = [],
   marriages: List<Marriage> = [],
@@ -267,6 +268,9 @@ fn read_person(side: Side, record: Record) -> Person {
     sex,
     births: spans_of(facts, "BIRT"),
     deaths: spans_of(facts, "DEAT"),
+    has_childhood_death: facts.any(fact => {
+      fact.tag == "DEAT" and dates.is_childhood_age(fact.value_of("AGE") else "")
+    }),
     facts,
   }
 }
