@@ -210,3 +210,8 @@ test "an age at death stops a match just if it's under twelve, however it's writ
   found = with_age_at_death(age, each("1950", "ABT 1951", "1952", "", "1950\nW F Lin\nX+W"))
   expect found == if is_child { :unsure(:early_death) } else { :same }
 }
+
+test "a stepson isn't taken for a son of about his age, when each file has just one of them" {
+  stepson = "x M Jim /Ashham/; ABT 1812\n?+r > x:step"
+  expect verdict_on(stepson, "X M Jim /Hale/; ABT 1816\n?+R > X") == :unsure(:role)
+}

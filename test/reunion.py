@@ -172,7 +172,9 @@ def check(seed, size):
     print(f"seed {seed}: {len(people)} people, {len(joined)} joined, {len(answers)} answers, {slowest:.2f} s")
 
 
-# In each of the last two, a man had two wives with one name.
-for seed in [*range(40), 3140, 11897]:
+# These have two wives with one name, or a child and a stepchild with one name and about one age.
+NAMESAKES = [3140, 11897, 14978, 16586, 21430]
+
+for seed in [*range(40), *NAMESAKES]:
     check(seed, 150)
 check(40, int(sys.argv[1]) if len(sys.argv) > 1 else 5_000)
