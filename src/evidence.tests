@@ -215,3 +215,23 @@ test "a stepson isn't taken for a son of about his age, when each file has just 
   stepson = "x M Jim /Ashham/; ABT 1812\n?+r > x:step"
   expect verdict_on(stepson, "X M Jim /Hale/; ABT 1816\n?+R > X") == :unsure(:role)
 }
+
+test "if the files disagree on whose child someone is, a name and a rough age don't make a match" {
+  (ours, theirs) =
+    each(("", ":step"), (":birth", ":foster"), (":adopted", ":step"), (":birth", ":adopted"))
+  for born in ways_to_write(1950) {
+    for other in ways_to_write(1950) {
+      first = "x M Jim; {born}\n?+r > x{ours}"
+      second = "X M Jim; {other}\n?+R > X{theirs}"
+      is_one_day = born == "3 APR 1950" and other == born
+      expect (verdict_on(first, second) is :same) == is_one_day
+    }
+  }
+
+  // A wife in common settles it too.
+  wife = "F Lin /Wu/"
+  expect verdict_on(
+    "x M Jim; 1950\n?+r > x{ours}\nw {wife}\nx+w",
+    "X M Jim; 1950\n?+R > X{theirs}\nW {wife}\nX+W",
+  ) == :same
+}
