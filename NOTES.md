@@ -26,7 +26,7 @@ SPEC.md leaves these open. Each has the answer that the program uses today.
 - Different surnames need the same day of birth, a confirmed pair, or a common parent and births that agree. Anyone who isn't recorded as male may have a partner's surname, but sharing that one doesn't make up for two different maiden names.
 - Two partners of one person need the same day of birth or a confirmed pair, if they may be from two marriages. That's so if the weddings are over two years apart, one was divorced before the other's wedding, their names have different words in parentheses, or each has children and they share no surname but the partner's.
 - Different birth parents need the same day of birth, or births that agree in a confirmed pair.
-- A disagreement about an adoption, a stepchild or a foster child needs births that agree, and counts against the pair if there's another candidate. A file may leave an adoption unmentioned, unless that could confuse a birth parent with an adoptive one.
+- A disagreement about an adoption, a stepchild or a foster child needs births that agree, and counts against the pair if there's another candidate. If it's about their own parents, it also needs the same day of birth or a confirmed pair. A file may leave an adoption unmentioned, unless that could confuse a birth parent with an adoptive one.
 - Someone whose date or age of death may be in their childhood needs the same day of birth, deaths that agree, or a record of a birth that surely came before the death.
 - Records of different sexes, or of a child who died and someone who was born later or had a family, are only joined by `--same`. So are two of whom one died before the other's wedding, or over two years before the other's child was born.
 - A `--same` that would break rule 1 or 2, or that's also given as `--different`, stops the run with nothing written. So does a file in which someone is already their own ancestor.

@@ -45,6 +45,7 @@ pub fn Knowledge.evidence(self, a: Size, b: Size) -> Evidence {
     surnames_differ: surnames_differ(@trees, first, second),
     marriages_differ: marriages_differ(@trees, first, second, partners),
     parents_differ: @parents_differ(first, second, parents),
+    is_disputed_child: differs_as_child,
     roles_differ: differs_as_child or (differs_as_parent > 0 and not shares_a_parent),
   }
 }

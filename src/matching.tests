@@ -62,12 +62,12 @@ test "a baby and the child who got the name aren't swapped, whichever has the ni
 
 test "a son isn't taken for a stepson of his age, when the other file has both" {
   second = "S M William; 1950\nW M William\n?+R > S:step W"
-  expect outcome_of("w M William; ABT 1951\n?+r > w", second) == "w?S:namesake w?W:namesake"
+  expect outcome_of("w M William; ABT 1951\n?+r > w", second) == "w?S:role w?W:namesake"
 }
 
 test "a son isn't taken for a stepson with his name, when he may be there under a private nickname" {
   second = "S M Harold; ABT 1945\nB M Bud; 1950\n?+R > S:step B"
-  expect outcome_of("h M Harold; ABT 1949\n?+r > h", second) == "h?S:namesake h?B:given_name"
+  expect outcome_of("h M Harold; ABT 1949\n?+r > h", second) == "h?S:role h?B:given_name"
 }
 
 test "the family's answer settles a tie, either way" {

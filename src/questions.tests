@@ -61,7 +61,9 @@ test "two birth fathers are a question, but a birth father and an adoptive one a
 }
 
 test "a child in one file who's a stepchild in the other is asked about" {
-  expect asked("t M Tom; 1950\n?+r > t", "T M Tom; 1950\n?+R > T:step") == """
+  (first, second) = ("t M Tom; 1950\n?+r > t", "T M Tom; 1950\n?+R > T:step")
+  expect asked(first, second).starts_with("* Are these the same person?")
+  expect asked(first, second, same: [("t", "T")]) == """
     * How is Tom (t in a.ged, T in b.ged) related to Rose (r in a.ged, R in b.ged)?
     - child in a.ged
     - stepchild in b.ged

@@ -20,7 +20,8 @@ pub data Evidence {
   surnames_differ: Bool = false,
   marriages_differ: Bool = false,  // They may be one person's first partner and second.
   parents_differ: Bool = false,
-  roles_differ: Bool = false,  // As a birth mother's does from an adoptive mother's.
+  roles_differ: Bool = false,       // As a birth mother's does from an adoptive mother's.
+  is_disputed_child: Bool = false,  // The roles that differ are their own, as a son and a stepson.
 }
 
 pub table Doubt | reason: Str {
@@ -109,6 +110,7 @@ fn doubt(evidence: Evidence) -> Doubt? {
 
   if not surname_fits { return :surname }
   if evidence.roles_differ and not births_agree { return :role }
+  if evidence.is_disputed_child and not (same_day or is_confirmed) { return :role }
   if evidence.marriages_differ and not (same_day or is_confirmed) { return :marriage }
   none
 }
