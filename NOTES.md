@@ -5,6 +5,9 @@ SPEC.md leaves these open. Each has the answer that the program uses today.
 - **What format are the files in?** GEDCOM, since every family tree program exports it.
 - **Who is a descendant?** A child by birth or adoption. Stepchildren and foster children are shown on the chart, but aren't counted.
 - **Which generation has someone who descends by two lines?** The one that's nearest to the guest of honor.
+- **Is a given name enough, for two records in the same place that nothing tells apart?** Yes. That can join two wives who were both called Mary, or a baby whose death has no date or age with the next child. The alternative is to ask about every pair that has no date or second relative in common.
+- **Do step and foster links count toward being one's own ancestor?** No. If one file has Ann as Rose's foster child and the other as her mother, `--same` joins them with no question, and other programs may see a loop. The alternative is to refuse that too.
+- **Which contradictions are questions?** Only those that are listed under Questions. Two places of birth, or two dates of a baptism or a burial, are both kept without one.
 
 ## Rules that must always hold
 1. No merge makes someone their own ancestor.
