@@ -45,8 +45,7 @@ fn look_alike(reunion: Reunion, a: Size, b: Size) -> Bool {
   found = reunion.evidence(a, b)
   found.given_name.is_positive()
     and not found.sexes_differ
-    and not found.died_too_early
-    and (birth is :same_day or not found.surnames_differ)
+    and (birth is :same_day or not (found.died_too_early or found.surnames_differ))
 }
 
 fn depth(reunion: Reunion, pair: Pair) -> Size {

@@ -43,3 +43,8 @@ test "someone who's entered twice is found, though the files have one birthday e
   second = "L F Lucy\nM F Lucy; 1 MAY 1980\n?+A > L\n?+B > M"
   expect found("l F Lucy; 1 MAY 1980\n?+a > l", second) == "l?M"
 }
+
+test "a slip in a date of death doesn't hide someone who has the same birthday" {
+  second = "L F Lucy; 1 MAY 1980\nJ M Joe\n?+B > L\nJ+L; 2010"
+  expect found("l F Lucy; 1 MAY 1980; 2002\n?+a > l", second) == "l?L"
+}
