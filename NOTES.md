@@ -1,16 +1,10 @@
 # Notes
 
 ## Open questions
-SPEC.md leaves these open. Each has the answer that the program uses today.
-- **What format are the files in?** GEDCOM, since every family tree program exports it.
-- **Who is a descendant?** A child by birth or adoption. Stepchildren and foster children are shown on the chart, but aren't counted.
-- **Which generation has someone who descends by two lines?** The one that's nearest to the guest of honor.
-- **Is a given name enough, for two records in the same place that nothing tells apart?** Yes. That can join two wives who were both called Mary, or a baby whose death has no date or age with the next child. The alternative is to ask about every pair that has no date or second relative in common.
-- **Do step and foster links count toward being one's own ancestor?** No. If one file has Ann as Rose's foster child and the other as her mother, `--same` joins them with no question, and other programs may see a loop. The alternative is to refuse that too.
-- **Which contradictions are questions?** Only those that are listed under Questions. Two places of birth, or two dates of a baptism or a burial, are both kept without one.
+None.
 
 ## Rules that must always hold
-1. No merge makes someone their own ancestor.
+1. No merge makes someone their own ancestor, by birth or adoption. Step and foster links aren't ancestry.
 2. Two people from the same file are never joined, not even through a third.
 3. A shared name alone never makes a match. Two records are joined only if the family says so, or if they're the same kind of relative of two that are joined already.
 4. When the files disagree on a date, both dates are kept, each with the file that it came from.
@@ -18,8 +12,13 @@ SPEC.md leaves these open. Each has the answer that the program uses today.
 6. When it isn't clear who is who, the family is asked, and nobody is joined on a guess.
 7. The cousins' own files are never changed.
 
+## Counting
+- A descendant is a child by birth or adoption. Stepchildren and foster children are shown on the chart, but aren't counted.
+- Someone who descends by two lines is in the generation that's nearest to the guest of honor.
+
 ## Matching
 - Two records are joined if their given names are the same or nicknames, nothing below speaks against it, and no other candidate for either fits nearly as well. Having the same name, where the other candidate has its nickname, isn't enough to settle that. Which file comes first makes no difference.
+- A given name is enough for two records in the same place that nothing tells apart, even with no date or second relative in common.
 - Matches that are found together, and together would make someone their own ancestor, are all asked about.
 - A pair is *confirmed* if it has relatives in common on two of three sides: parents, partners and children.
 - A given name that's only similar (a middle name, an initial, one letter off, or a clashing middle name) needs the same day of birth, or births that agree in a confirmed pair.
@@ -41,7 +40,7 @@ SPEC.md leaves these open. Each has the answer that the program uses today.
 - Two descendants in one file with the same given name and day of birth are both counted, and asked about. The name and the date may come from the other file's record of one of them.
 - These are asked about too: two birth fathers or mothers, a birth parent under twelve, different sexes, a child who's only recorded as a couple's stepchild, and a link to a record that's missing.
 - If one file makes a child a descendant and the other says stepchild or foster child, they're counted and asked about. The combined tree has only the first account.
-- Conflicting dates of birth, death, marriage and divorce are asked about. Those of other events are kept without a question.
+- Conflicting dates of birth, death, marriage and divorce are asked about. Two places, or two dates of another event such as a baptism or a burial, are both kept without a question.
 
 ## Dates
 - "About", "estimated" and "calculated" mean up to two years each way. A span of over ten years says nothing in favor of a match.
@@ -50,7 +49,7 @@ SPEC.md leaves these open. Each has the answer that the program uses today.
 - "Before 1950" and "after 1950" both include 1950, as in GEDCOM 7.
 
 ## Files
-- They can be in UTF-8, UTF-16 with a byte-order mark, or Windows-1252 if the header says ANSI. ANSEL with accents is refused, and so is a file that has no trailer.
+- The trees are GEDCOM files. They can be in UTF-8, UTF-16 with a byte-order mark, or Windows-1252 if the header says ANSI. ANSEL with accents is refused, and so is a file that has no trailer.
 - Adoptions and stepchildren are read from PEDI, ADOP, _FREL and _MREL. A kind of child that isn't recognized isn't counted, and nor is a link with "STAT disproven". One that's only challenged is.
 - The combined tree is GEDCOM 5.5.1 in UTF-8, and replaces any file at `--out`. It has everyone from both files, descendant or not, with their notes, sources and unknown tags. It leaves out the headers, CHAN and RIN.
 - Its people and families have new ids, and cite their old ones. Questions and answers use the old ids.
