@@ -119,3 +119,13 @@ test "even the family's answers can't break the rules" {
 test "a file in which someone is already their own ancestor is refused" {
   expect outcome_of("t M Tom\n?+r > t\nt+? > r", "") fails :loop_in_file(1, 0)
 }
+
+test "a father isn't joined with his son, whom the other file has put in his place" {
+  first = "s M Tom /Hale/ Sr.\nj M Tom /Hale/ Jr.\n?+r > s\ns+? > j"
+  expect outcome_of(first, "J M Tom /Hale/ Jr.\n?+R > J") == "s?J:suffix"
+}
+
+test "brothers who are numbered II and III aren't joined" {
+  expect outcome_of("g M George /Hale II/; 1950\n?+r > g", "G M George /Hale III/; 1952\n?+R > G")
+    == "g?G:suffix"
+}
