@@ -16,6 +16,12 @@ table Surname | text: Str {
   marsh       | "/Marsh/"
 }
 
+table Suffix | text: Str | number: Int {
+  senior     | "Sr."     | 1
+  junior     | "Jr."     | 2
+  second     | "II"      | 2
+}
+
 table Sex | letter: Str {
   unknown | "U"
   female  | "F"
@@ -30,7 +36,7 @@ table When | text: Str    | earliest: Int | latest: Int {
   far      | "1990"       | 1990          | 1990
 }
 
-data Member { given: Given, surname: Surname, sex: Sex, born: When, died: When? }
+data Member { given: Given, surname: Surname, suffix: Suffix?, sex: Sex, born: When, died: When? }
 
 data Link {
   child: Someone,
@@ -53,6 +59,7 @@ data World {
   extra_links: List<Link>,
   kept: u8,
   remarried: When?,
+  suffix: Suffix?,  // It replaces each of the first file's suffixes.
 }
 
 fn World.second(self) -> Tree {
@@ -66,6 +73,10 @@ fn World.second(self) -> Tree {
     }
   }
 
+  for edit member in tree.members {
+    if member.suffix is not none { member.suffix = @suffix else member.suffix }
+  }
+
   for edit link in tree.links { link.married = @remarried else link.married }
   tree
 }
@@ -75,7 +86,7 @@ fn World.second(self) -> Tree {
 fn Tree.sketch(self, prefix: Str, turn: Someone) -> Text {
   var lines = List<Text>()
   for at, member in @members {
-    name = "{member.given.name} {member.surname.text}"
+    name = "{member.given.name} {member.surname.text} {member.suffix?.text else ""}"
     died = member.died else :undated
     lines.push("{prefix}{at} {member.sex.letter} {name}; {member.born.text}; {died.text}")
   }
@@ -256,6 +267,17 @@ fn Run.check_answers_are_followed(self) {
 
 fn Run.sexes_differ(self, a: Str, b: Str) -> Bool {
   [a, b].map(id => "{@original(id).node.value_of("SEX") else ""}").join("") is "FM" | "MF"
+}
+
+fn Run.check_only_the_family_joins_father_and_son(self) {
+  for (a, b) in @joined() {
+    numbers = [a, b].filter_map(id => {
+      name = try @original(id).node.value_of("NAME")
+      Suffix.all.first_where(each => name.ends_with(each.text))?.number
+    })
+
+    if numbers is [first, second] and first != second { expect @request.known().has((a, b)) }
+  }
 }
 
 fn Run.check_matches_spread_from_known_ones(self) {
@@ -452,6 +474,7 @@ test "the combined tree and the report keep every rule" (
   result.check_nobody_is_their_own_ancestor()
   result.check_one_record_from_each_file()
   result.check_answers_are_followed()
+  result.check_only_the_family_joins_father_and_son()
   result.check_matches_spread_from_known_ones()
   result.check_dates_and_links_are_kept()
   result.check_each_descendant_is_counted_once()
