@@ -1,7 +1,7 @@
 # Notes
 
 ## Open questions
-None.
+- **Should a suffix help to find the person whom an option names?** Today Sr, Jr, II and III are ignored there, so "Tom Hale Jr." also fits Tom Hale Sr., and is taken to mean him if he's that file's only Tom Hale. IV has to fit.
 
 ## Rules that must always hold
 1. No merge makes someone their own ancestor, by birth or adoption. Step and foster links aren't ancestry.
@@ -11,6 +11,7 @@ None.
 5. Every descendant is counted, and only once.
 6. When it isn't clear who is who, the family is asked, and nobody is joined on a guess.
 7. The cousins' own files are never changed.
+8. Two records whose suffixes clash are never joined unless the family says so, whichever file comes first.
 
 ## Counting
 - A descendant is a child by birth or adoption. Stepchildren and foster children are shown on the chart, but aren't counted.
@@ -31,10 +32,13 @@ None.
 - A disagreement about an adoption, a stepchild or a foster child needs births that agree, and counts against the pair if there's another candidate. If it's about their own parents, it also needs the same day of birth or a confirmed pair. A file may leave an adoption unmentioned, unless that could confuse a birth parent with an adoptive one.
 - Someone whose date or age of death may be in their childhood needs the same day of birth, deaths that agree, or a record of a birth that surely came before the death.
 - Records of different sexes, or of a child who died and someone who was born later or had a family, are only joined by `--same`. So are two of whom one died before the other's wedding, or over two years before the other's child was born.
+- Two records' suffixes *clash* if both have one and they share none. Such records are only joined by `--same`, even with one birthday, and until then they aren't a relative in common for anyone else. A suffix doesn't break a tie between candidates.
+- A record has the suffixes of all its names, including their GIVN and SURN lines. One that follows words such as "son of" is someone else's.
 - A `--same` that would break rule 1 or 2, or that's also given as `--different`, stops the run with nothing written. So does a file in which someone is already their own ancestor.
 
 ## Questions
 - A pair that fails the rules above is asked about, unless it's plainly two people. Any two unmatched children of one parent are asked about, unless their names disagree and so do their sexes or their births, by over two years.
+- Suffixes that clash are the reason for a question only if the pair would otherwise be joined, or has no doubt but a close rival.
 - A descendant who looks like someone elsewhere in the other file is asked about, and never joined without an answer. In a branch of these, only the head is asked about.
 - A question about two in-laws is listed as one that could change the count, if matching could spread from them to a descendant.
 - Two descendants in one file with the same given name and day of birth are both counted, and asked about. The name and the date may come from the other file's record of one of them.

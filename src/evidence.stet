@@ -73,6 +73,7 @@ fn Knowledge.look_alike(self, a: Size, b: Size, relation: Relation) -> Bool {
   dates_fit = if relation is :child { birth.is_positive() } else { birth is not :far }
   dates_fit
     and names.compare_given(first.names, second.names).is_positive()
+    and not suffixes_clash(@trees, (a, b))
     and not sexes_differ(first, second)
     and not surnames_differ(@trees, first, second)
 }
@@ -118,6 +119,10 @@ pub fn kinds_clash(a: Kind, b: Kind) -> Bool {
 
 pub fn sexes_differ(a: Person, b: Person) -> Bool {
   (a.sex, b.sex) is (:female, :male) | (:male, :female)
+}
+
+pub fn suffixes_clash(trees: Trees, pair: Pair) -> Bool {
+  names.suffixes_clash(trees.people[pair.0].names, trees.people[pair.1].names)
 }
 
 fn surnames_differ(trees: Trees, a: Person, b: Person) -> Bool {

@@ -1,6 +1,6 @@
 // Spreads outward from the matches that the family knows, in rounds. Each round looks at the
 // relatives of those who've been joined, and joins the pairs that have no close rival.
-import ./evidence { Knowledge, Pair }
+import ./evidence { Knowledge, Pair, suffixes_clash }
 import ./pairing { Pairing, Refusal }
 import ./trees { Parent, Relation, Trees }
 import ./verdict { Doubt, Verdict }
@@ -67,6 +67,15 @@ spec fn are_man_and_woman(trees: Trees, pair: Pair) -> Bool {
     and b.sex is not :unknown
 }
 
+// Each has a suffix, and none of one's is among the other's.
+spec fn are_senior_and_junior(trees: Trees, pair: Pair) -> Bool {
+  trees.people.get(pair.0) is some(a)
+    and trees.people.get(pair.1) is some(b)
+    and a.names.suffixes.size > 0
+    and b.names.suffixes.size > 0
+    and every suffix in a.names.suffixes { not b.names.suffixes.has(suffix) }
+}
+
 data Candidate { pair: Pair, verdict: Verdict, weight: Int }
 
 // `known` are the pairs that the family says are one person, and `apart` those it says are two.
@@ -93,6 +102,11 @@ pub fn pair_up(trees: Trees, known: [Pair], apart: Set<Pair>) -> Outcome {
     every pair in result.history.pairs { known.has(pair) or not are_man_and_woman(trees, pair) }
   }
 
+  // Only the family can say that a Junior in one file is a Senior in the other.
+  claim if succeeds {
+    every pair in result.history.pairs { known.has(pair) or not are_senior_and_junior(trees, pair) }
+  }
+
   var pairing = unjoined(trees)
   for done, pair in known {
     invariant joins_exactly(pairing, known[..done])
@@ -100,7 +114,7 @@ pub fn pair_up(trees: Trees, known: [Pair], apart: Set<Pair>) -> Outcome {
     if pairing.join(pair.0, pair.1) is some(refusal) { fail Error.impossible_match(pair, refusal) }
   }
 
-  var leads = Set<Pair>(), circular = Set<Pair>(), newly_joined = copy known
+  var leads = Set<Pair>(), held_back = Map<Pair, Doubt>(), newly_joined = copy known
   spec var history = known
   loop {
     invariant joins_exactly(pairing, history) and spreads_from(known, trees, history)
@@ -108,28 +122,43 @@ pub fn pair_up(trees: Trees, known: [Pair], apart: Set<Pair>) -> Outcome {
     invariant every pair in newly_joined { history.has(pair) }
     invariant every pair in history { known.has(pair) or not apart.has(pair) }
     invariant every pair in history { known.has(pair) or not are_man_and_woman(trees, pair) }
+    invariant every pair in history { known.has(pair) or not are_senior_and_junior(trees, pair) }
     invariant every pair in leads { follows_from(history, trees, pair) }
 
     for pair in newly_joined { add_leads(edit leads, trees, pairing, pair) }
     leads.retain(pair => is_open(pairing, pair) and not apart.has(pair))
-    candidates = weigh(Knowledge { trees, pairing, apart }, leads, circular)
+    candidates = weigh(Knowledge { trees, pairing, apart }, leads, held_back)
     winners = clear_winners(candidates)
     if winners.is_empty() {
       return Outcome {
-        undecided: candidates.map(undecided),
+        undecided: candidates.map(each => undecided(trees, each)),
         pairing,
         history: proof_only(History { pairs: history }),
       }
     }
 
-    // If two winners can't both be right, joining whichever came first would be a guess.
-    circular.extend(pairing.loops_among(winners))
-    newly_joined = winners.filter(pair => not circular.has(pair))
+    hold_back(edit held_back, trees, pairing, winners)
+    newly_joined = winners.filter(pair => not held_back.has(pair))
     join_winners(edit pairing, newly_joined, proof_only(History { pairs: history }))
     proof spreads_further(known, trees, history, newly_joined)
     prove every pair in leads { follows_from(history + newly_joined, trees, pair) }
     spec history = history + newly_joined
   }
+}
+
+// Notes the winners that can't be joined after all, and why.
+fn hold_back(edit held_back: Map<Pair, Doubt>, trees: Trees, pairing: Pairing, winners: [Pair]) {
+  claim every pair in winners {
+    held_back.has(pair) or not are_senior_and_junior(trees, pair)
+  }
+
+  // Suffixes only count now, so that they neither break a tie nor hide another doubt.
+  for pair in winners {
+    if suffixes_clash(trees, pair) { held_back[pair] = :suffix }
+  }
+
+  // If two winners can't both be right, joining whichever came first would be a guess.
+  for pair in pairing.loops_among(winners) { held_back[pair] = :ancestor }
 }
 
 fn join_winners(edit pairing: Pairing, winners: [Pair], history: ProofOnly<History>) {
@@ -201,8 +230,9 @@ fn add_leads(edit leads: Set<Pair>, trees: Trees, pairing: Pairing, through: Pai
   }
 }
 
-// Leaves out the pairs that are plainly two people. `circular` are those that would close a loop.
-fn weigh(knowledge: Knowledge, leads: Set<Pair>, circular: Set<Pair>) -> List<Candidate> {
+// Leaves out the pairs that are plainly two people. `held_back` has earlier rounds' winners that
+// couldn't be joined.
+fn weigh(knowledge: Knowledge, leads: Set<Pair>, held_back: Map<Pair, Doubt>) -> List<Candidate> {
   claim every candidate in result { leads.has(candidate.pair) }
   claim every candidate in result {
     if candidate.verdict is :same { not are_man_and_woman(knowledge.trees, candidate.pair) }
@@ -210,7 +240,12 @@ fn weigh(knowledge: Knowledge, leads: Set<Pair>, circular: Set<Pair>) -> List<Ca
 
   leads.keys().filter_map(pair => {
     found = knowledge.evidence(pair.0, pair.1)
-    judged: Verdict = if circular.has(pair) { :unsure(:ancestor) } else { verdict.judge(found) }
+    judged: Verdict = if held_back.get(pair) is some(doubt) {
+      :unsure(doubt)
+    } else {
+      verdict.judge(found)
+    }
+
     if judged is :different { return none }
     Candidate { pair, verdict: judged, weight: verdict.weight(found) }
   })
@@ -252,7 +287,11 @@ spec fn is_unrivaled(candidates: [Candidate], winner: Candidate) -> Bool {
   }
 }
 
-fn undecided(candidate: Candidate) -> Undecided {
-  doubt: Doubt = if candidate.verdict is :unsure(reason) { reason } else { :namesake }
+fn undecided(trees: Trees, candidate: Candidate) -> Undecided {
+  doubt: Doubt = match candidate.verdict {
+    :unsure(reason) => reason
+    else => if suffixes_clash(trees, candidate.pair) { :suffix } else { :namesake }
+  }
+
   Undecided { pair: candidate.pair, doubt }
 }

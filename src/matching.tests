@@ -129,3 +129,33 @@ test "brothers who are numbered II and III aren't joined" {
   expect outcome_of("g M George /Hale II/; 1950\n?+r > g", "G M George /Hale III/; 1952\n?+R > G")
     == "g?G:suffix"
 }
+
+test "the family can say that a Junior became Senior, and matching spreads from him" {
+  first = "t M Tom Jr.; 1 MAY 1950\nw F Lin\n?+r > t\nt+w"
+  second = "T M Tom Sr.; 1 MAY 1950\nW F Lin\n?+R > T\nT+W"
+  expect outcome_of(first, second) == "t?T:suffix"
+  expect outcome_of(first, second, same: ["t=T"]) == "t=T w=W"
+}
+
+test "a suffix doesn't break a tie" {
+  first = "j M John II\nk M John III\n?+r > j k"
+  expect outcome_of(first, "J M John Jr.\n?+R > J") == "j?J:namesake k?J:suffix"
+  expect outcome_of(first, "J M John Jr.\n?+R > J", different: ["k=J"]) == "j=J"
+}
+
+test "a suffix doesn't hide another reason to ask" {
+  expect outcome_of("t M Tom Sr.; 1950\n?+r > t", "T M Tom Jr.; 1975\n?+R > T") == "t?T:birth"
+
+  first = "a M Al Sr.; 1950\nb F Bea; 1950\n?+r > a b\na+? > b"
+  second = "A M Al Jr.; 1950\nB F Bea; 1950\n?+R > A B\n?+B > A"
+  expect outcome_of(first, second) == "a?A:ancestor b?B:ancestor"
+}
+
+test "two whose suffixes clash aren't a relative in common until the family says so" {
+  // Births that are years apart need a husband in common, as well as a mother.
+  first = "a F Ann; 1950\nh M Joe Sr.\n?+r > a\nh+a"
+  second = "A F Ann; 1960\nH M Joe Jr.\n?+R > A\nH+A"
+  expect outcome_of(first, second) == "a?A:birth"
+  expect outcome_of(first, second, same: ["h=H"]) == "a=A h=H"
+  expect outcome_of(first, second.replace("Jr.", "")) == "a=A h=H"
+}

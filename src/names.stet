@@ -12,18 +12,29 @@ pub fn Likeness.is_positive(self) -> Bool { self is :same | :nickname }
 // An aside is a word in parentheses. It may be a nickname, but also a maiden name or a remark.
 data GivenName { first: Text, middle: List<Text>, is_aside: Bool = false }
 
+pub type Suffix = senior | junior | third | fourth
+
+table suffix_of(word: Str) -> Suffix? {
+  "sr"         => :senior
+  "jr" or "ii" => :junior
+  "iii"        => :third
+  "iv"         => :fourth
+  else         => none
+}
+
 // All the names that one record gives a person, in lower case and without accents.
 pub type Names {
   given: List<GivenName> = [],
   asides: List<Text> = [],
   pub readonly surnames: List<Text> = [],
+  pub readonly suffixes: List<Suffix> = [],
 }
 
 // Words that stand in for a name or go with one, and so say nothing about who someone is.
 const fillers: Set<Text> = Set.of(
   """
     unknown unk unnamed nn fnu lnu living private baby infant stillborn girl daughter wife
-    mr mrs ms miss dr rev aunt uncle grandma grandpa jr sr ii iii nee
+    mr mrs ms miss dr rev aunt uncle grandma grandpa nee
     """.words()
     .map(word => "{word}")
 )
@@ -31,6 +42,11 @@ const fillers: Set<Text> = Set.of(
 // Words that describe someone where their given name should be. Some of them are real surnames.
 const descriptions: Set<Text> = Set.of(
   "boy son child husband twin male female spouse first second third little big".words()
+    .map(word => "{word}")
+)
+
+const relatives: Set<Text> = Set.of(
+  "son daughter child grandson father mother brother sister twin husband wife widow spouse".words()
     .map(word => "{word}")
 )
 
@@ -57,7 +73,9 @@ pub fn Names.of(facts: [Node]) -> Names {
   for fact in facts {
     if fact.tag != "NAME" { continue }
     names.add(fact.value)
+    names.suffixes.append(suffixes_in(fact.value))
     for part in fact.children {
+      if part.tag is "GIVN" | "SURN" | "NSFX" { names.suffixes.append(suffixes_in(part.value)) }
       match part.tag {
         "GIVN" => names.add(part.value)
         "NICK" | "_AKA" => for name in part.value.split(',') { names.add(name) }
@@ -132,18 +150,37 @@ fn given_words(text: Str) -> List<Text> {
   words[..words.find("of") else words.size].filter(word => not descriptions.has(word))
 }
 
+// In "Tom Jr. (son of Tom Sr.)", the second suffix is someone else's.
+fn suffixes_in(name: Str) -> List<Suffix> {
+  unicode.split_where(name, c => c is '/' | '(' | ')').flat_map(piece => {
+    words = all_words_in(piece)
+    var found = List<Suffix>()
+    for at, word in words {
+      if word == "of" and at > 0 and relatives.has(words[at - 1]) { break }
+      if suffix_of(word) is some(suffix) { found.push(suffix) }
+    }
+
+    found
+  })
+}
+
 fn words_in(text: Str) -> List<Text> {
+  all_words_in(text).filter(word => not fillers.has(word) and suffix_of(word) is none)
+}
+
+fn all_words_in(text: Str) -> List<Text> {
   folded = text_search.fold(text).replace("'", "").replace("’", "")
   unicode
     .split_where(folded, c => c.is_space() or unicode.is_punctuation_or_symbol(c))
-    .filter(word => not word.is_empty() and not fillers.has(word))
+    .filter(word => not word.is_empty())
     .map(word => "{word}")
 }
 
 pub fn Names.has_given_name(self) -> Bool { not @given.is_empty() }
 
-// Returns true if the person's names include every word of the query.
+// Returns true if the person's names include every word of the query. Of suffixes, only IV counts.
 pub fn Names.answers_to(self, query: Str) -> Bool {
+  if suffixes_in(query).has(:fourth) and not @suffixes.has(:fourth) { return false }
   words = words_in(query).filter(word => not particles.has(word))
   not words.is_empty() and words.all(word => {
     @surnames.has(word) or @given.any(name => name.first == word or name.middle.has(word))
@@ -175,6 +212,17 @@ pub fn asides_clash(first: Names, second: Names) -> Bool {
   not first.asides.is_empty()
     and not second.asides.is_empty()
     and not first.asides.any(a => second.asides.any(b => are_forms_of_one_name(a, b)))
+}
+
+pub fn share_suffix(first: Names, second: Names) -> Bool {
+  first.suffixes.any(suffix => second.suffixes.has(suffix))
+}
+
+// A suffix in just one record says nothing.
+pub fn suffixes_clash(first: Names, second: Names) -> Bool {
+  not first.suffixes.is_empty()
+    and not second.suffixes.is_empty()
+    and not share_suffix(first, second)
 }
 
 fn likeness(a: GivenName, b: GivenName) -> Likeness {

@@ -47,6 +47,17 @@ expect named("Rose Ann /Hale/").answers_to("rose hale")
 expect not named("Rose Ann /Hale/").answers_to("Rose Marsh")
 expect not named("Rose Ann /Hale/").answers_to("")
 
+test "a query that has IV finds just the Fourth" {
+  expect named(each("Tom /Hale IV/", "Tom IV /Hale/", "Tom /Hale/ IV")).answers_to("Tom Hale IV")
+  expect not named(each("Tom /Hale III/", "Tom /Hale/")).answers_to("Tom Hale IV")
+}
+
+test "a suffix isn't a surname or a middle name" {
+  suffix = each("Sr.", "Jr.", "II", "III", "IV")
+  expect named("Tom /Hale {suffix}/").surnames == ["hale"]
+  expect compare("Tom {suffix} /Hale/", "Tom Walter /Hale/") == :same
+}
+
 test "names that agree have a key in common" {
   a = named(each("Al", "Albert", "Bert", "Robert", "Quentin"))
   b = named(each("Al", "Albert", "Bert", "Robert", "Quentin"))

@@ -2,7 +2,7 @@
 import shlex
 import ./dates
 import ./events { Accounts, Event }
-import ./evidence { Pair, assuming_birth, kinds_clash, sexes_differ }
+import ./evidence { Pair, assuming_birth, kinds_clash, sexes_differ, suffixes_clash }
 import ./labels { describe }
 import ./lookalikes
 import ./reunion { Reunion }
@@ -44,7 +44,9 @@ fn leads_to_descendant(reunion: Reunion, start: Pair) -> Bool {
       found = reunion.evidence(a, b)
       if verdict.judge(found) is :different { continue }
       if involves_descendant(reunion, [a, b]) { return true }
-      if verdict.may_become_same(found) { waiting.push((a, b)) }
+      if verdict.may_become_same(found) and not suffixes_clash(reunion.trees, (a, b)) {
+        waiting.push((a, b))
+      }
     }
   }
 

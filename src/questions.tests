@@ -90,6 +90,14 @@ test "a question about a husband is urgent, if the answer would bring in a grand
   expect asked(first, "B M Bud\nC F Cleo; 1950\nB+R > C").starts_with("* Are these the same")
 }
 
+test "a question about an in-law isn't urgent, if a suffix stops the matching short of a descendant" {
+  first = "h M Harold; 1920\nf M Al Sr.\nc F Cleo\nh+r\nf+? > h\nf+c"
+  second = "B M Bud; 1920\nF M Al Sr.\nC F Cleo\nB+R\nF+? > B\nF+C\n?+R > C:adopted"
+  husbands = "Are these the same person?\n- Harold"
+  expect asked(first, second).starts_with("* {husbands}")
+  expect asked(first, second.replace("Sr.", "Jr.")).starts_with(husbands)
+}
+
 // Links two people in a sketch, so that the second is this relative of the first.
 fn link(from: Str, relation: Relation, to: Str) -> Text {
   match relation {

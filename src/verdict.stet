@@ -35,6 +35,7 @@ pub table Doubt | reason: Str {
   marriage      | "They may be from two different marriages."
   role          | "The files differ on an adoption, a stepchild or a foster child."
   namesake      | "More than one person could fit."
+  suffix        | "Their names have different suffixes, as a father's and a son's do."
   ancestor      | "If they were, someone would be their own ancestor, so a link may be wrong."
   place         | "They look alike, but the files put them in different places in the family."
 }
