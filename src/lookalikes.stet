@@ -38,9 +38,14 @@ pub fn across_files(reunion: Reunion) -> List<Pair> {
 
 fn look_alike(reunion: Reunion, a: Size, b: Size) -> Bool {
   if reunion.generations[a] is none and reunion.generations[b] is none { return false }
-  birth = dates.best_agreement(reunion.trees.people[a].births, reunion.trees.people[b].births)
-  is_same_age =
-    birth.is_positive() or (birth is not :far and reunion.generations[a] == reunion.generations[b])
+  first = reunion.trees.people[a]
+  second = reunion.trees.people[b]
+  birth = dates.best_agreement(first.births, second.births)
+  is_same_age = birth.is_positive()
+    or (birth is not :far
+      and (reunion.generations[a] == reunion.generations[b]
+        or names.share_suffix(first.names, second.names)))
+
   if not is_same_age or reunion.apart.has((a, b)) { return false }
   found = reunion.evidence(a, b)
   found.given_name.is_positive()

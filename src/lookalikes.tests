@@ -48,3 +48,29 @@ test "a slip in a date of death doesn't hide someone who has the same birthday" 
   second = "L F Lucy; 1 MAY 1980\nJ M Joe\n?+B > L\nJ+L; 2010"
   expect found("l F Lucy; 1 MAY 1980; 2002\n?+a > l", second) == "l?L"
 }
+
+// Looks for Ann's son, whom the second file has as Rose's.
+fn a_generation_apart(first: Str, second: Str) -> Text {
+  found("t {first}\n?+a > t", "T {second}\n?+R > T")
+}
+
+test "a shared suffix stands in for a shared age, unless the births are years apart" {
+  (born, is_near) = each(("", true), ("1950", true), ("1952", true), ("1954", false))
+  for (suffix, is_shared) in [("Jr.", true), ("II", true), ("III", false), ("", false)] {
+    is_found = born == "1950" or (is_shared and is_near)
+    expect a_generation_apart("M Tom Jr.; 1950", "M Thomas {suffix}; {born}")
+      == if is_found { "t?T" } else { "" }
+  }
+}
+
+test "a shared suffix doesn't make up for anything else" {
+  tom = "M Tom /Hale/ Jr."
+  expect a_generation_apart(tom, tom) == "t?T"
+  other = each("M Joe /Hale/ Jr.", "M Tom /Park/ Jr.", "F Tom /Hale/ Jr.", "{tom}; 1950; 1951")
+  expect a_generation_apart(tom, other) == ""
+}
+
+test "look-alikes are found though their suffixes clash" {
+  expect found("t M Tom Sr.\n?+a > t", "T M Tom Jr.\n?+B > T") == "t?T"
+  expect found("t M Tom Sr.; 1 MAY 1980\nu M Tom Jr.; 1 MAY 1980\n?+a > t u", "") == "t?u"
+}
