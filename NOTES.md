@@ -57,6 +57,7 @@
 - The trees are GEDCOM files. They can be in UTF-8, UTF-16 with a byte-order mark, or Windows-1252 if the header says ANSI. ANSEL with accents is refused, and so is a file that has no trailer.
 - Adoptions and stepchildren are read from PEDI, ADOP, _FREL and _MREL. A kind of child that isn't recognized isn't counted, and nor is a link with "STAT disproven". One that's only challenged is.
 - The combined tree is GEDCOM 5.5.1 in UTF-8, and replaces any file at `--out`. It has everyone from both files, descendant or not, with their notes, sources and unknown tags. It leaves out the headers, CHAN and RIN.
+- A suffix that's only on a name's NSFX line is printed after the name in the report, as it's written there. The rest of that line isn't, and the combined tree keeps names as they are.
 - Its people and families have new ids, and cite their old ones. Questions and answers use the old ids.
 - Two families become one if they have the same couple, the same single parent (or none) and a child in common, or if one adds nothing to the other. If a couple married twice, their children and then their wedding dates say which family is which. A family that an ADOP event points to always adds something. A child never gains a parent that neither file gave them.
 - A couple are written as HUSB and WIFE, even if a file has two of one. A family with more than two partners is only joined with one that has them all in the same places.

@@ -1,4 +1,6 @@
 // Names people in messages, and finds the ones that the user names.
+import ./gedcom { Node }
+import ./names { suffixes_in }
 import ./trees { Person, Relation, Side, Trees, dates_of }
 
 // Returns each of a person's names, without GEDCOM's slashes.
@@ -7,10 +9,26 @@ pub fn names_of(person: Person) -> List<Text> {
     .filter(fact => fact.tag == "NAME")
     .map(fact => {
       parts = [fact.value_of("GIVN") else "", fact.value_of("SURN") else ""]
-      written = if fact.value.is_blank() { parts.join(" ") } else { fact.value.replace("/", " ") }
-      written.words().list().join(" ")
+      written = if fact.value.is_blank() { parts.join(" ") } else { fact.value }
+      name = written.replace("/", " ").words().list().join(" ")
+      if name.is_empty() { name } else { ([name] + suffixes_to_add(fact, written)).join(" ") }
     })
     .filter(name => not name.is_empty())
+}
+
+// Returns the suffixes on a name's NSFX line that the name itself lacks, as they're written there.
+fn suffixes_to_add(fact: Node, name: Str) -> List<Text> {
+  var added = List<Text>()
+  for part in fact.children {
+    if part.tag != "NSFX" { continue }
+    missing = suffixes_in(part.value).filter(suffix => not suffixes_in(name).has(suffix))
+    listed = part.value.replace(",", " ")
+    for word in listed.words() {
+      if suffixes_in(word).any(suffix => missing.has(suffix)) { added.push_unique(word) }
+    }
+  }
+
+  added
 }
 
 pub fn name_of(person: Person) -> Text { names_of(person).first() else "(no name)" }

@@ -151,7 +151,7 @@ fn given_words(text: Str) -> List<Text> {
 }
 
 // In "Tom Jr. (son of Tom Sr.)", the second suffix is someone else's.
-fn suffixes_in(name: Str) -> List<Suffix> {
+pub fn suffixes_in(name: Str) -> List<Suffix> {
   unicode.split_where(name, c => c is '/' | '(' | ')').flat_map(piece => {
     words = all_words_in(piece)
     var found = List<Suffix>()
