@@ -123,3 +123,206 @@ test "the README's example, before and after the family answers" with scenarios 
     expect not answered.contains("could change")
   })
 }
+
+// Runs the command on two sketches, which both get the guest Rose as A0 or B0. In the second, a |
+// starts a new line of GEDCOM.
+fn expect_report(first: Str, second: Str, answers: Str, stdout: Str) {
+  with_tool(() => {
+    write_file("a.ged", gedcom_of("A0 F Rose /Hale/; 14 MAR 1927\n{first}"))
+    write_file("b.ged", gedcom_of("B0 F Rose /Hale/; 1927\n{second}").replace("|", "\n"))
+    expect run_command("a.ged b.ged --guest A0=B0 --out out.ged {answers}")
+      == CommandResult { stdout }
+  })
+}
+
+const senior_and_junior = "A1 M Tom /Hale/ Sr.\nA2 M Tom /Hale/ Jr.\n?+A0 > A1\nA1+? > A2"
+const junior_alone = "B2 M Tom /Hale/ Jr.\n?+B0 > B2"
+
+test "a cousin who skipped a generation is asked about Senior and about Junior" with scenarios {
+  expect_report(
+    senior_and_junior,
+    junior_alone,
+    "",
+    """
+      Chart
+      -----
+      Rose Hale, b. 14 MAR 1927
+      │ 1 Tom Hale Sr.
+      │ │ 2 Tom Hale Jr.
+      │ 1 Tom Hale Jr.
+
+      Generations
+      -----------
+      1  Children         2
+      2  Grandchildren    1
+         All descendants  3
+      2 questions below could change these numbers.
+
+      Files
+      -----
+      a.ged has 3 people, and b.ged has 2 people.
+      With 1 found in both, the combined tree has 4 people.
+
+      Questions that could change the count
+      -------------------------------------
+      1. Are these the same person?
+         - Tom Hale Sr. (A1 in a.ged), child of Rose Hale
+         - Tom Hale Jr. (B2 in b.ged), child of Rose Hale
+         Their names have different suffixes, as a father's and a son's do.
+         If so, add --same A1=B2. If not, add --different A1=B2.
+
+      2. Are these the same person?
+         - Tom Hale Jr. (A2 in a.ged), child of Tom Hale Sr.
+         - Tom Hale Jr. (B2 in b.ged), child of Rose Hale
+         They look alike, but the files put them in different places in the family.
+         If so, add --same A2=B2. If not, add --different A2=B2.
+
+      """,
+  )
+}
+
+test "brothers are told apart by a suffix on the NSFX line" with scenarios {
+  first = "A1 M George /Hale II/; 1950\n?+A0 > A1"
+  second = "B1 M George /Hale/|2 NSFX III; 1952\n?+B0 > B1"
+  expect_report(
+    first,
+    second,
+    "",
+    """
+      Chart
+      -----
+      Rose Hale, b. 14 MAR 1927
+      │ 1 George Hale II, b. 1950
+      │ 1 George Hale III, b. 1952
+
+      Generations
+      -----------
+      1  Children         2
+         All descendants  2
+      1 question below could change these numbers.
+
+      Files
+      -----
+      a.ged has 2 people, and b.ged has 2 people.
+      With 1 found in both, the combined tree has 3 people.
+
+      Questions that could change the count
+      -------------------------------------
+      1. Are these the same person?
+         - George Hale II, b. 1950 (A1 in a.ged), child of Rose Hale
+         - George Hale III, b. 1952 (B1 in b.ged), child of Rose Hale
+         Their names have different suffixes, as a father's and a son's do.
+         If so, add --same A1=B1. If not, add --different A1=B1.
+
+      """,
+  )
+}
+
+test "Junior and Senior with one birthday are joined only by the family" with scenarios {
+  first = "A1 M Tom JR /Hale/; 1 MAY 1950\n?+A0 > A1"
+  second = "B1 M Thomas /Hale/ Sr.; 1 MAY 1950\n?+B0 > B1"
+  (answers, stdout) = each(
+    (
+      "",
+      """
+        Chart
+        -----
+        Rose Hale, b. 14 MAR 1927
+        │ 1 Tom JR Hale, b. 1 MAY 1950
+        │ 1 Thomas Hale Sr., b. 1 MAY 1950
+
+        Generations
+        -----------
+        1  Children         2
+           All descendants  2
+        1 question below could change these numbers.
+
+        Files
+        -----
+        a.ged has 2 people, and b.ged has 2 people.
+        With 1 found in both, the combined tree has 3 people.
+
+        Questions that could change the count
+        -------------------------------------
+        1. Are these the same person?
+           - Tom JR Hale, b. 1 MAY 1950 (A1 in a.ged), child of Rose Hale
+           - Thomas Hale Sr., b. 1 MAY 1950 (B1 in b.ged), child of Rose Hale
+           Their names have different suffixes, as a father's and a son's do.
+           If so, add --same A1=B1. If not, add --different A1=B1.
+
+        """,
+    ),
+    (
+      "--same A1=B1",
+      """
+        Chart
+        -----
+        Rose Hale, b. 14 MAR 1927
+        │ 1 Tom JR Hale / Thomas Hale Sr., b. 1 MAY 1950
+
+        Generations
+        -----------
+        1  Children         1
+           All descendants  1
+
+        Files
+        -----
+        a.ged has 2 people, and b.ged has 2 people.
+        With 2 found in both, the combined tree has 2 people.
+
+        Questions
+        ---------
+        None.
+
+        """,
+    ),
+  )
+
+  expect_report(first, second, answers, stdout)
+}
+
+test "three Toms are joined where their suffixes agree, or one has none" with scenarios {
+  first = "{senior_and_junior}\nA3 M Tom /Hale/ III\nA2+? > A3"
+  second =
+    "B1 M Tom /Hale/\nB2 M Tom /Hale/ II\nB3 M Tom /Hale/ III\n" + "?+B0 > B1\nB1+? > B2\nB2+? > B3"
+
+  expect_report(
+    first,
+    second,
+    "",
+    """
+      Chart
+      -----
+      Rose Hale, b. 14 MAR 1927
+      │ 1 Tom Hale Sr. / Tom Hale
+      │ │ 2 Tom Hale Jr. / Tom Hale II
+      │ │ │ 3 Tom Hale III
+
+      Generations
+      -----------
+      1  Children             1
+      2  Grandchildren        1
+      3  Great-grandchildren  1
+         All descendants      3
+
+      Files
+      -----
+      a.ged has 4 people, and b.ged has 4 people.
+      With 4 found in both, the combined tree has 4 people.
+
+      Questions
+      ---------
+      None.
+
+      """,
+  )
+}
+
+test "the combined tree keeps a name and its NSFX line as they are" with scenarios {
+  name = "1 NAME Al /Hale/\n2 NSFX III\n"
+  with_tool(() => {
+    write_file("b.ged", gedcom_of("R F Rose\nA M Al").replace("1 NAME Al\n", name))
+    expect run_command("a.ged b.ged --guest r=R -o out.ged").exit_code == 0
+    expect read_file("out.ged") is some(out) and out.contains(name)
+  })
+}
