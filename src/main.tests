@@ -326,3 +326,101 @@ test "the combined tree keeps a name and its NSFX line as they are" with scenari
     expect read_file("out.ged") is some(out) and out.contains(name)
   })
 }
+
+test "a man who's the son of both his father and his grandmother is asked about" with scenarios {
+  stdout = """
+    Chart
+    -----
+    Rose Hale, b. 14 MAR 1927
+    │ 1 Tom Hale Sr.
+    │ │ - Tom Hale Jr. (child, counted elsewhere)
+    │ 1 Tom Hale Jr.
+
+    Generations
+    -----------
+    1  Children         2
+       All descendants  2
+    1 question below could change these numbers.
+
+    Files
+    -----
+    a.ged has 3 people, and b.ged has 2 people.
+    With 2 found in both, the combined tree has 3 people.
+
+    Questions that could change the count
+    -------------------------------------
+    1. Which of these is a birth parent of Tom Hale Jr. (A2 in a.ged, B2 in b.ged)?
+       - Tom Hale Sr. (A1 in a.ged)
+       - Rose Hale, b. 1927 (B0 in b.ged)
+       Both are kept. One may be an adoptive parent or a step-parent.
+
+    """
+
+  expect_report(senior_and_junior, junior_alone, "--same A2=B2", stdout)
+}
+
+test "so is a woman whom one file has two generations too high" with scenarios {
+  first = "A1 F Sue /Hale/; 1946\nA2 M Al /Fox/; 1964\nA3 F Eve /Fox/; 1982\n"
+    + "?+A0 > A1\n?+A1 > A2\nA2+? > A3"
+
+  stdout = """
+    Chart
+    -----
+    Rose Hale, b. 14 MAR 1927
+    │ 1 Sue Hale, b. 1946
+    │ │ 2 Al Fox, b. 1964
+    │ │ │ - Eve Fox, b. 1982 (child, counted elsewhere)
+    │ 1 Eve Fox, b. 1982
+
+    Generations
+    -----------
+    1  Children         2
+    2  Grandchildren    1
+       All descendants  3
+    1 question below could change these numbers.
+
+    Files
+    -----
+    a.ged has 4 people, and b.ged has 2 people.
+    With 2 found in both, the combined tree has 4 people.
+
+    Questions that could change the count
+    -------------------------------------
+    1. Which of these is a birth parent of Eve Fox (A3 in a.ged, B3 in b.ged)?
+       - Al Fox, b. 1964 (A2 in a.ged)
+       - Rose Hale, b. 1927 (B0 in b.ged)
+       Both are kept. One may be an adoptive parent or a step-parent.
+
+    """
+
+  expect_report(first, "B3 F Eve /Fox/; 1982\n?+B0 > B3", "--same A3=B3", stdout)
+}
+
+test "a man whom his grandmother adopted raises no question" with scenarios {
+  second = "B2 M Tom /Hale/ Jr.|1 FAMC @F2@|2 PEDI adopted\n?+B0 > B2"
+  stdout = """
+    Chart
+    -----
+    Rose Hale, b. 14 MAR 1927
+    │ 1 Tom Hale Sr.
+    │ │ - Tom Hale Jr. (child, counted elsewhere)
+    │ 1 Tom Hale Jr. (adopted)
+
+    Generations
+    -----------
+    1  Children         2
+       All descendants  2
+
+    Files
+    -----
+    a.ged has 3 people, and b.ged has 2 people.
+    With 2 found in both, the combined tree has 3 people.
+
+    Questions
+    ---------
+    None.
+
+    """
+
+  expect_report(senior_and_junior, second, "--same A2=B2", stdout)
+}
