@@ -138,3 +138,56 @@ test "a question about an in-law is urgent just when its answer changes the coun
   question = ask(before).first_where(each => each.lines.any(line => line.contains("p0=p0")))
   expect question?.may_change_count == (chart.counts(before) != chart.counts(after))
 }
+
+// A line that goes down from `top` to `low` in this many steps, by way of m1, m2 and so on.
+fn line_of_descent(steps: Int, kind: Str) -> List<Text> {
+  var links = List<Text>()
+  for step in 1..=steps {
+    parent = if step == 1 { "top" } else { "m{step - 1}" }
+    links.push(if step == steps { "{parent}+? > low:{kind}" } else { "{parent}+? > m{step}" })
+  }
+
+  links
+}
+
+// One file gives Kim the parent `top`, and the other `low`. The line between those two is in the
+// first of them as far as `split`, and in the second from there on.
+fn asked_about_kim(parents: Str, line: [Text], split: Int, kind: Str, is_swapped: Bool) -> Text {
+  people = "r F Rose\nk F Kim\nm1 U Avery\nm2 U Morgan\nm3 U Quinn\n{parents}\n"
+  upper = people + (line[..split] + ["top+? > k:{kind}"]).join("\n")
+  lower = people + (line[split..] + ["low+? > k"]).join("\n")
+  trees = if is_swapped { trees_of(lower, upper) } else { trees_of(upper, lower) }
+  meeting = if split == 0 { "top" } else if split == line.size { "low" } else { "m{split}" }
+  same: List<(Text, Text)> = [("k", "k"), (meeting, meeting)]
+  ask(Reunion.of(trees, Request { guest: ("r", "r"), same }))
+    .flat_map(question => question.lines)
+    .join("\n")
+}
+
+test "a birth parent and that parent's descendant are asked about, and never offered as one" {
+  name = each("Pat", "Lee")
+  parents = "top {each("M", "F", "U")} Pat\nlow {each("M", "F")} {name}"
+  for steps in 1..=4 {
+    for split in 0..=steps {
+      for is_swapped in [false, true] {
+        for kind in ["birth", "adopted"] {
+          found = asked_about_kim(parents, line_of_descent(steps, kind), split, "", is_swapped)
+          expect found.count("Which of these is a birth parent of Kim") == 1
+          expect not found.contains("--same top=low") and not found.contains("--same low=top")
+        }
+      }
+    }
+  }
+}
+
+test "a father and a mother aren't rivals if one is adoptive, or isn't the other's ancestor" {
+  (link, to_kim) = each(("birth", "adopted"), ("birth", "foster"), ("step", ""), ("foster", ""))
+  steps = each(1..=4)
+  for split in 0..=steps {
+    for is_swapped in [false, true] {
+      line = line_of_descent(steps, link)
+      found = asked_about_kim("top F Pat\nlow M Lee", line, split, to_kim, is_swapped)
+      expect not found.contains("Which of these")
+    }
+  }
+}

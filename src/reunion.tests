@@ -412,10 +412,10 @@ fn Run.check_doubtful_pairs_are_asked_about(self) {
   }
 }
 
-// Returns the guest and her descendants, by their ids in the combined tree.
-fn Run.counted(self) -> Set<Text> {
+// Returns someone and their descendants, by their ids in the combined tree.
+fn Run.line_from(self, id: Str) -> Set<Text> {
   links = descent_in(@combined)
-  var found = Set.of([@new_id("a0")])
+  var found = Set.of([@new_id(id)])
   for _ in 0..2 * size { found.add_all(children_of(links, found)) }
   found
 }
@@ -423,7 +423,7 @@ fn Run.counted(self) -> Set<Text> {
 // If some file has two people on the chart, and they have one name and birthday, that's asked
 // about.
 fn Run.check_doubles_are_asked_about(self) {
-  counted = @counted()
+  counted = @line_from("a0")
   ids = (people_in(@first) + people_in(@second))
     .filter(person => dates_in(person, "BIRT").has(When.day.text))
     .map(person => person.id)
@@ -446,6 +446,43 @@ fn Run.check_doubles_are_asked_about(self) {
   }
 
   expect @printed.count("Is one person entered twice?") == doubles.size
+}
+
+// Returns the parents whom a record's own file lists, or just those whom it gives by birth.
+fn Run.parents_of(self, id: Str, is_by_birth: Bool) -> List<Text> {
+  (@first + @second)
+    .filter(family => {
+      lines_of(family, "CHIL").any(line => {
+        line.value == "@{id}@" and (not is_by_birth or line.value_of("_FREL") == "birth")
+      })
+    })
+    .flat_map(family => targets(family, "HUSB") + targets(family, "WIFE"))
+}
+
+fn Run.birth_parents_not_in(self, other: Str, id: Str) -> List<Text> {
+  theirs = @parents_of(other, false).map(parent => @new_id(parent))
+  @parents_of(id, true).filter(parent => not theirs.has(@new_id(parent)))
+}
+
+// If one file gives someone a birth parent, and the other that parent's descendant instead, the
+// family is asked. Two records that can't be one person aren't offered as one.
+fn Run.check_skipped_generations_are_asked_about(self) {
+  for (a, b) in @joined() {
+    for x in @birth_parents_not_in(b, a) {
+      for y in @birth_parents_not_in(a, b) {
+        is_one_line = @line_from(x).has(@new_id(y)) or @line_from(y).has(@new_id(x))
+        is_asked = @questions().any(question => {
+          question.starts_with("Which of these is a birth parent")
+            and question.contains("({a} in a.ged, {b} in b.ged)?")
+            and question.contains("({x} in a.ged)")
+            and question.contains("({y} in b.ged)")
+        })
+
+        if is_one_line { expect is_asked and not @printed.contains("--same {x}={y}") }
+        if not is_one_line and @sexes_differ(x, y) { expect not is_asked }
+      }
+    }
+  }
 }
 
 // The family isn't asked what it has answered, or offered an answer for someone who's joined.
@@ -481,7 +518,39 @@ test "the combined tree and the report keep every rule" (
   result.check_conflicting_dates_are_asked_about()
   result.check_doubtful_pairs_are_asked_about()
   result.check_doubles_are_asked_about()
+  result.check_skipped_generations_are_asked_about()
   result.check_settled_pairs_are_not_asked_about()
+}
+
+// Everyone after the guest is the birth child of someone earlier.
+fn one_family(members: [Member; size], parents: [Someone; size]) -> Tree {
+  var links = List<Link>()
+  for child in 1..size {
+    father = parents[child] % child
+    links.push(Link { child, sibling: none, father, mother: none, kind: :birth, married: :undated })
+  }
+
+  Tree { members, links }
+}
+
+// The trees above seldom have the long lines that this takes.
+test "cousins who put the same people in different generations are asked about it" (
+  members: [Member; size],
+  first: [Someone; size],
+  second: [Someone; size],
+  known: List<Someone>,
+) {
+  set_time_limit(120s)
+  result = run(
+    one_family(members, first).sketch("a", 0),
+    one_family(members, second).sketch("b", 0),
+    Request { guest: ("a0", "b0"), same: known.map(at => ("a{at}", "b{at}")) },
+  )
+
+  result.check_skipped_generations_are_asked_about()
+  result.check_dates_and_links_are_kept()
+  result.check_each_descendant_is_counted_once()
+  result.check_doubtful_pairs_are_asked_about()
 }
 
 test "who is joined doesn't depend on which file comes first" (world: World) {
