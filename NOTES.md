@@ -12,6 +12,7 @@
 6. When it isn't clear who is who, the family is asked, and nobody is joined on a guess.
 7. The cousins' own files are never changed.
 8. Two records whose suffixes clash are never joined unless the family says so, whichever file comes first.
+9. When one file gives someone a birth parent, and the other gives that parent's descendant instead, the family is asked.
 
 ## Counting
 - A descendant is a child by birth or adoption. Stepchildren and foster children are shown on the chart, but aren't counted.
@@ -44,6 +45,7 @@
 - A question about two in-laws is listed as one that could change the count, if matching could spread from them to a descendant.
 - Two descendants in one file with the same given name and day of birth are both counted, and asked about. The name and the date may come from the other file's record of one of them.
 - These are asked about too: two birth fathers or mothers, a birth parent under twelve, different sexes, a child who's only recorded as a couple's stepchild, and a link to a record that's missing.
+- If each file gives someone a birth parent whom the other doesn't list as a parent of any kind, and one of the two descends from the other in the combined tree, the family is asked which is the birth parent, whatever their sexes and however far apart they are. Both links are kept, and no question offers `--same` for the two. A child who's recorded as adopted by a grandparent raises no such question.
 - If one file makes a child a descendant and the other says stepchild or foster child, they're counted and asked about. The combined tree has only the first account.
 - Conflicting dates of birth, death, marriage and divorce are asked about. Two places, or two dates of another event such as a baptism or a burial, are both kept without a question.
 

@@ -47,7 +47,7 @@ The proofs start from each person's parents, partners, children, suffixes and fa
 **Only tested:**
 - Reading the files and the suffixes in their names, finding the people that the options name and handing them to the matching, joining families, writing the combined file, drawing the chart and laying out the table.
 - Weighing names, dates and relatives to decide who is who. That the chosen match has no close rival is proved of the weights, but not that the weights are right.
-- That doubtful pairs and conflicting dates reach the printed questions, that the count has a warning when an answer could change it, and that answers are refused just when they contradict each other or the rules.
+- That doubtful pairs, conflicting dates, and a child whom one file gives to a parent and the other to that parent's descendant reach the printed questions, that the count has a warning when an answer could change it, and that answers are refused just when they contradict each other or the rules.
 
 The tests check the rules in the combined file and the printed report, for generated trees that are full of namesakes, with generated answers. They also invent families with twins, stepchildren, marriages between descendants and children named for one who died. Two cousins record each one badly, and the tests check that no two different people are joined, and that the counts are right once the questions are answered. Others write names, dates, marriages and adoptions in many ways, and read the combined file back to compare its links with the two trees'. A family of 30,000 takes about five seconds, or ten if it has no dates of birth.
 

@@ -110,6 +110,11 @@ pub fn Pairing.loops_among(self, pairs: [(Size, Size)]) -> List<(Size, Size)> {
   pairs.filter(((a, b)) => with_ancestors(@parents, matches, @parents[a] + @parents[b]).has(a))
 }
 
+// Returns true if one of two people descends from the other, by either file's links.
+pub fn Pairing.are_in_one_line(self, a: Size, b: Size) -> Bool {
+  with_ancestors(@parents, @matches, [a]).has(b) or with_ancestors(@parents, @matches, [b]).has(a)
+}
+
 spec fn lowered(ranks: [Int], people: Set<Size>, drop: Int) -> [Int] {
   claim result.size == ranks.size
   claim every at in 0..ranks.size {

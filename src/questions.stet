@@ -17,11 +17,12 @@ pub fn ask(reunion: Reunion) -> List<Question> {
     + lookalikes.across_files(reunion).map(pair => (pair, Doubt.place))
 
   asked = Set.of(doubts.map(each => each.0))
-  var questions = doubts.map(((pair, doubt)) => same_person(reunion, pair, doubt))
+  in_one_line = parents_in_one_line(reunion)
+  var questions = doubts.map(((pair, doubt)) => same_person(reunion, pair, doubt, in_one_line))
   for (a, b) in lookalikes.within_files(reunion) { questions.push(entered_twice(reunion, a, b)) }
   for at in 0..reunion.trees.people.size {
     if reunion.pairing.identity(at) != at { continue }
-    questions.append(rival_parents(reunion, at, asked))
+    questions.append(rival_parents(reunion, at, asked, in_one_line))
     questions.append(links_to_parents(reunion, at))
     questions.append(own_facts(reunion, at))
   }
@@ -75,9 +76,9 @@ fn operand(reunion: Reunion, pair: Pair) -> Text {
   if ids.bytes.all(b => b.is_letter() or b.is_digit() or b == '=') { ids } else { shlex.quote(ids) }
 }
 
-fn same_person(reunion: Reunion, pair: Pair, doubt: Doubt) -> Question {
+fn same_person(reunion: Reunion, pair: Pair, doubt: Doubt, in_one_line: Set<Pair>) -> Question {
   ids = operand(reunion, pair)
-  answer = if doubt is :ancestor {
+  answer = if doubt is :ancestor or in_one_line.has(pair) {
     "If not, add --different {ids}. If so, correct the link."
   } else {
     "If so, add --same {ids}. If not, add --different {ids}."
@@ -111,34 +112,61 @@ fn entered_twice(reunion: Reunion, a: Size, b: Size) -> Question {
   }
 }
 
-// The files give one person different birth mothers, or different birth fathers.
-fn rival_parents(reunion: Reunion, at: Size, asked: Set<Pair>) -> List<Question> {
-  [first, second] = reunion.pairing.records(at) else return []
+// The files give one person different birth mothers or fathers, or a parent and that parent's
+// descendant.
+fn rival_parents(
+  reunion: Reunion,
+  at: Size,
+  asked: Set<Pair>,
+  in_one_line: Set<Pair>,
+) -> List<Question> {
   var questions = List<Question>()
-  for a in unshared_birth_parents(reunion, first) {
-    for b in unshared_birth_parents(reunion, second) {
-      if asked.has((a, b)) or sexes_differ(reunion.trees.people[a], reunion.trees.people[b]) {
-        continue
-      }
-
-      var lines: List<Text> = [
-        "Which of these is a birth parent of {short(reunion, at)}?",
-        "- {describe(reunion.trees, a)}",
-        "- {describe(reunion.trees, b)}",
-        "Both are kept. One may be an adoptive parent or a step-parent.",
-      ]
-
-      if not (reunion.pairing.is_joined(a)
-          or reunion.pairing.is_joined(b)
-          or reunion.apart.has((a, b))) {
-        lines.push("If they're one person, add --same {operand(reunion, (a, b))}.")
-      }
-
-      questions.push(Question { lines, may_change_count: leads_to_descendant(reunion, (a, b)) })
+  for (a, b) in differing_parents(reunion, at) {
+    is_one_line = in_one_line.has((a, b))
+    if not is_one_line
+        and (asked.has((a, b)) or sexes_differ(reunion.trees.people[a], reunion.trees.people[b])) {
+      continue
     }
+
+    var lines: List<Text> = [
+      "Which of these is a birth parent of {short(reunion, at)}?",
+      "- {describe(reunion.trees, a)}",
+      "- {describe(reunion.trees, b)}",
+      "Both are kept. One may be an adoptive parent or a step-parent.",
+    ]
+
+    if not (is_one_line
+        or reunion.pairing.is_joined(a)
+        or reunion.pairing.is_joined(b)
+        or reunion.apart.has((a, b))) {
+      lines.push("If they're one person, add --same {operand(reunion, (a, b))}.")
+    }
+
+    questions.push(Question { lines, may_change_count: leads_to_descendant(reunion, (a, b)) })
   }
 
   questions
+}
+
+// Returns everyone's differing parents of whom one descends from the other. They're neither a
+// father and a mother nor one person.
+fn parents_in_one_line(reunion: Reunion) -> Set<Pair> {
+  var found = Set<Pair>()
+  for at in 0..reunion.pairing.first_file_size {
+    found.extend(
+      differing_parents(reunion, at).filter(((a, b)) => reunion.pairing.are_in_one_line(a, b))
+    )
+  }
+
+  found
+}
+
+// Pairs each birth parent whom only the first file gives this person with each whom only the second
+// does.
+fn differing_parents(reunion: Reunion, at: Size) -> List<Pair> {
+  [first, second] = reunion.pairing.records(at) else return []
+  others = unshared_birth_parents(reunion, second)
+  unshared_birth_parents(reunion, first).flat_map(a => others.map(b => (a, b)))
 }
 
 fn unshared_birth_parents(reunion: Reunion, record: Size) -> List<Size> {
