@@ -1,18 +1,19 @@
 # Notes
 
 ## Open questions
-- **Should a suffix help to find the person whom an option names?** Today Sr, Jr, II and III are ignored there, so "Tom Hale Jr." also fits Tom Hale Sr., and is taken to mean him if he's that file's only Tom Hale. IV has to fit.
+- **Should a `child` answer be able to clear the way for a `same`?** Today it can't, since no other answer affects who is joined. A `same` that makes a loop by the files' own links is refused even if a `child` line takes one of those links away, and so is a file that has a loop of its own. The file still has to be corrected.
 
 ## Rules that must always hold
-1. No merge makes someone their own ancestor, by birth or adoption. Step and foster links aren't ancestry.
+1. No merge or answer makes someone their own ancestor, by birth or adoption. Step and foster links aren't ancestry.
 2. Two people from the same file are never joined, not even through a third.
 3. A shared name alone never makes a match. Two records are joined only if the family says so, or if they're the same kind of relative of two that are joined already.
-4. When the files disagree on a date, both dates are kept, each with the file that it came from.
+4. When the files disagree on a date, both dates are kept, each with the file that it came from. No answer loses a date that a cousin recorded.
 5. Every descendant is counted, and only once.
 6. When it isn't clear who is who, the family is asked, and nobody is joined on a guess.
-7. The cousins' own files are never changed.
+7. The cousins' own files and the answers file are never changed.
 8. Two records whose suffixes clash are never joined unless the family says so, whichever file comes first.
-9. When one file gives someone a birth parent, and the other gives that parent's descendant instead, the family is asked.
+9. When one file gives someone a birth parent, and the other gives that parent's descendant instead, the family is asked, until its answers settle that.
+10. Every answer is obeyed in the chart, the counts and the combined tree alike, or stops the run. None is quietly ignored, and their order doesn't matter.
 
 ## Counting
 - A descendant is a child by birth or adoption. Stepchildren and foster children are shown on the chart, but aren't counted.
@@ -35,6 +36,7 @@
 - Records of different sexes, or of a child who died and someone who was born later or had a family, are only joined by `--same`. So are two of whom one died before the other's wedding, or over two years before the other's child was born.
 - Two records' suffixes *clash* if both have one and they share none. Such records are only joined by `--same`, even with one birthday, and until then they aren't a relative in common for anyone else. A suffix doesn't break a tie between candidates.
 - A record has the suffixes of all its names, including their GIVN and SURN lines. One that follows words such as "son of" is someone else's.
+- A name in an option, or in a `same` or `different` line, never fits a record whose suffixes clash with it. It can fit one that has no suffix, unless the name has IV.
 - A `--same` that would break rule 1 or 2, or that's also given as `--different`, stops the run with nothing written. So does a file in which someone is already their own ancestor.
 
 ## Questions
@@ -49,9 +51,22 @@
 - If one file makes a child a descendant and the other says stepchild or foster child, they're counted and asked about. The combined tree has only the first account.
 - Conflicting dates of birth, death, marriage and divorce are asked about. Two places, or two dates of another event such as a baptism or a burial, are both kept without a question.
 
+## Answers
+- The answers file is UTF-8, with or without a byte-order mark. A line that isn't UTF-8 isn't understood, which is exit 1. Its words, such as `born` and `step`, are in lower case. Spaces around a line don't count, and several in a name or a date count as one.
+- `same` and `different` take what the options take, so no `1:` or `2:`. They may keep the dashes and the shell's quotes. No other answer affects who is joined, or the words of a "same person?" question. Look-alikes are sought among the descendants as settled.
+- A settled date has to be one that can be read in full, so not a phrase or 3/4/1950. It orders the siblings and decides the under-twelve question, in place of the files' dates.
+- Two lines settle a name or a date differently unless they write it the same way, since it's shown as written.
+- `married` and `divorced` need two people who are partners in exactly one combined family. `child` needs a link that at least one file has, of any kind.
+- A question about links goes once all its links are answered, or its cause is gone. It's judged by the links and births as settled, so an answer can raise one too.
+- With `--answers`, a question about a date or links ends with the lines that would answer it. There's none for someone who has no id, or for a family that no two partners single out.
+- A refusal names every line that's wrong in the first of these ways that it meets: it can't be read or names an unknown person; it's a `same` or `different` that can't be followed; it has no such link or couple, or disagrees with another line; it's a `child` line on a loop.
+- The combined tree lists a settled name or date before the cousins', and cites the answers file for it. It gives each link as settled, and a note on the child says what each file had.
+- After `none`, the child leaves each family that has that parent, and is the other parent's child in a family with no partner, unless another family already says as much. The chart draws them there. The same goes for a child of three partners whose links can't be written in one family. The notes on the old link move to the child's record.
+- An ADOP event that an answer contradicts keeps its date and notes, but no longer points to the family.
+
 ## Dates
 - "About", "estimated" and "calculated" mean up to two years each way. A span of over ten years says nothing in favor of a match.
-- Where dates agree, the chart shows the most exact one.
+- Where dates agree and none is settled, the chart shows the most exact one.
 - A date that can't be read, such as a phrase, 3/4/1950 or one in another calendar, is kept as written. It conflicts with any date that's written differently. If it's a day, a month and a year of four digits, the year is still used for matching.
 - "Before 1950" and "after 1950" both include 1950, as in GEDCOM 7.
 
