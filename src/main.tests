@@ -44,6 +44,15 @@ test "a name that fits several people, or nobody, is refused" with scenarios {
   })
 }
 
+test "an option that names Junior isn't taken to mean Senior" with scenarios {
+  option = each("--guest", "--guest r=R --same", "--guest r=R --different")
+  with_tool(() => {
+    write_file("a.ged", gedcom_of("r F Rose\nt M Tom /Hale/ Sr."))
+    expect run_command("a.ged b.ged {option} 'Tom Hale Jr.=T' -o out.ged")
+      == refusal(1, "nobody in a.ged has the id or name \"Tom Hale Jr.\"")
+  })
+}
+
 test "answers that can't all be true are refused" with scenarios {
   with_tool(() => {
     both = "Rose Hale, b. 1980 (g in a.ged) and Rosie Marsh, b. 1927 (R in b.ged)"

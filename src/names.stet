@@ -178,9 +178,12 @@ fn all_words_in(text: Str) -> List<Text> {
 
 pub fn Names.has_given_name(self) -> Bool { not @given.is_empty() }
 
-// Returns true if the person's names include every word of the query. Of suffixes, only IV counts.
+// Returns true if the person's names include every word of the query, and no suffix rules them out.
+// A record may lack the query's suffix, unless that's IV.
 pub fn Names.answers_to(self, query: Str) -> Bool {
-  if suffixes_in(query).has(:fourth) and not @suffixes.has(:fourth) { return false }
+  asked = Names { suffixes: suffixes_in(query) }
+  if suffixes_clash(self, asked) { return false }
+  if asked.suffixes.has(:fourth) and not @suffixes.has(:fourth) { return false }
   words = words_in(query).filter(word => not particles.has(word))
   not words.is_empty() and words.all(word => {
     @surnames.has(word) or @given.any(name => name.first == word or name.middle.has(word))
