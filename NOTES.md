@@ -53,6 +53,7 @@
 
 ## Answers
 - The answers file is UTF-8, with or without a byte-order mark. A line that isn't UTF-8 isn't understood, which is exit 1. Its words, such as `born` and `step`, are in lower case. Spaces around a line don't count, and several in a name or a date count as one.
+- There's one answers file, so a second `--answers` is a wrong option.
 - `same` and `different` take what the options take, so no `1:` or `2:`. They may keep the dashes and the shell's quotes. No other answer affects who is joined, or the words of a "same person?" question. Look-alikes are sought among the descendants as settled.
 - A settled date has to be one that can be read in full, so not a phrase or 3/4/1950. It orders the siblings and decides the under-twelve question, in place of the files' dates.
 - Two lines settle a name or a date differently unless they write it the same way, since it's shown as written.

@@ -1,9 +1,11 @@
 // cousins FIRST SECOND --guest A=B --out FILE [--same A=B]... [--different A=B]...
+//   [--answers FILE]
 //
 // This is the only module that touches files or the terminal.
 import cli
 import io
 import printf
+import ./answers { AnswerFile }
 import ./export
 import ./gedcom { Record }
 import ./report
@@ -19,6 +21,7 @@ data Options {
   out: cli.File,              // where to write the combined tree
   same: List<PairText>,       // two records that are known to be one person
   different: List<PairText>,  // two records that are known to be two people
+  answers: cli.File?,         // the family's answers, one on each line
 }
 
 Options is cli.Cli {
@@ -27,18 +30,22 @@ Options is cli.Cli {
   guest as "--guest A=B",
   out as "-o --out FILE",
   same as "--same A=B",
-  different as "--different A=B"
+  different as "--different A=B",
+  answers as "--answers FILE"
 }
 
 type PairText = Text where it.count("=") == 1, "needs a person from each file, as in I1=I27"
 
-// The cousins' own files are never changed: only --out is written, and only once it's known to be
-// neither of them.
+// The cousins' own files and the answers file are never changed: only --out is written, and only
+// once it's known to be none of them.
 claim before io.save_or_print(path, _) {
   any cli.read<Options>(_, _, _, _, _) returned options {
     path == options.out.path()
       and io.is_same_file(options.out.path(), options.first.path()) returned false
       and io.is_same_file(options.out.path(), options.second.path()) returned false
+      and if options.answers is some(file) {
+        io.is_same_file(options.out.path(), file.path()) returned false
+      }
   }
 }
 
@@ -59,16 +66,27 @@ fn split_pair(text: PairText) -> NamedPair {
   (first.trim(), (second else panic("a PairText has an equals sign")).trim())
 }
 
+fn read_bytes(file: cli.File) -> List<u8> {
+  io.read(file.path()) catch e { fail stop(:bad_usage, "{e.unquoted()}") }
+}
+
 fn read_tree(file: cli.File) -> List<Record> {
-  bytes = io.read(file.path()) catch e { fail stop(:bad_usage, "{e.unquoted()}") }
+  bytes = read_bytes(file)
   gedcom.read(bytes) catch e { fail stop(:bad_tree, "{file.text()}: {e.message()}") }
 }
 
+fn without_folders(path: Str) -> Str { path.cut_last('/').1 else path }
+
 // Dates cite the files by these names, which leave out the folders unless those tell them apart.
 fn source_names(first: Str, second: Str) -> [Text; 2] {
-  short = [first, second].map(path => path.cut_last('/').1 else path)
+  short = [first, second].map(path => without_folders(path))
   names = if short[0] == short[1] { [first, second] } else { [short[0], short[1]] }
   [printf.replace_control_chars(names[0]), printf.replace_control_chars(names[1])]
+}
+
+fn answers_name(path: Str, tree_names: [Text]) -> Text {
+  short = printf.replace_control_chars(without_folders(path))
+  if tree_names.has(short) { printf.replace_control_chars(path) } else { short }
 }
 
 fn is_same_file(a: cli.File, b: cli.File) -> Bool {
@@ -76,6 +94,11 @@ fn is_same_file(a: cli.File, b: cli.File) -> Bool {
 }
 
 fn run(options: Options) {
+  // An option keeps only its last value, so the first file's answers would be quietly ignored.
+  if Env.args().count(arg => arg == "--answers" or arg.starts_with("--answers=")) > 1 {
+    fail stop(:bad_usage, "--answers can only be given once")
+  }
+
   if is_same_file(options.first, options.second) {
     fail stop(:bad_usage, "FIRST and SECOND are the same file")
   }
@@ -84,12 +107,22 @@ fn run(options: Options) {
     fail stop(:bad_usage, "--out would overwrite one of the two trees")
   }
 
+  if options.answers is some(file) and is_same_file(options.out, file) {
+    fail stop(:bad_usage, "--out would overwrite the answers file")
+  }
+
   names = source_names(options.first.text(), options.second.text())
+  answers = options.answers.map(file => AnswerFile {
+    name: answers_name(file.text(), names),
+    bytes: read_bytes(file),
+  })
+
   trees = Trees.of(names, read_tree(options.first), read_tree(options.second))
   request = Request {
     guest: split_pair(options.guest),
     same: options.same.map(text => split_pair(text)),
     different: options.different.map(text => split_pair(text)),
+    answers,
   }
 
   joined = Reunion.of(trees, request) catch Refused(refused) {

@@ -99,6 +99,34 @@ test "a tree is never overwritten, or joined with itself" with scenarios {
   })
 }
 
+test "the answers file is never overwritten, and has to be there" with scenarios {
+  with_tool(() => {
+    write_file("answers.txt", "same t=T\n")
+    command = "a.ged b.ged --guest r=R --answers"
+    expect run_command("{command} answers.txt -o {each("answers.txt", "./answers.txt")}")
+      == refusal(2, "--out would overwrite the answers file")
+
+    expect run_command("{command} x.txt -o {each("out.ged", "x.txt")}")
+      == refusal(2, "x.txt: no such file or folder")
+
+    expect run_command("{command} answers.txt --answers{each(" ", "=")}x.txt -o answers.txt")
+      == refusal(2, "--answers can only be given once")
+
+    expect read_file("answers.txt") == "same t=T\n"
+    expect read_file("out.ged") is none and read_file("x.txt") is none
+  })
+}
+
+test "a line that can't be used stops the run, with nothing written" with scenarios {
+  with_tool(() => {
+    write_file("answers.txt", "same t=T\n\nsame t=X\n")
+    expect run_command("a.ged b.ged --guest r=R --answers ./answers.txt -o out.ged")
+      == refusal(1, "answers.txt: line 3: nobody in b.ged has the id or name \"X\"")
+
+    expect read_file("out.ged") is none
+  })
+}
+
 test "whatever fails, the combined tree is the old one or the new one" with scenarios {
   with_tool(() => {
     write_file("out.ged", "an earlier run's tree")
@@ -108,6 +136,8 @@ test "whatever fails, the combined tree is the old one or the new one" with scen
 
 expect source_names("mail/ann.ged", "ben.ged") == ["ann.ged", "ben.ged"]
 expect source_names("ann/tree.ged", "ben/tree.ged") == ["ann/tree.ged", "ben/tree.ged"]
+expect answers_name("mail/answers.txt", ["ann", "ben"]) == "answers.txt"
+expect answers_name("answers/ann", ["ann", "ben"]) == "answers/ann"
 
 test "a name can't send codes to the terminal" with scenarios {
   with_tool(() => {

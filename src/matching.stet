@@ -181,7 +181,7 @@ proof fn spreads_further(known: [Pair], trees: Trees, pairs: [Pair], more: [Pair
 }
 
 // Returns a Pairing that has each file's parents and children, and no matches.
-fn unjoined(trees: Trees) -> Pairing {
+pub fn unjoined(trees: Trees) -> Pairing {
   claim if succeeds { has_links_of(result, trees) }
   claim if succeeds { result.first_file_size == trees.first_file_size() }
   claim if succeeds {

@@ -1,4 +1,5 @@
 // Joins two trees as the family asks, and holds all that the reports are made from.
+import ./answers { AnswerFile, Answers, Line }
 import ./dates { Span }
 import ./evidence { Knowledge, Pair }
 import ./generations
@@ -12,7 +13,12 @@ import ./verdict { Evidence }
 // Two people as the user names them, from the first file and the second.
 pub type NamedPair = (Text, Text)
 
-pub data Request { guest: NamedPair, same: List<NamedPair> = [], different: List<NamedPair> = [] }
+pub data Request {
+  guest: NamedPair,
+  same: List<NamedPair> = [],
+  different: List<NamedPair> = [],
+  answers: AnswerFile? = none,
+}
 
 pub type Reunion {
   pub readonly trees: Trees,
@@ -33,16 +39,21 @@ pub fn Reunion.of(take trees: Trees, request: Request) -> Reunion {
   proved require trees.is_in_file_order()
 
   guest = find_pair(trees, request.guest)
-  known = [guest] + request.same.map(pair => find_pair(trees, pair))
-  apart = Set.of(request.different.map(pair => find_pair(trees, pair)))
+  var known = [guest] + request.same.map(pair => find_pair(trees, pair))
+  var apart = Set.of(request.different.map(pair => find_pair(trees, pair)))
+  given = if request.answers is some(file) { answers.read(trees, file) } else { Answers {} }
+
+  // The order of the known pairs decides that of the questions, which the lines' order mustn't.
+  known.append(given.same.map(line => line.says).sorted())
+  apart.extend(given.different.map(line => line.says))
   if known.first_where(pair => apart.has(pair)) is some(pair) {
-    fail Refused {
-      lines: ["{describe_both(trees, pair)} are given as both the same and different"],
-    }
+    reason = "{describe_both(trees, pair)} are given as both the same and different"
+    fail Refused { lines: [given.blame(lines_about(given.same + given.different, [pair]), reason)] }
   }
 
   outcome = matching.pair_up(trees, known, apart) catch e {
-    fail Refused { lines: [explain(trees, e)] }
+    numbers = lines_about(given.same, pairs_at_fault(trees, known, e))
+    fail Refused { lines: [given.blame(numbers, explain(trees, e))] }
   }
 
   Reunion {
@@ -80,7 +91,7 @@ pub fn Reunion.kind(self, child: Size, parent: Size) -> Kind {
   }
 }
 
-fn find_pair(trees: Trees, pair: NamedPair) -> Pair {
+pub fn find_pair(trees: Trees, pair: NamedPair) -> Pair {
   (find_one(trees, :first, pair.0), find_one(trees, :second, pair.1))
 }
 
@@ -99,6 +110,23 @@ fn find_one(trees: Trees, side: Side, query: Str) -> Size {
 
 fn describe_both(trees: Trees, pair: Pair) -> Text {
   "{describe(trees, pair.0)} and {describe(trees, pair.1)}"
+}
+
+fn lines_about(lines: [Line<Pair>], pairs: [Pair]) -> List<Int> {
+  lines.filter(line => pairs.has(line.says)).map(line => line.number)
+}
+
+// Returns the known pairs that can't all be joined.
+fn pairs_at_fault(trees: Trees, known: [Pair], error: matching.Error) -> List<Pair> {
+  :impossible_match(pair, refusal) = error else return []
+  match refusal {
+    :same_file | :already_joined => known.filter(other => other.0 == pair.0 or other.1 == pair.1)
+    :own_ancestor => {
+      last = known.find(pair) else panic("only a known pair is refused")
+      apart = matching.unjoined(trees) catch _ { panic("a file's own loop is found first") }
+      apart.loops_among(known[..last + 1])
+    }
+  }
 }
 
 fn explain(trees: Trees, error: matching.Error) -> Text {

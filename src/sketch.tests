@@ -1,5 +1,7 @@
 // A short way for tests to write family trees.
+import ./answers { AnswerFile }
 import ./gedcom
+import ./reunion { Refused, Request, Reunion }
 import ./trees { Trees }
 
 // Turns a sketch into GEDCOM. A person is a line such as `tom M Tom /Hale/; 1950; 2011`, with an
@@ -52,4 +54,22 @@ pub fn trees_of(first: Str, second: Str = "") -> Trees {
 // Tests write the first file's ids in lower case and the second's in capitals.
 pub fn position(trees: Trees, id: Str) -> Size {
   trees.people.find_where(person => person.id == id) else panic("the sketch has that id")
+}
+
+// Joins two trees whose guest is r and R, with this answers file.
+pub fn answered(trees: Trees, answers: Str) -> Reunion {
+  file = AnswerFile { name: "ans", bytes: copy answers.bytes }
+  Reunion.of(trees, Request { guest: ("r", "R"), answers: file })
+}
+
+// Returns the reason why the answers are refused, which is empty if they aren't.
+pub fn refusal_of(trees: Trees, answers: Str) -> Text {
+  _ = answered(trees, answers) catch refused { return refused.lines.join("\n") }
+  ""
+}
+
+// Returns the numbers of the lines that a refusal names.
+pub fn blamed(trees: Trees, answers: Str) -> List<Int> {
+  refusal = refusal_of(trees, answers)
+  refusal.split_text("line ").filter_map(rest => rest.cut(':').0.cut(' ').0.to_int()).sorted()
 }

@@ -17,3 +17,14 @@ for link in symbolic.ged hard.ged; do
   test "$code" = 2
   cmp a.ged original
 done
+
+# Nor does it for the answers file.
+echo 'same I1=P1' > answers.txt
+ln -s answers.txt symbolic.txt
+ln answers.txt hard.txt
+for link in symbolic.txt hard.txt; do
+  code=0
+  "$PROGRAM" a.ged b.ged --guest I1=P1 --answers answers.txt --out "$link" 2> err || code=$?
+  test "$code" = 2
+  test "$(cat answers.txt)" = 'same I1=P1'
+done
