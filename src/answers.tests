@@ -48,6 +48,29 @@ test "a line that isn't understood is refused" {
   }
 }
 
+test "a name or a date needs people who are in the files, and a value that can be read" {
+  line = each(
+    "name 1:h",
+    "name 1:h / /",
+    "name h Hal",
+    "name 3:h Hal",
+    "name 2:h Hal",
+    "name 1: Hal",
+    "name 1:Clara Claire",
+    "born 1:h",
+    "born 1:h DATE",
+    "born 1:h 3/4/1950",
+    "born 1:h 30 FEB 1950",
+    "died 1:h (after the flood)",
+    "died 1:h 1:c 1950",
+    "married 1:h 1950",
+    "divorced 1:h 1:x 1950",
+    "buried 1:h 1950",
+  )
+
+  expect blamed(family(), "born 2:@B@ ABT 1950\n{line}\nname 1:h Hal") == [2]
+}
+
 test "every line that names nobody, or several people, is reported" {
   expect refusal_of(family(), "same Harold=B\nsame c=C\ndifferent Harold III=B") == """
     ans: line 1: "Harold" could be 2 people in a.ged, so give one of their ids:

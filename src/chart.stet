@@ -2,7 +2,7 @@
 import unicode
 import ./events { Accounts, Event }
 import ./generations { descendants, people_in_generation }
-import ./households { Household }
+import ./households { Household, by_partner }
 import ./labels
 import ./reunion { Reunion }
 
@@ -54,11 +54,7 @@ data Row { depth: Size, text: Text, counted: Size? = none }
 
 // Each descendant has one line that begins with their generation's number.
 pub fn draw(reunion: Reunion) -> List<Text> {
-  var households_of = List.filled(reunion.trees.people.size, List<Size>())
-  for at, household in reunion.households {
-    for partner in household.partners { households_of[partner.person].push(at) }
-  }
-
+  households_of = by_partner(reunion.households, reunion.trees.people.size)
   var lines = List<Text>(), placed = Set<Size>()
   var waiting: List<Row> = [
     Row { depth: 0, text: caption(reunion, reunion.guest), counted: reunion.guest },
@@ -132,20 +128,28 @@ fn birth_order(reunion: Reunion, at: Size) -> Int {
 }
 
 fn caption(reunion: Reunion, at: Size) -> Text {
+  name(reunion, at)
+    + [Event.birth, Event.death]
+      .map(event => dated(reunion, event, events.of_person(reunion, at, event)))
+      .join("")
+}
+
+fn name(reunion: Reunion, at: Size) -> Text {
+  if reunion.settled.name(reunion.pairing.identity(at)) is some(settled) {
+    return labels.without_slashes(settled)
+  }
+
   var names = List<Text>()
   for record in reunion.pairing.records(at) {
     names.push_unique(labels.name_of(reunion.trees.people[record]))
   }
 
   names.join(" / ")
-    + [Event.birth, Event.death]
-      .map(event => dated(reunion, event, events.of_person(reunion, at, event)))
-      .join("")
 }
 
 fn couple_dates(reunion: Reunion, household: Household) -> Text {
   [Event.marriage, Event.divorce]
-    .map(event => dated(reunion, event, events.of_household(reunion.trees, household, event)))
+    .map(event => dated(reunion, event, events.of_household(reunion, household, event)))
     .join("")
 }
 

@@ -5,15 +5,15 @@ import ./reunion { Reunion }
 import ./sourced { Sourced }
 import ./trees { Trees, dates_of }
 
-pub table Event | tag: Str | abbreviation: Str {
-  birth         | "BIRT"   | "b."
-  death         | "DEAT"   | "d."
-  marriage      | "MARR"   | "m."
-  divorce       | "DIV"    | "div."
+pub table Event | tag: Str | abbreviation: Str | verb: Str {
+  birth         | "BIRT"   | "b."              | "born"
+  death         | "DEAT"   | "d."              | "died"
+  marriage      | "MARR"   | "m."              | "married"
+  divorce       | "DIV"    | "div."            | "divorced"
 }
 
-// Each date that's given for an event, as it's written.
-pub data Accounts { dates: List<Sourced<Text>> }
+// Each date that the files give for an event, as it's written, and any that the family has settled.
+pub data Accounts { dates: List<Sourced<Text>>, settled: Text? }
 
 pub fn of_person(reunion: Reunion, at: Size, event: Event) -> Accounts {
   // Neither record's dates are lost, or put down to the wrong file.
@@ -32,21 +32,28 @@ pub fn of_person(reunion: Reunion, at: Size, event: Event) -> Accounts {
     by_side[Int(person.side)] = dates_of(person.facts, event.tag)
   }
 
-  Accounts { dates: sourced.merge(by_side[0], by_side[1]) }
+  Accounts {
+    dates: sourced.merge(by_side[0], by_side[1]),
+    settled: reunion.settled.life_date(reunion.pairing.identity(at), event),
+  }
 }
 
-pub fn of_household(trees: Trees, household: Household, event: Event) -> Accounts {
+pub fn of_household(reunion: Reunion, household: Household, event: Event) -> Accounts {
   var by_side = [List<Text>(), List<Text>()]
   for record in household.records {
-    family = trees.families[record]
+    family = reunion.trees.families[record]
     by_side[Int(family.side)] = dates_of(family.facts, event.tag)
   }
 
-  Accounts { dates: sourced.merge(by_side[0], by_side[1]) }
+  Accounts {
+    dates: sourced.merge(by_side[0], by_side[1]),
+    settled: reunion.settled.family_date(household, event),
+  }
 }
 
 pub fn Accounts.conflict(self) -> Bool {
-  @dates.any(a => @dates.any(b => a.value != b.value and may_conflict(a.value, b.value)))
+  @settled is none
+    and @dates.any(a => @dates.any(b => a.value != b.value and may_conflict(a.value, b.value)))
 }
 
 // A date that can't be read isn't assumed to agree with anything.
@@ -54,8 +61,9 @@ fn may_conflict(a: Str, b: Str) -> Bool {
   dates.conflict(dates.parse(a) else return true, dates.parse(b) else return true)
 }
 
-// Returns the most exact date if they all agree, and otherwise each one with its source.
+// Returns the settled date, or the most exact one if they all agree, or else each with its source.
 pub fn Accounts.summary(self, trees: Trees) -> Text? {
+  if @settled is not none { return @settled }
   if @conflict() {
     return @dates.map(date => "{date.value} [{sources(trees, date)}]").join(" or ")
   }

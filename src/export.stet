@@ -1,8 +1,11 @@
 // Writes the combined tree as GEDCOM. A joined record has the lines of both of its originals, and
-// each name and event cites the file or files that it came from.
+// each name and event cites the file or files that it came from. What the family has settled comes
+// before those, and cites the answers file.
+import ./events { Event }
 import ./gedcom { Node, Record, pointer }
 import ./households { Household }
 import ./pairing { Pairing }
+import ./settled { Settled }
 import ./sourced
 import ./trees { Child, Kind, Role, Side, Trees }
 
@@ -11,11 +14,17 @@ import ./trees { Child, Kind, Role, Side, Trees }
 data Export {
   trees: read Trees,
   pairing: read Pairing,
+  settled: read Settled,
   new_ids: Map<(Side, Text), Text>,
   swapped: Set<(Side, Text)>,
 }
 
-pub fn write(trees: Trees, pairing: Pairing, households: [Household]) -> Text {
+pub fn write(
+  trees: Trees,
+  pairing: Pairing,
+  households: [Household],
+  settled: Settled = Settled {},
+) -> Text {
   var new_ids = Map<(Side, Text), Text>(), swapped = Set<(Side, Text)>()
   for at, person in trees.people {
     new_ids[(person.side, person.id)] = person_id(pairing.identity(at))
@@ -33,7 +42,7 @@ pub fn write(trees: Trees, pairing: Pairing, households: [Household]) -> Text {
     }
   }
 
-  export = Export { trees, pairing, new_ids, swapped }
+  export = Export { trees, pairing, settled, new_ids, swapped }
   var links = List.filled(trees.people.size, List<Node>()), families = List<Record>()
   for at, household in households {
     families.push(export.family(family_id(at), household))
@@ -64,9 +73,15 @@ pub fn write(trees: Trees, pairing: Pairing, households: [Household]) -> Text {
     records.push(new_record(source_id(side), "SOUR", [line("TITL", trees.file_name(side))]))
   }
 
+  if not settled.values.is_empty() {
+    records.push(new_record(answers_id, "SOUR", [line("TITL", settled.file_name)]))
+  }
+
   records.push(new_record("U1", "SUBM", [line("NAME", "The family")]))
   gedcom.write(records)
 }
+
+const answers_id = "S3"
 
 fn person_id(at: Size) -> Text { "I{at + 1}" }
 fn family_id(at: Size) -> Text { "F{at + 1}" }
@@ -150,12 +165,28 @@ fn Export.facts(self, originals: [Original]) -> List<Node> {
   ]))
 }
 
+// Other programs prefer the first of several names or events, so the settled one goes there.
+fn put_first(edit facts: List<Node>, take fact: Node) {
+  fact.children.push(pointer("SOUR", answers_id))
+  facts.insert(facts.find_where(each => each.tag == fact.tag) else facts.size, fact)
+}
+
+fn put_date_first(edit facts: List<Node>, event: Event, settled: Text?) {
+  date = settled else return
+  put_first(edit facts, Node { tag: event.tag, children: [line("DATE", date)] })
+}
+
 fn Export.person(self, at: Size, links: [Node]) -> Record {
   records = @pairing.records(at)
   var facts = @facts(records.map(each => {
     person = @trees.people[each]
     Original { side: person.side, id: person.id, facts: person.facts }
   }))
+
+  if @settled.name(at) is some(name) { put_first(edit facts, line("NAME", name)) }
+  for event in [Event.birth, Event.death] {
+    put_date_first(edit facts, event, @settled.life_date(at, event))
+  }
 
   // GEDCOM allows one SEX line.
   if facts.count(fact => fact.tag == "SEX") > 1 {
@@ -199,14 +230,16 @@ fn Export.family(self, id: Str, household: Household) -> Record {
     lines.push(pointer("CHIL", person_id(child.person), kinds))
   }
 
-  new_record(
-    id,
-    "FAM",
-    lines + @facts(household.records.map(each => {
-      family = @trees.families[each]
-      Original { side: family.side, id: family.id, facts: family.facts }
-    })),
-  )
+  var facts = @facts(household.records.map(each => {
+    family = @trees.families[each]
+    Original { side: family.side, id: family.id, facts: family.facts }
+  }))
+
+  for event in [Event.marriage, Event.divorce] {
+    put_date_first(edit facts, event, @settled.family_date(household, event))
+  }
+
+  new_record(id, "FAM", lines + facts)
 }
 
 // Returns what the child is to the parents, if it's the same for both.

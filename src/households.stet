@@ -24,6 +24,20 @@ fn Household.has_child(self, person: Size) -> Bool {
   @children.any(child => child.person == person)
 }
 
+// Returns the positions of the households in which each person is a partner.
+pub fn by_partner(households: [Household], people: Size) -> List<List<Size>> {
+  var found = List.filled(people, List<Size>())
+  for at, household in households {
+    for partner in household.partners { found[partner.person].push(at) }
+  }
+
+  found
+}
+
+pub fn of_couple(households_of: [List<Size>], a: Size, b: Size) -> List<Size> {
+  households_of[a].filter(at => a != b and households_of[b].has(at))
+}
+
 // How well two families fit, from the best.
 type Fit = same_couple_and_child | same_couple_and_wedding | same_couple | part_of_the_other
 

@@ -10,11 +10,13 @@ pub fn names_of(person: Person) -> List<Text> {
     .map(fact => {
       parts = [fact.value_of("GIVN") else "", fact.value_of("SURN") else ""]
       written = if fact.value.is_blank() { parts.join(" ") } else { fact.value }
-      name = written.replace("/", " ").words().list().join(" ")
+      name = without_slashes(written)
       if name.is_empty() { name } else { ([name] + suffixes_to_add(fact, written)).join(" ") }
     })
     .filter(name => not name.is_empty())
 }
+
+pub fn without_slashes(name: Str) -> Text { name.replace("/", " ").words().list().join(" ") }
 
 // Returns the suffixes on a name's NSFX line that the name itself lacks, as they're written there.
 fn suffixes_to_add(fact: Node, name: Str) -> List<Text> {

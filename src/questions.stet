@@ -256,7 +256,7 @@ fn couples_dates(reunion: Reunion) -> List<Question> {
     }
 
     [Event.marriage, Event.divorce].filter_map(event => {
-      which_date(reunion, event, couple, events.of_household(reunion.trees, household, event))
+      which_date(reunion, event, couple, events.of_household(reunion, household, event))
     })
   })
 }

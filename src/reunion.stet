@@ -7,6 +7,7 @@ import ./households { Household }
 import ./labels { describe }
 import ./matching { Undecided }
 import ./pairing { Pairing }
+import ./settled { Settled }
 import ./trees { Kind, Side, Trees }
 import ./verdict { Evidence }
 
@@ -26,6 +27,7 @@ pub type Reunion {
   pub readonly pairing: Pairing,
   pub readonly apart: Set<Pair>,
   pub readonly undecided: List<Undecided>,
+  pub readonly settled: Settled,
   pub readonly households: List<Household>,
   pub readonly generations: List<Size?>,
 }
@@ -56,9 +58,11 @@ pub fn Reunion.of(take trees: Trees, request: Request) -> Reunion {
     fail Refused { lines: [given.blame(numbers, explain(trees, e))] }
   }
 
+  combined = households.combine(trees, outcome.pairing)
   Reunion {
     guest: guest.0,
-    households: households.combine(trees, outcome.pairing),
+    settled: Settled.of(trees, outcome.pairing, combined, given),
+    households: combined,
     generations: generations.number(outcome.pairing, guest.0),
     pairing: outcome.pairing,
     undecided: outcome.undecided,
@@ -68,6 +72,10 @@ pub fn Reunion.of(take trees: Trees, request: Request) -> Reunion {
 }
 
 pub fn Reunion.births(self, at: Size) -> List<Span> {
+  if @settled.life_date(@pairing.identity(at), :birth) is some(date) {
+    return [dates.parse(date) else panic("an answer's date was read")]
+  }
+
   @pairing.records(at).flat_map(record => @trees.people[record].births)
 }
 
