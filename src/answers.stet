@@ -4,7 +4,7 @@ import ./dates
 import ./events { Event }
 import ./evidence { Pair }
 import ./reunion { Refused, find_pair }
-import ./trees { Side, Trees }
+import ./trees { Kind, Side, Trees }
 
 pub data AnswerFile { name: Text, bytes: List<u8> }
 
@@ -12,7 +12,19 @@ pub data AnswerFile { name: Text, bytes: List<u8> }
 pub data Line<T> { number: Int, says: T }
 
 // What a line is about, by the records that it names.
-pub type Topic = name(Size) | life_date(Size, Event) | couple_date(Size, Size, Event)
+pub type Topic =
+  | name(Size)
+  | life_date(Size, Event)
+  | couple_date(Size, Size, Event)
+  | link(child: Size, parent: Size)
+
+pub table kind_called(word: Str) -> Kind? {
+  "birth"   => :birth
+  "adopted" => :adopted
+  "step"    => :step
+  "foster"  => :foster
+  else      => none
+}
 
 // The value is the rest of the line, with one space between its words.
 pub data Statement { topic: Topic, value: Text }
@@ -100,12 +112,17 @@ fn read_statement(trees: Trees, ids: Ids, words: [Str]) -> Statement {
       topic: :couple_date(read_person(trees, ids, a), read_person(trees, ids, b), shared),
       value: read_date(words[3..]),
     }
+    (["child", child, "of", parent, kind], _) => {
+      if kind_called(kind) is none { fail mistake("a link is birth, adopted, step or foster") }
+      topic: Topic = :link(read_person(trees, ids, child), read_person(trees, ids, parent))
+      Statement { topic, value: kind }
+    }
     else => fail mistake("expected one of {forms}")
   }
 }
 
 const forms = "same A=B, different A=B, name PERSON NAME, born or died PERSON DATE, "
-  + "married or divorced PERSON PERSON DATE"
+  + "married or divorced PERSON PERSON DATE, child PERSON of PERSON KIND"
 
 fn read_person(trees: Trees, ids: Ids, word: Str) -> Size {
   (side, written): (Side, Str) = match word.cut(':') {

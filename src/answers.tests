@@ -48,7 +48,7 @@ test "a line that isn't understood is refused" {
   }
 }
 
-test "a name or a date needs people who are in the files, and a value that can be read" {
+test "a name, a date or a link needs people who are in the files, and a value that can be read" {
   line = each(
     "name 1:h",
     "name 1:h / /",
@@ -66,6 +66,12 @@ test "a name or a date needs people who are in the files, and a value that can b
     "married 1:h 1950",
     "divorced 1:h 1:x 1950",
     "buried 1:h 1950",
+    "child 1:h of 1:r",
+    "child 1:h of 1:r KIND",
+    "child 1:h of 1:r unstated",
+    "child 1:h of 1:r step child",
+    "child 1:h to 1:r step",
+    "child 1:h of 1:x step",
   )
 
   expect blamed(family(), "born 2:@B@ ABT 1950\n{line}\nname 1:h Hal") == [2]

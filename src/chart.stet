@@ -16,20 +16,20 @@ fn count_rows(reunion: Reunion) -> List<List<Text>> {
   claim every at, row in result[..result.size - 1] {
     row[0] == signed_decimal(at + 1)
       and row[2]
-        == decimal_with_commas(people_in_generation(reunion.pairing, reunion.guest, at + 1))
+        == decimal_with_commas(people_in_generation(reunion.descent, reunion.guest, at + 1))
   }
 
   // No generation is left without a row.
   claim every generation: Size {
     generation < result.size
-      or people_in_generation(reunion.pairing, reunion.guest, generation) == 0
+      or people_in_generation(reunion.descent, reunion.guest, generation) == 0
   }
 
   claim result.last() is some(row)
     and row[1] == "All descendants"
-    and row[2] == decimal_with_commas(descendants(reunion.pairing, reunion.guest))
+    and row[2] == decimal_with_commas(descendants(reunion.descent, reunion.guest))
 
-  sizes = generations.sizes(reunion.pairing, reunion.guest, reunion.generations)
+  sizes = generations.sizes(reunion.descent, reunion.guest, reunion.generations)
   var rows = List<List<Text>>()
   for at, size in sizes {
     rows.push(["{at + 1}", generation_name(at + 1), size.with_commas()])

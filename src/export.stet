@@ -4,16 +4,18 @@
 import ./events { Event }
 import ./gedcom { Node, Record, pointer }
 import ./households { Household }
+import ./labels
 import ./pairing { Pairing }
-import ./settled { Settled }
+import ./settled { Settled, parents_of }
 import ./sourced
-import ./trees { Child, Kind, Role, Side, Trees }
+import ./trees { Child, Kind, Role, Side, Trees, adopts }
 
 // `new_ids` says what each of the files' people and families is called in the combined tree.
 // `swapped` has the families whose partners are in the opposite places there.
 data Export {
   trees: read Trees,
   pairing: read Pairing,
+  households: [Household],
   settled: read Settled,
   new_ids: Map<(Side, Text), Text>,
   swapped: Set<(Side, Text)>,
@@ -42,7 +44,7 @@ pub fn write(
     }
   }
 
-  export = Export { trees, pairing, settled, new_ids, swapped }
+  export = Export { trees, pairing, households, settled, new_ids, swapped }
   var links = List.filled(trees.people.size, List<Node>()), families = List<Record>()
   for at, household in households {
     families.push(export.family(family_id(at), household))
@@ -85,6 +87,11 @@ const answers_id = "S3"
 
 fn person_id(at: Size) -> Text { "I{at + 1}" }
 fn family_id(at: Size) -> Text { "F{at + 1}" }
+
+fn Export.household_called(self, id: Str) -> read Household? {
+  @households.get((try (try id.strip_prefix("F")).to_int()) - 1)
+}
+
 fn source_id(side: Side) -> Text { "S{Int(side) + 1}" }
 
 // Other records, such as notes and sources, get a letter that keeps the two files' ids apart.
@@ -212,7 +219,52 @@ fn Export.person(self, at: Size, links: [Node]) -> Record {
     }
   }
 
-  new_record(person_id(at), "INDI", facts + links)
+  for edit fact in facts {
+    if fact.tag == "ADOP" { @unlink_if_overruled(at, edit fact) }
+  }
+
+  new_record(person_id(at), "INDI", facts + @link_notes(at) + links)
+}
+
+// An adoption that points to a family is read as a link, which would undo the family's answer.
+fn Export.unlink_if_overruled(self, child: Size, edit adoption: Node) {
+  adoption.children = adoption.children.flat_map(part => {
+    if part.tag == "FAMC" and @is_overruled(child, part) {
+      part.children.flat_map(each => if each.tag == "ADOP" { each.children } else { [each] })
+    } else {
+      [part]
+    }
+  })
+}
+
+fn Export.is_overruled(self, child: Size, link: Node) -> Bool {
+  household = @household_called(link.target() else "") else return false
+  household.partners.any(partner => {
+    adopts(link, partner.role) and @settled.kind(child, partner.person) is not none | :adopted
+  })
+}
+
+// Returns a note for each of the child's settled links, which says what each file had.
+fn Export.link_notes(self, child: Size) -> List<Node> {
+  var notes = List<Node>()
+  for parent in parents_of(@trees, @pairing, child) {
+    word = @settled.values.get(:link(child, parent)) else continue
+    accounts = Side.all.map(side => {
+      stated = @pairing.records(child)
+        .filter(record => @trees.people[record].side == side)
+        .flat_map(record => @trees.people[record].parents)
+        .first_where(each => @pairing.identity(each.person) == parent)?.kind
+
+      "{stated?.noun else "no link"} in {@trees.file_name(side)}"
+    })
+
+    link = "Link to {labels.name_of(@trees.people[parent])}"
+    notes.push(
+      line("NOTE", "{link}: {accounts.join(", ")}, settled as {word} in {@settled.file_name}")
+    )
+  }
+
+  notes
 }
 
 fn Export.family(self, id: Str, household: Household) -> Record {

@@ -3,6 +3,7 @@
 import ./dates
 import ./gedcom
 import ./pairing { Pairing }
+import ./settled { Settled }
 import ./trees { Child, Family, Kind, Partner, Role, Trees, spans_of }
 
 // A family of the combined tree. Its people are given by `Pairing.identity`, and without details.
@@ -154,4 +155,19 @@ fn joined(first: Household, second: Household) -> Household {
   }
 
   Household { records: first.records + second.records, partners: fuller.partners, children }
+}
+
+// Gives each link the kind that the family has settled, in every household that has it.
+pub fn as_settled(take households: List<Household>, settled: Settled) -> List<Household> {
+  for edit household in households {
+    for edit child in household.children {
+      for partner in household.partners {
+        if settled.kind(child.person, partner.person) is some(kind) {
+          child.kinds[Int(partner.role)] = kind
+        }
+      }
+    }
+  }
+
+  households
 }

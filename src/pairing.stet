@@ -42,6 +42,14 @@ pub fn Pairing.new(first_file_size: Size, size: Size) -> Pairing {
   }
 }
 
+// Returns the same matches, ready for other links.
+pub fn Pairing.without_parents(self) -> Pairing {
+  claim result.matches == @matches and result.first_file_size == @first_file_size
+  claim every parents in result.parents { parents.is_empty() }
+
+  Pairing { ..self, parents: List.filled(@matches.size, List<Size>()) }
+}
+
 pub fn Pairing.is_joined(self, at: Size) -> Bool { @matches[at] != at }
 
 // Returns the number that stands for a person in the combined tree, given either of their records.

@@ -6,6 +6,7 @@ import ./evidence { Pair, assuming_birth, kinds_clash, sexes_differ, suffixes_cl
 import ./labels { describe }
 import ./lookalikes
 import ./reunion { Reunion }
+import ./settled { Settled, parents_of }
 import ./trees { Relation }
 import ./verdict { Doubt }
 
@@ -17,12 +18,12 @@ pub fn ask(reunion: Reunion) -> List<Question> {
     + lookalikes.across_files(reunion).map(pair => (pair, Doubt.place))
 
   asked = Set.of(doubts.map(each => each.0))
-  in_one_line = parents_in_one_line(reunion)
+  in_one_line = parents_in_one_line(reunion, asked)
   var questions = doubts.map(((pair, doubt)) => same_person(reunion, pair, doubt, in_one_line))
   for (a, b) in lookalikes.within_files(reunion) { questions.push(entered_twice(reunion, a, b)) }
   for at in 0..reunion.trees.people.size {
     if reunion.pairing.identity(at) != at { continue }
-    questions.append(rival_parents(reunion, at, asked, in_one_line))
+    questions.append(rival_parents(reunion, at, asked))
     questions.append(links_to_parents(reunion, at))
     questions.append(own_facts(reunion, at))
   }
@@ -114,15 +115,11 @@ fn entered_twice(reunion: Reunion, a: Size, b: Size) -> Question {
 
 // The files give one person different birth mothers or fathers, or a parent and that parent's
 // descendant.
-fn rival_parents(
-  reunion: Reunion,
-  at: Size,
-  asked: Set<Pair>,
-  in_one_line: Set<Pair>,
-) -> List<Question> {
+fn rival_parents(reunion: Reunion, at: Size, asked: Set<Pair>) -> List<Question> {
   var questions = List<Question>()
-  for (a, b) in differing_parents(reunion, at) {
-    is_one_line = in_one_line.has((a, b))
+  for (a, b) in differing_parents(reunion, reunion.settled, at) {
+    if are_answered(reunion, at, [a, b]) { continue }
+    is_one_line = reunion.descent.are_in_one_line(a, b)
     if not is_one_line
         and (asked.has((a, b)) or sexes_differ(reunion.trees.people[a], reunion.trees.people[b])) {
       continue
@@ -138,7 +135,8 @@ fn rival_parents(
     if not (is_one_line
         or reunion.pairing.is_joined(a)
         or reunion.pairing.is_joined(b)
-        or reunion.apart.has((a, b))) {
+        or reunion.apart.has((a, b))
+        or reunion.pairing.are_in_one_line(a, b)) {
       lines.push("If they're one person, add --same {operand(reunion, (a, b))}.")
     }
 
@@ -148,14 +146,18 @@ fn rival_parents(
   questions
 }
 
-// Returns everyone's differing parents of whom one descends from the other. They're neither a
-// father and a mother nor one person.
-fn parents_in_one_line(reunion: Reunion) -> Set<Pair> {
+fn are_answered(reunion: Reunion, child: Size, parents: [Size]) -> Bool {
+  parents.all(parent => reunion.settled_kind(child, parent) is not none)
+}
+
+// Returns those of the pairs who are someone's differing parents, and of whom one descends from the
+// other. They can't be one person. That goes by the files' own links, as matching does.
+fn parents_in_one_line(reunion: Reunion, asked: Set<Pair>) -> Set<Pair> {
   var found = Set<Pair>()
   for at in 0..reunion.pairing.first_file_size {
-    found.extend(
-      differing_parents(reunion, at).filter(((a, b)) => reunion.pairing.are_in_one_line(a, b))
-    )
+    for (a, b) in differing_parents(reunion, Settled {}, at) {
+      if asked.has((a, b)) and reunion.pairing.are_in_one_line(a, b) { found.add((a, b)) }
+    }
   }
 
   found
@@ -163,30 +165,26 @@ fn parents_in_one_line(reunion: Reunion) -> Set<Pair> {
 
 // Pairs each birth parent whom only the first file gives this person with each whom only the second
 // does.
-fn differing_parents(reunion: Reunion, at: Size) -> List<Pair> {
+fn differing_parents(reunion: Reunion, settled: Settled, at: Size) -> List<Pair> {
   [first, second] = reunion.pairing.records(at) else return []
-  others = unshared_birth_parents(reunion, second)
-  unshared_birth_parents(reunion, first).flat_map(a => others.map(b => (a, b)))
+  others = unshared_birth_parents(reunion, settled, second)
+  unshared_birth_parents(reunion, settled, first).flat_map(a => others.map(b => (a, b)))
 }
 
-fn unshared_birth_parents(reunion: Reunion, record: Size) -> List<Size> {
+fn unshared_birth_parents(reunion: Reunion, settled: Settled, record: Size) -> List<Size> {
   reunion.trees.people[record].parents
     .filter(
-      parent => assuming_birth(parent.kind) is :birth
+      parent => assuming_birth(settled.kind_of(reunion.pairing, record, parent)) is :birth
         and reunion.stated_kinds(record, parent.person).size == 1
     )
     .map(parent => parent.person)
 }
 
 fn links_to_parents(reunion: Reunion, at: Size) -> List<Question> {
-  var questions = List<Question>(), parents = List<Size>()
-  for record in reunion.pairing.records(at) {
-    for parent in reunion.trees.people[record].parents {
-      parents.push_unique(reunion.pairing.identity(parent.person))
-    }
-  }
-
+  var questions = List<Question>()
+  parents = parents_of(reunion.trees, reunion.pairing, at)
   for parent in parents {
+    if are_answered(reunion, at, [parent]) { continue }
     if reunion.stated_kinds(at, parent) is [first, second] and kinds_clash(first, second) {
       questions.push(Question {
         lines: [
@@ -215,6 +213,7 @@ fn links_to_parents(reunion: Reunion, at: Size) -> List<Question> {
   // Some programs can only call someone the stepchild of a whole couple.
   if parents.size >= 2
       and parents.all(parent => reunion.kind(at, parent) is :step)
+      and not are_answered(reunion, at, parents)
       and involves_descendant(reunion, parents) {
     lines: List<Text> = ["Whose child is {short(reunion, at)}, who's only recorded as a stepchild?"]
     questions.push(Question {

@@ -24,7 +24,8 @@ pub data Request {
 pub type Reunion {
   pub readonly trees: Trees,
   pub readonly guest: Size,
-  pub readonly pairing: Pairing,
+  pub readonly pairing: Pairing,  // It has the files' own links, by which people were matched.
+  pub readonly descent: Pairing,  // It has the same matches, and the links as they're settled.
   pub readonly apart: Set<Pair>,
   pub readonly undecided: List<Undecided>,
   pub readonly settled: Settled,
@@ -32,7 +33,7 @@ pub type Reunion {
   pub readonly generations: List<Size?>,
 }
   claim matching.has_links_of(@pairing, @trees) and matching.joins_across_files(@pairing, @trees)
-  claim generations.is_numbering(@pairing, @guest, @generations)
+  claim generations.is_numbering(@descent, @guest, @generations)
 
 // Why the trees can't be joined as asked. It has a line for the reason, and one for each detail.
 pub data Refused { lines: List<Text> }
@@ -59,12 +60,19 @@ pub fn Reunion.of(take trees: Trees, request: Request) -> Reunion {
   }
 
   combined = households.combine(trees, outcome.pairing)
+  settled = Settled.of(trees, outcome.pairing, combined, given)
+  descent = settled.descent(trees, outcome.pairing) else {
+    numbers = settled.lines_on_loops(trees, outcome.pairing, given)
+    fail Refused { lines: [given.blame(numbers, "someone would be their own ancestor")] }
+  }
+
   Reunion {
     guest: guest.0,
-    settled: Settled.of(trees, outcome.pairing, combined, given),
-    households: combined,
-    generations: generations.number(outcome.pairing, guest.0),
+    households: households.as_settled(combined, settled),
+    generations: generations.number(descent, guest.0),
     pairing: outcome.pairing,
+    descent,
+    settled,
     undecided: outcome.undecided,
     apart,
     trees,
@@ -91,7 +99,12 @@ pub fn Reunion.stated_kinds(self, child: Size, parent: Size) -> List<Kind> {
     .map(each => each.kind)
 }
 
+pub fn Reunion.settled_kind(self, child: Size, parent: Size) -> Kind? {
+  @settled.kind(@pairing.identity(child), @pairing.identity(parent))
+}
+
 pub fn Reunion.kind(self, child: Size, parent: Size) -> Kind {
+  if @settled_kind(child, parent) is some(kind) { return kind }
   match @stated_kinds(child, parent) {
     [only] => only
     [first, second] => first.reconciled_with(second)

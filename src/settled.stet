@@ -1,15 +1,20 @@
 // Works out what the family's answers settle about the people and families of the combined tree.
+import graph
 import ./answers { Answers, Line, Topic }
 import ./events { Event }
 import ./households { Household }
 import ./labels { describe }
 import ./pairing { Pairing }
 import ./reunion { Refused }
-import ./trees { Trees }
+import ./trees { Kind, Parent, Trees }
 
 // One thing that can be settled. A person is given by `Pairing.identity`, and a family by the first
 // of its records, so that there's only one way to say each.
-pub type Subject = name(Size) | life_date(Size, Event) | family_date(Size, Event)
+pub type Subject =
+  | name(Size)
+  | life_date(Size, Event)
+  | family_date(Size, Event)
+  | link(child: Size, parent: Size)
 
 // Each value is as the answers file has it.
 pub data Settled { file_name: Text = "", values: Map<Subject, Text> = Map() }
@@ -22,6 +27,15 @@ pub fn Settled.life_date(self, person: Size, event: Event) -> Text? {
 
 pub fn Settled.family_date(self, household: Household, event: Event) -> Text? {
   @values.get(:family_date(try household.records.first(), event))
+}
+
+pub fn Settled.kind(self, child: Size, parent: Size) -> Kind? {
+  answers.kind_called(try @values.get(:link(child, parent)))
+}
+
+// Returns what a record's link to one of its parents is, as settled or else as its file has it.
+pub fn Settled.kind_of(self, pairing: Pairing, record: Size, parent: Parent) -> Kind {
+  @kind(pairing.identity(record), pairing.identity(parent.person)) else parent.kind
 }
 
 data Decision { line: Int, subject: Subject, value: Text }
@@ -79,6 +93,14 @@ fn subject_of(
   match topic {
     :name(at) => :name(pairing.identity(at))
     :life_date(at, event) => :life_date(pairing.identity(at), event)
+    :link(child, parent) => {
+      if not parents_of(trees, pairing, child).has(pairing.identity(parent)) {
+        link = "{describe(trees, child)} as a child of {describe(trees, parent)}"
+        fail Refused { lines: ["neither file has {link}"] }
+      }
+
+      :link(pairing.identity(child), pairing.identity(parent))
+    }
     :couple_date(a, b, event) => {
       found = households.of_couple(by_partner, pairing.identity(a), pairing.identity(b))
       if found is [only] { return :family_date(families[only].records[0], event) }
@@ -88,4 +110,52 @@ fn subject_of(
       }
     }
   }
+}
+
+// Returns everyone whom either file gives this person as a parent of any kind.
+pub fn parents_of(trees: Trees, pairing: Pairing, child: Size) -> List<Size> {
+  var parents = List<Size>()
+  for record in pairing.records(child) {
+    for parent in trees.people[record].parents {
+      parents.push_unique(pairing.identity(parent.person))
+    }
+  }
+
+  parents
+}
+
+// Returns a Pairing with the same matches, and the links by birth and adoption as they're settled.
+// Returns none if those make someone their own ancestor. It starts afresh, since one answer may
+// break a loop that another would close.
+pub fn Settled.descent(self, trees: Trees, pairing: Pairing) -> Pairing? {
+  if not @values.any((subject, _) => subject is :link(_, _)) { return pairing }
+  var descent = pairing.without_parents()
+  for child, person in trees.people {
+    for parent in person.parents {
+      if @kind_of(pairing, child, parent).is_descent
+          and not descent.add_parent(child, parent.person) {
+        return none
+      }
+    }
+  }
+
+  descent
+}
+
+// Returns the numbers of the lines that settle a link by which someone is their own ancestor.
+pub fn Settled.lines_on_loops(self, trees: Trees, pairing: Pairing, given: Answers) -> List<Int> {
+  given.statements.filter_map(line => {
+    :link(child, parent) = line.says.topic else return none
+    if answers.kind_called(line.says.value)?.is_descent != true { return none }
+    above = graph.reachable([pairing.identity(parent)], at => @forebears(trees, pairing, at))
+    if above.has(pairing.identity(child)) { line.number } else { none }
+  })
+}
+
+fn Settled.forebears(self, trees: Trees, pairing: Pairing, at: Size) -> List<Size> {
+  pairing.records(at).flat_map(record => {
+    trees.people[record].parents
+      .filter(parent => @kind_of(pairing, record, parent).is_descent)
+      .map(parent => pairing.identity(parent.person))
+  })
 }

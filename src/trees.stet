@@ -222,14 +222,19 @@ fn Trees.add_own_links(edit self, person: Size, record: Record, positions: Posit
     } else if line.tag == "ADOP" {
       link = line.children.first_where(part => is_link(part, ["FAMC"])) else continue
       at = @follow(side, record, link, positions.families) else continue
-      adopter = (link.value_of("ADOP") else "").upper_ascii()
       @families[at].has_adoption = true
       edit child = @families[at].child(person)
       for role in Role.all {
-        if adopter == role.tag or adopter is not "HUSB" | "WIFE" { child.note_kind(role, :adopted) }
+        if adopts(link, role) { child.note_kind(role, :adopted) }
       }
     }
   }
+}
+
+// An adoption's link to a family may say that just one of the couple adopted the child.
+pub fn adopts(link: Node, role: Role) -> Bool {
+  adopter = (link.value_of("ADOP") else "").upper_ascii()
+  adopter == role.tag or adopter is not "HUSB" | "WIFE"
 }
 
 fn is_link(line: Node, tags: [Str]) -> Bool { tags.has(line.tag) and line.target() is not none }
