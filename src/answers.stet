@@ -18,11 +18,13 @@ pub type Topic =
   | couple_date(Size, Size, Event)
   | link(child: Size, parent: Size)
 
+// A link that's settled as none is no line of descent, and is also left out of the combined tree.
 pub table kind_called(word: Str) -> Kind? {
   "birth"   => :birth
   "adopted" => :adopted
   "step"    => :step
   "foster"  => :foster
+  "none"    => :disproven
   else      => none
 }
 
@@ -113,7 +115,10 @@ fn read_statement(trees: Trees, ids: Ids, words: [Str]) -> Statement {
       value: read_date(words[3..]),
     }
     (["child", child, "of", parent, kind], _) => {
-      if kind_called(kind) is none { fail mistake("a link is birth, adopted, step or foster") }
+      if kind_called(kind) is none {
+        fail mistake("a link is birth, adopted, step, foster or none")
+      }
+
       topic: Topic = :link(read_person(trees, ids, child), read_person(trees, ids, parent))
       Statement { topic, value: kind }
     }

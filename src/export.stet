@@ -58,6 +58,13 @@ pub fn write(
       details = pedigree(household, child) + export.link_details(household, child.person)
       links[child.person].push(pointer("FAMC", family_id(at), details))
     }
+
+    // If an answer took a child out of this family, the notes on that link go on their own record.
+    for child in household.records.flat_map(record => trees.families[record].children) {
+      person = pairing.identity(child.person)
+      if household.has_child(person) { continue }
+      for detail in export.link_details(household, person) { links[person].push_unique(detail) }
+    }
   }
 
   var records: List<Record> = [header()]
@@ -240,7 +247,8 @@ fn Export.unlink_if_overruled(self, child: Size, edit adoption: Node) {
 fn Export.is_overruled(self, child: Size, link: Node) -> Bool {
   household = @household_called(link.target() else "") else return false
   household.partners.any(partner => {
-    adopts(link, partner.role) and @settled.kind(child, partner.person) is not none | :adopted
+    @settled.kind(child, partner.person) is some(kind)
+      and (not household.has_child(child) or (adopts(link, partner.role) and kind is not :adopted))
   })
 }
 

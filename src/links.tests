@@ -149,3 +149,55 @@ test "someone whom an answer makes a descendant is asked about, if they may be c
   expect asked(first, "K F Kim; 1970", "") == ""
   expect asked(first, "K F Kim; 1970", "child 1:t of 1:r birth") == "Are"
 }
+
+test "none takes a child off the chart under that parent alone" {
+  first = "f M Fred\na F Ann; 1948\nb F Bea\nk F Kim\nf+r > t a:birth/adopted b\nt+? > k"
+  without_rose = joined(first, "?+R > T", "child 2:T of 1:r none")
+  expect not drawn(without_rose).contains("Tom") and not drawn(without_rose).contains("Kim")
+  expect read_back(without_rose) == "Fred:unstated"
+
+  without_fred = joined(first, "", "child 1:t of 1:f none\nchild 1:a of 1:f none")
+  expect read_back(without_fred) == "Rose:unstated"
+  expect drawn(without_fred) == """
+    Rose, b. 1927
+    │ 1 Ann, b. 1948 (adopted)
+    │ 1 Tom, b. 1950
+    │ │ 2 Kim
+    + Fred
+    │ 1 Bea
+    1  Children         3
+    2  Grandchildren    1
+       All descendants  4
+    """
+
+  expect read_back(joined(first, "?+R > T", "child 1:t of 1:f none\nchild 1:t of 1:r none")) == ""
+}
+
+test "a child who loses a rival father gets a new family only if it adds something" {
+  (kind, expected, families) = each(("", "Rose:unstated", 2), ("adopted", "Rose:adopted", 3))
+  answers = "different f=W\nchild 1:t of 1:f none"
+  reunion = joined("f M Fred\nf+r > t:/{kind}", "W M Walt\nW+R > T", answers)
+  expect read_back(reunion) == "{expected} Walt:unstated"
+  expect written(reunion).count(" FAM\n") == families
+  expect chart.draw(reunion)[1..3] == ["+ Fred", "+ Walt"]
+  expect questions.ask(reunion).is_empty()
+}
+
+test "a link that's taken away raises no question, and its notes are kept" {
+  expect asked("f M Fred\nf+r > t:step", "", "child 1:t of 1:f none") == ""
+  expect asked("?+r > t", "?+R > T:step", "born 1:t 1930\nchild 1:t of 1:r none") == ""
+
+  trees = with_lines("1 FAMC @F3@\n2 NOTE A letter\n1 ADOP\n2 DATE 1952\n2 FAMC @F3@\n3 ADOP HUSB")
+  reunion = answered(trees, "child 1:t of 1:r none")
+  expect read_back(reunion) == "Fred:adopted"
+  expect written(reunion).contains("1 NOTE A letter\n") and written(reunion).contains("DATE 1952")
+  expect written(reunion).contains("child in a.ged, no link in b.ged, settled as none in ans")
+}
+
+test "a link to one of three partners is settled without changing the other two" {
+  (first, kind) = ("f M Fred\ns F Sue\nf+r+s > t", each("birth", "step"))
+  expect read_back(joined(first, "", "child 1:t of 1:s {kind}"))
+    == "Fred:unstated Rose:unstated Sue:{kind}"
+
+  expect read_back(joined(first, "", "child 1:t of 1:s none")) == "Fred:unstated Rose:unstated"
+}

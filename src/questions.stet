@@ -183,6 +183,8 @@ fn unshared_birth_parents(reunion: Reunion, settled: Settled, record: Size) -> L
 fn links_to_parents(reunion: Reunion, at: Size) -> List<Question> {
   var questions = List<Question>()
   parents = parents_of(reunion.trees, reunion.pairing, at)
+    .filter(parent => not reunion.settled.removes(at, parent))
+
   for parent in parents {
     if are_answered(reunion, at, [parent]) { continue }
     if reunion.stated_kinds(at, parent) is [first, second] and kinds_clash(first, second) {

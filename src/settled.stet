@@ -33,6 +33,12 @@ pub fn Settled.kind(self, child: Size, parent: Size) -> Kind? {
   answers.kind_called(try @values.get(:link(child, parent)))
 }
 
+pub fn Settled.removes(self, child: Size, parent: Size) -> Bool {
+  @kind(child, parent) is :disproven
+}
+
+pub fn Settled.has_links(self) -> Bool { @values.any((subject, _) => subject is :link(_, _)) }
+
 // Returns what a record's link to one of its parents is, as settled or else as its file has it.
 pub fn Settled.kind_of(self, pairing: Pairing, record: Size, parent: Parent) -> Kind {
   @kind(pairing.identity(record), pairing.identity(parent.person)) else parent.kind
@@ -128,7 +134,7 @@ pub fn parents_of(trees: Trees, pairing: Pairing, child: Size) -> List<Size> {
 // Returns none if those make someone their own ancestor. It starts afresh, since one answer may
 // break a loop that another would close.
 pub fn Settled.descent(self, trees: Trees, pairing: Pairing) -> Pairing? {
-  if not @values.any((subject, _) => subject is :link(_, _)) { return pairing }
+  if not @has_links() { return pairing }
   var descent = pairing.without_parents()
   for child, person in trees.people {
     for parent in person.parents {
