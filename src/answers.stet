@@ -140,6 +140,14 @@ fn read_person(trees: Trees, ids: Ids, word: Str) -> Size {
   ids.get((side, "{id}")) else fail mistake("nobody in {trees.file_name(side)} has the id \"{id}\"")
 }
 
+// Returns how a line names the first of these records that has an id which it could hold.
+pub fn reference_to(trees: Trees, records: [Size]) -> Text? {
+  person = trees.people[try records.first_where(at => is_one_word(trees.people[at].id))]
+  "{Int(person.side) + 1}:{person.id}"
+}
+
+fn is_one_word(id: Str) -> Bool { id.words().first() == id }
+
 fn read_date(words: [Str]) -> Text {
   date = words.join(" ")
   if dates.parse(date) is none { fail mistake("\"{date}\" can't be read as a date") }

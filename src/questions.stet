@@ -1,8 +1,10 @@
 // Turns every doubt and contradiction into a question for the family.
 import shlex
+import ./answers
 import ./dates
 import ./events { Accounts, Event }
 import ./evidence { Pair, assuming_birth, kinds_clash, sexes_differ, suffixes_clash }
+import ./households { Household }
 import ./labels { describe }
 import ./lookalikes
 import ./reunion { Reunion }
@@ -10,8 +12,9 @@ import ./settled { Settled, parents_of }
 import ./trees { Relation }
 import ./verdict { Doubt }
 
-// The first line asks, and any others explain.
-pub data Question { lines: List<Text>, may_change_count: Bool = false }
+// The first line asks, and any others explain. `answers` are the lines that would settle it in the
+// answers file, with DATE or KIND left to fill in.
+pub data Question { lines: List<Text>, answers: List<Text> = [], may_change_count: Bool = false }
 
 pub fn ask(reunion: Reunion) -> List<Question> {
   doubts = reunion.undecided.map(each => (each.pair, each.doubt))
@@ -69,6 +72,16 @@ fn unjoined_relatives(reunion: Reunion, pair: Pair) -> List<Pair> {
 fn short(reunion: Reunion, at: Size) -> Text {
   places = reunion.pairing.records(at).map(record => labels.place(reunion.trees, record))
   "{labels.name_of(reunion.trees.people[reunion.pairing.identity(at)])} ({places.join(", ")})"
+}
+
+fn reference(reunion: Reunion, at: Size) -> Text? {
+  answers.reference_to(reunion.trees, reunion.pairing.records(at))
+}
+
+fn link_answers(reunion: Reunion, child: Size, parents: [Size]) -> List<Text> {
+  parents.filter(parent => reunion.settled_kind(child, parent) is none).filter_map(parent => {
+    "child {try reference(reunion, child)} of {try reference(reunion, parent)} KIND"
+  })
 }
 
 // The family pastes this into a shell, and the ids come from a file.
@@ -140,7 +153,11 @@ fn rival_parents(reunion: Reunion, at: Size, asked: Set<Pair>) -> List<Question>
       lines.push("If they're one person, add --same {operand(reunion, (a, b))}.")
     }
 
-    questions.push(Question { lines, may_change_count: leads_to_descendant(reunion, (a, b)) })
+    questions.push(Question {
+      lines,
+      answers: link_answers(reunion, at, [a, b]),
+      may_change_count: leads_to_descendant(reunion, (a, b)),
+    })
   }
 
   questions
@@ -195,6 +212,7 @@ fn links_to_parents(reunion: Reunion, at: Size) -> List<Question> {
           "- {second.noun} in {reunion.trees.file_name(:second)}",
           "For now, the combined tree says {reunion.kind(at, parent).noun}.",
         ],
+        answers: link_answers(reunion, at, [parent]),
         may_change_count: first.is_descent != second.is_descent
           and involves_descendant(reunion, [parent]),
       })
@@ -207,6 +225,7 @@ fn links_to_parents(reunion: Reunion, at: Size) -> List<Question> {
           "Is {short(reunion, at)} really a child of {short(reunion, parent)}?",
           "By their dates of birth, the parent would have been under twelve.",
         ],
+        answers: link_answers(reunion, at, [parent]),
         may_change_count: involves_descendant(reunion, [parent]),
       })
     }
@@ -220,6 +239,7 @@ fn links_to_parents(reunion: Reunion, at: Size) -> List<Question> {
     lines: List<Text> = ["Whose child is {short(reunion, at)}, who's only recorded as a stepchild?"]
     questions.push(Question {
       lines: lines + parents.map(parent => "- {short(reunion, parent)}"),
+      answers: link_answers(reunion, at, parents),
       may_change_count: true,
     })
   }
@@ -229,7 +249,8 @@ fn links_to_parents(reunion: Reunion, at: Size) -> List<Question> {
 
 fn own_facts(reunion: Reunion, at: Size) -> List<Question> {
   var questions = [Event.birth, Event.death].filter_map(event => {
-    which_date(reunion, event, short(reunion, at), events.of_person(reunion, at, event))
+    accounts = events.of_person(reunion, at, event)
+    which_date(reunion, event, short(reunion, at), accounts, () => reference(reunion, at))
   })
 
   first = reunion.trees.people[at]
@@ -248,6 +269,7 @@ fn own_facts(reunion: Reunion, at: Size) -> List<Question> {
 }
 
 fn couples_dates(reunion: Reunion) -> List<Question> {
+  households_of = households.by_partner(reunion.households, reunion.trees.people.size)
   reunion.households.flat_map(household => {
     names = household.partners.map(partner => short(reunion, partner.person))
     couple = if names.is_empty() {
@@ -257,19 +279,47 @@ fn couples_dates(reunion: Reunion) -> List<Question> {
     }
 
     [Event.marriage, Event.divorce].filter_map(event => {
-      which_date(reunion, event, couple, events.of_household(reunion, household, event))
+      accounts = events.of_household(reunion, household, event)
+      which_date(reunion, event, couple, accounts, () => {
+        couple_reference(reunion, households_of, household)
+      })
     })
   })
 }
 
-fn which_date(reunion: Reunion, event: Event, who: Str, accounts: Accounts) -> Question? {
+// Returns none unless two of the partners are in this household together, and in no other.
+fn couple_reference(reunion: Reunion, households_of: [List<Size>], household: Household) -> Text? {
+  partners = household.partners.map(partner => partner.person)
+  for at, a in partners {
+    for b in partners[at + 1..] {
+      if households.of_couple(households_of, a, b).size == 1
+          and reference(reunion, a) is some(first)
+          and reference(reunion, b) is some(second) {
+        return "{first} {second}"
+      }
+    }
+  }
+
+  none
+}
+
+fn which_date(
+  reunion: Reunion,
+  event: Event,
+  who: Str,
+  accounts: Accounts,
+  in_answer: fn() -> Text?,
+) -> Question? {
   if not accounts.conflict() { return none }
   var lines: List<Text> = ["What's the date of {event.name} for {who}?"]
   for date in accounts.dates {
     lines.push("- {date.value} in {events.sources(reunion.trees, date)}")
   }
 
-  Question { lines }
+  Question {
+    lines,
+    answers: if in_answer() is some(people) { ["{event.verb} {people} DATE"] } else { [] },
+  }
 }
 
 fn broken_links(reunion: Reunion) -> List<Question> {

@@ -1,6 +1,6 @@
 import ./chart
 import ./reunion { Request }
-import ./sketch { trees_of }
+import ./sketch { answered, gedcom_of, trees_from_gedcom, trees_of }
 import ./trees { Relation }
 
 // A question that may change the count begins with a star.
@@ -190,4 +190,50 @@ test "a father and a mother aren't rivals if one is adoptive, or isn't the other
       expect not found.contains("Which of these")
     }
   }
+}
+
+// Returns the lines that would answer each question, with a bar between two questions. A person
+// whose id is x has none, and is in a family by their own record.
+fn offered(first: Str, second: Str, given: Str = "") -> Text {
+  files = ["r F Rose; 1927\n{first}", "R F Rose\n{second}"].map(sketch => {
+    gedcom_of(sketch).replace("0 @x@ INDI", "0 INDI\n1 FAMC @F1@")
+  })
+
+  ask(answered(trees_from_gedcom(files[0], files[1]), given))
+    .map(question => question.answers.join(", "))
+    .join(" | ")
+}
+
+test "a date question has the line that would answer it" {
+  expect offered("w M Walt; 1920; 1961\nw+r; 1948", "W M Walt; 1921; 1962\nR+W; 1949")
+    == "born 1:w DATE | died 1:w DATE | married 1:w 1:r DATE"
+}
+
+test "a question about links has a line for each that's unanswered, in the question's order" {
+  (first, second) =
+    ("f M Fred\nt M Tom; 1 MAY 1950\nf+r > t", "W M Walt\nT M Tom; 1 MAY 1950\nW+R > T")
+  expect offered(first, second, "different f=W") == "child 1:t of 1:f KIND, child 1:t of 2:W KIND"
+  expect offered(first, second, "different f=W\nchild 2:T of 1:f birth") == "child 1:t of 2:W KIND"
+  expect offered("", "T M Tom; 1930\n?+R > T") == "child 2:T of 1:r KIND"
+  expect offered("", "W M Walt\nT M Tom\nW+R > T:step")
+    == "child 2:T of 2:W KIND, child 2:T of 1:r KIND"
+}
+
+test "a question that no line could answer gets none" {
+  (first, second, given) = each(
+    ("t M Tom\n?+r > t; 1948", "T M Tom\n?+R > T; 1949", ""),
+    ("w M Walt\nw+r; 1948\nw+r; 1970", "W M Walt\nW+R; 1949", ""),
+    ("?+r\nx M Tom; 1930", "", ""),
+    ("p M Pat", "P F Pat", "same p=P"),
+    ("h M Harold\n?+r > h", "B M Bud\n?+R > B", ""),
+    ("?+r > gone", "", ""),
+  )
+
+  // A second question, which does have a line, shows that there's a first.
+  found = offered("{first}\nz F Zoe; 1900", "{second}\nZ F Zoe; 1901", "{given}\nsame z=Z")
+  expect found is " | born 1:z DATE" | "born 1:z DATE | "
+}
+
+test "a line has the second file's id for someone whom the first gives none" {
+  expect offered("?+r\nx M Tom; 1950", "T M Tom; 1951\n?+R > T") == "born 2:T DATE"
 }

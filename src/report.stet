@@ -15,7 +15,7 @@ pub fn write(reunion: Reunion) -> Text {
   var lines = section("Chart", chart.draw(reunion))
   lines.append(section("Generations", counts))
   lines.append(section("Files", files(reunion)))
-  lines.append(question_sections(asked))
+  lines.append(question_sections(asked, reunion.has_answers_file))
 
   // Names come from other people's files, and mustn't be able to control the terminal.
   lines.map(line => printf.replace_control_chars(line)).join("\n")
@@ -26,7 +26,7 @@ fn section(title: Str, body: [Text]) -> List<Text> {
   heading + body + [""]
 }
 
-fn question_sections(all: [Question]) -> List<Text> {
+fn question_sections(all: [Question], shows_answers: Bool) -> List<Text> {
   if all.is_empty() { return section("Questions", ["None."]) }
   var lines = List<Text>(), number = 0
   for (is_urgent, title) in [
@@ -40,6 +40,10 @@ fn question_sections(all: [Question]) -> List<Text> {
       if not body.is_empty() { body.push("") }
       for at, line in question.lines {
         body.push((if at == 0 { label } else { " ".repeat(label.size) }) + line)
+      }
+
+      if shows_answers {
+        body.append(question.answers.map(answer => "{" ".repeat(label.size)}Answer: {answer}"))
       }
     }
 

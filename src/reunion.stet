@@ -28,6 +28,7 @@ pub type Reunion {
   pub readonly descent: Pairing,  // It has the same matches, and the links as they're settled.
   pub readonly apart: Set<Pair>,
   pub readonly undecided: List<Undecided>,
+  pub readonly has_answers_file: Bool,
   pub readonly settled: Settled,
   pub readonly households: List<Household>,
   pub readonly generations: List<Size?>,
@@ -72,6 +73,7 @@ pub fn Reunion.of(take trees: Trees, request: Request) -> Reunion {
     generations: generations.number(descent, guest.0),
     pairing: outcome.pairing,
     descent,
+    has_answers_file: request.answers is not none,
     settled,
     undecided: outcome.undecided,
     apart,
