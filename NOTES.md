@@ -63,7 +63,7 @@
 - A refusal names every line that's wrong in the first of these ways that it meets: it can't be read or names an unknown person; it's a `same` or `different` that can't be followed; it has no such link or couple, or disagrees with another line; it's a `child` line on a loop.
 - The combined tree lists a settled name or date before the cousins', and cites the answers file for it. It gives each link as settled, and a note on the child says what each file had.
 - After `none`, the child leaves each family that has that parent, and is the other parent's child in a family with no partner, unless another family already says as much. The chart draws them there. The same goes for a child of three partners whose links can't be written in one family. The notes on the old link move to the child's record.
-- An ADOP event that an answer contradicts keeps its date and notes, but no longer points to the family.
+- Once one of a child's links is settled, an ADOP event that disagrees with any of them keeps its date and notes, but no longer points to the family.
 
 ## Dates
 - "About", "estimated" and "calculated" mean up to two years each way. A span of over ten years says nothing in favor of a match.

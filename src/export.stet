@@ -226,14 +226,16 @@ fn Export.person(self, at: Size, links: [Node]) -> Record {
     }
   }
 
+  link_notes = @link_notes(at)
   for edit fact in facts {
-    if fact.tag == "ADOP" { @unlink_if_overruled(at, edit fact) }
+    if fact.tag == "ADOP" and not link_notes.is_empty() { @unlink_if_overruled(at, edit fact) }
   }
 
-  new_record(person_id(at), "INDI", facts + @link_notes(at) + links)
+  new_record(person_id(at), "INDI", facts + link_notes + links)
 }
 
-// An adoption that points to a family is read as a link, which would undo the family's answer.
+// An adoption that points to a family is read as a link, which could undo the family's answer, or
+// change one of the child's other links.
 fn Export.unlink_if_overruled(self, child: Size, edit adoption: Node) {
   adoption.children = adoption.children.flat_map(part => {
     if part.tag == "FAMC" and @is_overruled(child, part) {
@@ -246,10 +248,10 @@ fn Export.unlink_if_overruled(self, child: Size, edit adoption: Node) {
 
 fn Export.is_overruled(self, child: Size, link: Node) -> Bool {
   household = @household_called(link.target() else "") else return false
-  household.partners.any(partner => {
-    @settled.kind(child, partner.person) is some(kind)
-      and (not household.has_child(child) or (adopts(link, partner.role) and kind is not :adopted))
-  })
+  entry = household.children.first_where(each => each.person == child) else return true
+  household.partners.any(
+    each => adopts(link, each.role) and entry.kind_to(each.role) is not :adopted
+  )
 }
 
 // Returns a note for each of the child's settled links, which says what each file had.

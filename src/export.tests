@@ -1,4 +1,6 @@
 import ./matching
+import ./answers { AnswerFile }
+import ./reunion { Request, Reunion }
 import ./sketch { gedcom_of, position, trees_from_gedcom }
 
 fn combined(first: Str, second: Str) -> Text {
@@ -187,6 +189,50 @@ test "the combined file has the two files' parents, and no kind of link that the
       expect written.is_empty() == stated.is_empty()
       expect written.all(kind => stated.has(kind) or (kind is :adopted and is_adopted))
       expect written.any(kind => kind.is_descent) == stated.any(kind => kind.is_descent)
+    }
+  }
+}
+
+type Word = birth | adopted | step | foster | unrelated
+
+test "each link reads back as it was settled, however the files wrote it, and the others stay" (
+  a: Account,
+  b: Account,
+  words: [[Word?; 3]; 2],
+) {
+  trees = trees_from_gedcom(file(a.records()), file(b.records()))
+  before = read_back(["p0", "p1", "p2", "c0", "c1"], a.records(), b.records())
+  var lines = "same p1=p1\nsame p2=p2\nsame c0=c0\nsame c1=c1\n"
+  var expected = Map<(Size, Size), Kind?>()
+  for child in 3..5 {
+    for parent in 0..3 {
+      word = words[child - 3][parent] else continue
+      if kinds_between(before, child, parent).is_empty() { continue }
+      said = if word is :unrelated { "none" } else { word.name }
+      lines.add("child 1:c{child - 3} of 2:p{parent} {said}\n")
+      expected[(child, parent)] = Kind.from_name(said)
+    }
+  }
+
+  given = AnswerFile { name: "ans", bytes: lines.into_bytes() }
+  reunion = Reunion.of(trees, Request { guest: ("p0", "p0"), answers: given })
+  out = write(trees, reunion.pairing, reunion.households, reunion.settled)
+  back = trees_from_gedcom(out, gedcom_of(""))
+  expect out.count("1 NOTE Link to") == expected.size
+  expect out.count("1 ADOP\n") >= max(a.records().count("1 ADOP\n"), b.records().count("1 ADOP\n"))
+  for child in 3..5 {
+    for parent in 0..3 {
+      written = kinds_between(back, child, parent).first()
+      if expected.get((child, parent)) is some(kind) {
+        expect written == kind
+        continue
+      }
+
+      // If the files give both a birth and an adoption, which one is read back depends on whether
+      // the event still points to the family.
+      earlier = kinds_between(before, child, parent).first()
+      expect written == earlier
+        or (earlier is :adopted and written is :birth and reunion.kind(child, parent) is :birth)
     }
   }
 }

@@ -85,6 +85,23 @@ test "an adoption event doesn't undo an answer, and keeps its date and its notes
   expect written(answered(trees, "child 1:t of 1:f adopted")).contains("1952\n2 FAMC @F1@\n")
 }
 
+test "settling a father doesn't turn a birth mother into an adoptive one" {
+  first = gedcom_of("r F Rose\nt M Tom\nf M Fred\nf+r > t:/birth")
+    .replace("0 @f@", "1 ADOP\n2 FAMC @F3@\n3 ADOP WIFE\n0 @f@")
+
+  trees = trees_from_gedcom(first, gedcom_of("R F Rose"))
+  expect read_back(answered(trees, "")) == "Fred:unstated Rose:birth"
+  expect read_back(answered(trees, "child 1:t of 1:f birth")) == "Fred:birth Rose:birth"
+}
+
+test "nor does moving a child out of one of her families" {
+  first = gedcom_of("r F Rose\nt M Tom\nf M Fred\nf+r > t:birth\n?+r > t:birth")
+    .replace("0 @f@", "1 ADOP\n2 FAMC @F4@\n0 @f@")
+
+  trees = trees_from_gedcom(first, gedcom_of("R F Rose"))
+  expect read_back(answered(trees, "child 1:t of 1:f none")) == "Rose:birth"
+}
+
 test "a link has to be in one of the files, and can only be settled one way" {
   trees = trees_of("r F Rose\nt M Tom\nk F Kim\n?+r > t\nt+? > k", "R F Rose\nT M Tom\n?+R > T")
   expect refusal_of(trees, "child 1:k of 2:R birth")

@@ -228,7 +228,9 @@ fn run(first: Str, second: Str, request: Request) -> Run {
     request,
     first: gedcom.read(gedcom_of(first)),
     second: gedcom.read(gedcom_of(second)),
-    combined: gedcom.read(export.write(reunion.trees, reunion.pairing, reunion.households)),
+    combined: gedcom.read(
+      export.write(reunion.trees, reunion.pairing, reunion.households, reunion.settled)
+    ),
     printed: report.write(reunion),
   }
 }
@@ -308,9 +310,16 @@ fn dates_in(record: Record, tag: Str, source: Str? = none) -> List<Text> {
 }
 
 fn Run.check_dates_and_links_are_kept(self) {
-  var links = Set<(Text, Text)>()
+  @check_dates_are_kept()
+  links = [@first, @second]
+    .flat_map(records => descent_in(records).keys())
+    .map(((parent, child)) => (@new_id(parent), @new_id(child)))
+
+  expect descent_in(@combined) == Set.of(links)
+}
+
+fn Run.check_dates_are_kept(self) {
   for (source, records) in [("@S1@", @first), ("@S2@", @second)] {
-    for (parent, child) in descent_in(records) { links.add((@new_id(parent), @new_id(child))) }
     for record in records {
       holders = @combined.filter(each => {
         lines_of(each, "SOUR")
@@ -323,8 +332,6 @@ fn Run.check_dates_and_links_are_kept(self) {
       }
     }
   }
-
-  expect descent_in(@combined) == links
 }
 
 // Returns the lines under one of the report's headings.
@@ -569,4 +576,160 @@ test "two matches that can't both be right aren't settled by which file comes fi
     "b0 U rose\nb2 U rosie /Hale/; 1990\nb3 M rosie /Hale/; ABT 1951\n{links.replace("#", "b")}"
   expect run(first, second, Request { guest: ("a0", "b0") }).joined() == [("a0", "b0")]
   expect run(second, first, Request { guest: ("b0", "a0") }).joined() == [("b0", "a0")]
+}
+
+table Ruling | word: Str | is_descent: Bool {
+  birth      | "birth"   | true
+  adopted    | "adopted" | true
+  step       | "step"    | false
+  foster     | "foster"  | false
+  unrelated  | "none"    | false
+}
+
+// A link is chosen from among the files' own, so that most lines can be used.
+type Settling =
+  | link(choice: u8, Ruling)
+  | born(is_first: Bool, Someone, When)
+  | name(is_first: Bool, Someone, Given)
+
+// A line of an answers file, with what it settles by the combined tree's ids. `about` is a tag for
+// a name or a birth, and the parent for a link.
+data Settlement { line: Text, person: Text, about: Text, value: Text }
+
+fn in_answer(id: Str) -> Text {
+  if id.starts_with("a") { "1:{id}" } else { "2:{id}" }
+}
+
+// Returns (parent, child) for each link of any kind.
+fn links_in(records: [Record]) -> List<(Text, Text)> {
+  relations_in(records).keys().filter(each => each.0 == "child").map(each => (each.1, each.2))
+}
+
+fn Run.settlement(self, settling: Settling) -> Settlement? {
+  (verb, tag, id, value): (Str, Str, Text, Text) = match settling {
+    :born(is_first, at, when) => {
+      if when is :undated { return none }
+      ("born", "BIRT", "{if is_first { "a" } else { "b" }}{at}", when.text)
+    }
+    :name(is_first, at, given) =>
+      ("name", "NAME", "{if is_first { "a" } else { "b" }}{at}", "{given.name} /Park/")
+    :link(choice, ruling) => {
+      links = links_in(@first) + links_in(@second)
+      if links.is_empty() { return none }
+      (parent, child) = links[choice % links.size]
+      line = "child {in_answer(child)} of {in_answer(parent)} {ruling.word}"
+      return Settlement { line, person: @new_id(child), about: @new_id(parent), value: ruling.word }
+    }
+  }
+
+  Settlement { line: "{verb} {in_answer(id)} {value}", person: @new_id(id), about: tag, value }
+}
+
+fn with_answers(lines: [Text]) -> Request {
+  file = AnswerFile { name: "ans", bytes: lines.join("\n").into_bytes() }
+  Request { guest: ("a0", "b0"), answers: file }
+}
+
+// Returns the links of birth and adoption that there would be after these answers.
+fn Run.descent_after(self, settled: [Settlement]) -> Set<(Text, Text)> {
+  var links = descent_in(@combined)
+  for each in settled {
+    ruling = Ruling.all.first_where(ruling => ruling.word == each.value) else continue
+    links.retain(link => link != (each.about, each.person))
+    if ruling.is_descent { links.add((each.about, each.person)) }
+  }
+
+  links
+}
+
+fn Run.check_names_and_births_are_settled(self, settled: [Settlement]) {
+  descendants = @line_from("a0")
+  for each in settled {
+    if each.about is not "NAME" | "BIRT" { continue }
+    person = @combined.first_where(record => record.id == each.person) else panic("they're there")
+    fact = lines_of(person, each.about)[0]
+    expect (fact.value_of("DATE") else fact.value) == each.value and fact.value_of("SOUR") == "@S3@"
+    shown = if each.about == "NAME" { each.value.replace("/", "") } else { "b. {each.value}" }
+    if descendants.has(each.person) {
+      expect @section("Chart").any(line => line.contains(shown) and not line.contains("{shown} ["))
+    }
+  }
+}
+
+fn Run.offered_answers(self) -> List<Text> {
+  @printed.lines().filter_map(line => {
+    (try line.trim().strip_prefix("Answer: ")).replace("DATE", "1950").replace("KIND", "step")
+  })
+}
+
+fn check_answers_file(first: Str, second: Str, settlings: [Settling]) {
+  before = run(first, second, request_of([]))
+  wanted = settlings.first_items(6).filter_map(each => before.settlement(each))
+  var settled = List<Settlement>()
+  for each in wanted {
+    is_disputed = settled.any(other => {
+      (other.person, other.about) == (each.person, each.about) and other.value != each.value
+    })
+
+    if is_disputed or has_loop(before.descent_after(settled + [each])) {
+      request = with_answers(settled.map(other => other.line) + [each.line])
+      expect Reunion.of(trees_of(first, second), request) fails Refused { lines }
+        and lines[0].contains("line {settled.size + 1}:")
+    } else {
+      settled.push(each)
+    }
+  }
+
+  var lines = settled.map(each => each.line)
+  var result = run(first, second, with_answers(lines))
+  expect result.joined() == before.joined()
+  expect descent_in(result.combined) == before.descent_after(settled)
+  removed = settled.filter(each => each.value == "none").map(each => (each.about, each.person))
+  expect Set.of(links_in(result.combined))
+    == Set.of(links_in(before.combined)).difference(Set.of(removed))
+
+  result.check_each_descendant_is_counted_once()
+  result.check_dates_are_kept()
+  result.check_names_and_births_are_settled(settled)
+  backward = run(first, second, with_answers(lines.reversed()))
+  expect backward.combined == result.combined and backward.printed == result.printed
+
+  // Each line that's offered can be used, and is never offered again. So the questions run out.
+  while result.offered_answers() is [_, ..] {
+    expect not result.offered_answers().any(line => lines.has(line))
+    lines.append(result.offered_answers())
+    result = run(first, second, with_answers(lines))
+  }
+
+  expect not result.questions().any(question => {
+    ["What's the date of birth", "What's the date of death", "Which of", "How is", "Whose"].any(
+      start => question.starts_with(start)
+    ) or question.contains("really a child")
+  })
+}
+
+test "every line of an answers file is obeyed everywhere, or stops the run" (
+  world: World,
+  turn: Someone?,
+  settlings: List<Settling>,
+) {
+  set_time_limit(120s)
+  check_answers_file(world.first.sketch("a", 0), world.second().sketch("b", turn else 0), settlings)
+}
+
+// Step links go both ways here, so that answers can close a loop or turn a line upside down.
+test "settled links move whole branches, and never close a loop" (
+  members: [Member; size],
+  parents: [Someone; size],
+  upward: [Someone; size],
+  links: List<(u8, Ruling)>,
+) {
+  set_time_limit(120s)
+  family = one_family(members, parents)
+  steps = List.filled_by(size, at => "b{upward[at]}+? > b{at}:step").join("\n")
+  check_answers_file(
+    family.sketch("a", 0),
+    "{family.sketch("b", 0)}\n{steps}",
+    links.map(((choice, ruling)) => Settling.link(choice, ruling)),
+  )
 }
