@@ -28,6 +28,10 @@ pub fn Household.has_child(self, person: Size) -> Bool {
 
 // Returns the positions of the households in which each person is a partner.
 pub fn by_partner(households: [Household], people: Size) -> List<List<Size>> {
+  claim every person, found in result {
+    every at in found { at < households.size and households[at].has_partner(person) }
+  }
+
   var found = List.filled(people, List<Size>())
   for at, household in households {
     for partner in household.partners { found[partner.person].push(at) }

@@ -34,6 +34,7 @@ pub type Reunion {
   pub readonly generations: List<Size?>,
 }
   claim matching.has_links_of(@pairing, @trees) and matching.joins_across_files(@pairing, @trees)
+  claim @descent.matches == @pairing.matches and @settled.has_links_in(@descent, @trees)
   claim generations.is_numbering(@descent, @guest, @generations)
 
 // Why the trees can't be joined as asked. It has a line for the reason, and one for each detail.

@@ -1,9 +1,10 @@
 // Works out what the family's answers settle about the people and families of the combined tree.
 import graph
-import ./answers { Answers, Line, Topic }
+import ./answers { Answers, Topic }
 import ./events { Event }
 import ./households { Household }
 import ./labels { describe }
+import ./matching
 import ./pairing { Pairing }
 import ./reunion { Refused }
 import ./trees { Kind, Parent, Trees }
@@ -46,6 +47,28 @@ pub fn Settled.kind_of(self, pairing: Pairing, record: Size, parent: Parent) -> 
 
 data Decision { line: Int, subject: Subject, value: Text }
 
+// The subject is the person, link or couple whose records a line names.
+spec fn is_about(matches: [Size], families: [Household], topic: Topic, subject: Subject) -> Bool {
+  match topic {
+    :name(at) => subject == :name(person_of(matches, at))
+    :life_date(at, event) => subject == :life_date(person_of(matches, at), event)
+    :link(child, parent) => subject == :link(person_of(matches, child), person_of(matches, parent))
+    :couple_date(a, b, event) => any family in families {
+      is_couple_of(family, person_of(matches, a), person_of(matches, b))
+        and family.records.size > 0
+        and subject == :family_date(family.records[0], event)
+    }
+  }
+}
+
+spec fn person_of(matches: [Size], record: Size) -> Size {
+  min(record, matches.get(record) else record)
+}
+
+spec fn is_couple_of(family: Household, a: Size, b: Size) -> Bool {
+  a != b and family.has_partner(a) and family.has_partner(b)
+}
+
 // Fails with every line that has nothing to settle, or that disagrees with another.
 pub fn Settled.of(
   trees: Trees,
@@ -53,9 +76,34 @@ pub fn Settled.of(
   families: [Household],
   given: Answers,
 ) -> Settled {
+  // No line is ignored or overruled, wherever it stands in the file.
+  claim if succeeds {
+    every line in given.statements {
+      any subject, value in result.values {
+        is_about(pairing.matches, families, line.says.topic, subject) and value == line.says.value
+      }
+    }
+  }
+
+  // Nothing else is settled.
+  claim if succeeds {
+    every subject, value in result.values {
+      any line in given.statements {
+        is_about(pairing.matches, families, line.says.topic, subject) and value == line.says.value
+      }
+    }
+  }
+
   by_partner = households.by_partner(families, trees.people.size)
   var decisions = List<Decision>(), mistakes = List<Text>()
-  for line in given.statements {
+  for done, line in given.statements {
+    invariant if mistakes.is_empty() {
+      decisions.size == done and every at, each in decisions {
+        is_about(pairing.matches, families, given.statements[at].says.topic, each.subject)
+          and each.value == given.statements[at].says.value
+      }
+    }
+
     subject = subject_of(trees, pairing, families, by_partner, line.says.topic) catch refused {
       mistakes.push(given.blame([line.number], refused.lines[0]))
       continue
@@ -77,6 +125,14 @@ pub fn Settled.of(
 
 // Returns a value for each subject, and the subjects that were given more than one.
 fn agree(decisions: [Decision]) -> (Map<Subject, Text>, Set<Subject>) {
+  claim every each in decisions {
+    result.1.has(each.subject) or result.0.get(each.subject) == each.value
+  }
+
+  claim every subject, value in result.0 {
+    any each in decisions { each.subject == subject and each.value == value }
+  }
+
   var values = Map<Subject, Text>(), disputed = Set<Subject>()
   for decision in decisions {
     if values.get(decision.subject) is some(earlier) {
@@ -130,14 +186,48 @@ pub fn parents_of(trees: Trees, pairing: Pairing, child: Size) -> List<Size> {
   parents
 }
 
+// Each record has the parents whom the family gives it by birth or adoption, and those whom its
+// file does where the family says nothing.
+pub spec fn Settled.has_links_in(self, descent: Pairing, trees: Trees) -> Bool {
+  descent.matches.size == trees.people.size and every child, person in trees.people {
+    descent.parents[child] == @settled_forebears(descent.matches, child, person.parents)
+  }
+}
+
+spec fn Settled.settled_forebears(self, matches: [Size], child: Size, parents: [Parent]) -> [Size] {
+  parents.filter(parent => @is_forebear(matches, child, parent)).map(parent => parent.person)
+}
+
+spec fn Settled.is_forebear(self, matches: [Size], child: Size, parent: Parent) -> Bool {
+  match @values.get(:link(person_of(matches, child), person_of(matches, parent.person))) {
+    some("birth" | "adopted") => true
+    some("step" | "foster" | "none") => false
+    else => parent.kind is :birth | :adopted | :unstated
+  }
+}
+
 // Returns a Pairing with the same matches, and the links by birth and adoption as they're settled.
 // Returns none if those make someone their own ancestor. It starts afresh, since one answer may
 // break a loop that another would close.
 pub fn Settled.descent(self, trees: Trees, pairing: Pairing) -> Pairing? {
+  proved require matching.has_links_of(pairing, trees)
+  claim if result is some(descent) {
+    descent.matches == pairing.matches and @has_links_in(descent, trees)
+  }
+
   if not @has_links() { return pairing }
   var descent = pairing.without_parents()
   for child, person in trees.people {
-    for parent in person.parents {
+    invariant descent.matches == pairing.matches
+    invariant @has_links_before(descent, trees, child)
+    invariant descent.parents.size == child or descent.parents[child].is_empty()
+
+    for done, parent in person.parents {
+      invariant descent.matches == pairing.matches
+      invariant @has_links_before(descent, trees, child)
+      invariant descent.parents[child]
+        == @settled_forebears(pairing.matches, child, person.parents[..done])
+
       if @kind_of(pairing, child, parent).is_descent
           and not descent.add_parent(child, parent.person) {
         return none
@@ -146,6 +236,14 @@ pub fn Settled.descent(self, trees: Trees, pairing: Pairing) -> Pairing? {
   }
 
   descent
+}
+
+// The records before this one have their links, and those after it have none.
+spec fn Settled.has_links_before(self, descent: Pairing, trees: Trees, child: Int) -> Bool {
+  descent.matches.size == trees.people.size and every at, person in trees.people {
+    (at >= child or descent.parents[at] == @settled_forebears(descent.matches, at, person.parents))
+      and (at <= child or descent.parents[at].is_empty())
+  }
 }
 
 // Returns the numbers of the lines that settle a link by which someone is their own ancestor.
