@@ -6,6 +6,7 @@ children who were named for one who died.
 
 No two different people may be joined. While a count is wrong, the report has to say that it could
 change, and once the questions have been answered truthfully, every count has to be the true one.
+Then an answers file settles every name, birth and link, and the counts have to follow it.
 Pass a number to choose the size of the large family.
 """
 import collections
@@ -134,29 +135,69 @@ def true_counts(descent):
     return counts
 
 
+def counts_in(report):
+    rows = re.findall(r"^ *(\d+)  .*hildren +([\d,]+)$", report, re.M)
+    return {int(generation): int(count.replace(",", "")) for generation, count in rows}
+
+
+def run(*arguments):
+    return subprocess.run([os.environ["PROGRAM"], *arguments], check=True, stdout=subprocess.PIPE,
+                          encoding="utf-8").stdout
+
+
+def check_answers_file(rng, people, known, joined, descents, options):
+    """Settles all that can be, takes away a few links, and returns how long that run took."""
+    lines = [option.replace("=", " ", 1) for option in options]
+    cut = {link for link in sorted(descents[0] | descents[1]) if link[0] != 0 and rng.random() < 0.02}
+    for number, prefix, ids, links in zip("12", "AB", known, descents):
+        who = f"{number}:{prefix}"
+        lines += [f"same A{at}=B{at}" for at in sorted(ids & joined)]
+        for at in sorted(ids):
+            lines += [f"name {who}{at} Person /{at}/", f"born {who}{at} {people[at]['day']} {people[at]['year']}"]
+            if "died" in people[at]:
+                lines.append(f"died {who}{at} {people[at]['died']}")
+        for parent, child in sorted(links):
+            kinds = ["none", "step", "foster"] if (parent, child) in cut else ["birth", "birth", "adopted"]
+            lines.append(f"child {who}{child} of {who}{parent} {kinds[child % 3]}")
+    rng.shuffle(lines)
+    with open("answers.txt", "w") as file:
+        file.write("\n".join(lines))
+
+    start = time.time()
+    report = run("A.ged", "B.ged", "--guest", "A0=B0", "--out", "out.ged", "--answers", "answers.txt")
+    seconds = time.time() - start
+    expected = true_counts((descents[0] | descents[1]) - cut)
+    assert counts_in(report) == expected, "the counts don't follow the answers"
+    assert "What's the date" not in report and " / " not in report and " or " not in report.split("Generations")[0]
+
+    with open("guest.ged", "w") as file:
+        file.write("0 HEAD\n0 @G@ INDI\n0 TRLR\n")
+    read_back = run("out.ged", "guest.ged", "--guest", "Person 0=G", "--out", "again.ged")
+    assert counts_in(read_back) == expected, "the combined tree doesn't follow the answers"
+    return seconds
+
+
 def check(seed, size):
     rng = random.Random(seed)
     people, families = invent(rng, size)
-    known, descent = [], set()
+    known, descents = [], []
     for prefix in "AB":
         text, ids, links = record(rng, people, families, prefix)
         known.append(ids)
-        descent |= links
+        descents.append(links)
         with open(f"{prefix}.ged", "w") as file:
             file.write(text)
 
-    answers, slowest, expected = [], 0, true_counts(descent)
+    answers, slowest, expected = [], 0, true_counts(descents[0] | descents[1])
     while True:
         start = time.time()
-        command = [os.environ["PROGRAM"], "A.ged", "B.ged", "--guest", "A0=B0", "--out", "out.ged"]
-        report = subprocess.run(command + answers, check=True, stdout=subprocess.PIPE, encoding="utf-8").stdout
+        report = run("A.ged", "B.ged", "--guest", "A0=B0", "--out", "out.ged", *answers)
         slowest = max(slowest, time.time() - start)
         with open("out.ged") as file:
             joined = re.findall(r"2 PAGE A(\d+)\n1 SOUR @S2@\n2 PAGE B(\d+)", file.read())
         wrong = [(a, b) for a, b in joined if a != b]
         assert not wrong, f"seed {seed}: different people were joined: {wrong}"
-        rows = re.findall(r"^ *(\d+)  .*hildren +([\d,]+)$", report, re.M)
-        counted = {int(generation): int(count.replace(",", "")) for generation, count in rows}
+        counted = counts_in(report)
         assert counted == expected or "could change these numbers" in report, f"seed {seed}: no warning"
         asked = re.findall(r"--different A(\d+)=B(\d+)", report)
         if not asked:
@@ -169,7 +210,9 @@ def check(seed, size):
     # The family shouldn't have to do the work: most matches are found without an answer.
     confirmed = sum(answer.startswith("--same") for answer in answers)
     assert confirmed <= 2 + len(joined) / 5, f"seed {seed}: {confirmed} of {len(joined)} needed an answer"
-    print(f"seed {seed}: {len(people)} people, {len(joined)} joined, {len(answers)} answers, {slowest:.2f} s")
+    settling = check_answers_file(rng, people, known, {int(a) for a, _ in joined}, descents, answers)
+    print(f"seed {seed}: {len(people)} people, {len(joined)} joined, {len(answers)} answers, {slowest:.2f} s,"
+          f" and {settling:.2f} s with everything settled")
 
 
 # These have two wives with one name, or a child and a stepchild with one name and about one age.
