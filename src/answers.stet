@@ -3,7 +3,7 @@ import shlex
 import ./dates
 import ./events { Event }
 import ./evidence { Pair }
-import ./reunion { Refused, find_pair }
+import ./reunion { NamedPair, Refused, find_pair }
 import ./trees { Kind, Side, Trees }
 
 pub data AnswerFile { name: Text, bytes: List<u8> }
@@ -74,9 +74,9 @@ fn Answers.add(edit self, trees: Trees, ids: Ids, number: Int, bytes: [u8]) {
   line = (bytes.utf8() else fail mistake("it isn't UTF-8")).trim_prefix("\u{feff}").trim()
   if line.is_empty() or line.starts_with("#") { return }
   if operand_of("same", line) is some(operand) {
-    @same.push(Line { number, says: read_pair(trees, operand) })
+    @same.push(Line { number, says: read_pair(trees, ids, operand) })
   } else if operand_of("different", line) is some(operand) {
-    @different.push(Line { number, says: read_pair(trees, operand) })
+    @different.push(Line { number, says: read_pair(trees, ids, operand) })
   } else {
     @statements.push(Line { number, says: read_statement(trees, ids, line.words().list()) })
   }
@@ -92,10 +92,17 @@ fn operand_of(option: Str, line: Str) -> Text? {
   if is_quoted and shlex.split(operand) is some([word]) { word } else { operand }
 }
 
-fn read_pair(trees: Trees, operand: Str) -> Pair {
+fn read_pair(trees: Trees, ids: Ids, operand: Str) -> Pair {
   [first, second] =
     operand.split('=').list() else fail mistake("it needs a person from each file, as in I1=I27")
-  find_pair(trees, (first.trim(), second.trim()))
+  named: NamedPair = (first.trim(), second.trim())
+
+  // A file may have thousands of these lines, and `find_pair` searches everyone for each.
+  if ids.get((:first, named.0)) is some(a) and ids.get((:second, named.1)) is some(b) {
+    return (a, b)
+  }
+
+  find_pair(trees, named)
 }
 
 fn read_statement(trees: Trees, ids: Ids, words: [Str]) -> Statement {
