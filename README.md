@@ -25,32 +25,102 @@ A number is a descendant's generation, `+` is a partner, and `-` is a child who 
 
     tmp/main examples/ann.ged examples/ben.ged --guest I1=P1 --same I4=P4 --out combined.ged
 
-Matching spreads from each `--same` too. To settle a date or a parent, correct the file that's wrong.
+Matching spreads from each `--same` too.
 
-The exit code is 0 even if there are questions, 1 for a damaged file or an answer that can't be used, 2 for a wrong option or a file that can't be read, and 3 if the output can't be written.
+## Keeping the answers in a file
+
+`--answers FILE` takes those answers, and also settles names, dates and parents without touching either tree. Start with an empty file. Each question about a date or a parent then ends with the line to add:
+
+    2. What's the date of birth for Margaret Hale (I3 in ann.ged, P3 in ben.ged)?
+       - 2 JUN 1949 in ann.ged
+       - 1950 in ben.ged
+       Answer: born 1:I3 DATE
+
+Here is [examples/answers.txt](examples/answers.txt), once the family has had its say:
+
+    # Aunt Lucy says that everyone called Harold "Bud".
+    same I4=P4
+    name 1:I4 Harold "Bud" /Hale/
+
+    # From her birth certificate.
+    born 1:I3 2 JUN 1949
+
+    # The names that they go by.
+    name 1:I1 Rose /Marsh/
+    name 1:I2 Walter /Hale/
+    name 1:I3 Peggy /Park/
+    name 1:I5 Fred /Marsh/
+    name 1:I6 Wally /Marsh/
+    name 1:I7 Joe /Park/
+    name 1:I9 Lucy /Park/
+
+    # Rose adopted Fred's son after their wedding.
+    child 1:I11 of 1:I1 adopted
+
+Run it with that file:
+
+    tmp/main examples/ann.ged examples/ben.ged --guest I1=P1 --answers examples/answers.txt --out combined.ged
+
+No questions are left, and the chart is ready to print. [examples/answered.txt](examples/answered.txt) has the whole report.
+
+    Rose Marsh, b. 14 MAR 1927
+    + Walter Hale, b. 1924, d. 1957, m. JUN 1948
+    │ 1 Peggy Park, b. 2 JUN 1949
+    │ + Joe Park, b. 1947, m. 1972
+    │ │ 2 Rose Park, b. 1974
+    │ │ │ 3 Ann Park, b. 21 AUG 1999
+    │ │ 2 Lucy Park, b. 5 MAY 1978 (adopted)
+    │ 1 Harold "Bud" Hale, b. 9 NOV 1952
+    + Fred Marsh, b. 1920, d. 2004, m. 1960
+    │ 1 Samuel Marsh, b. 1946 (adopted)
+    │ 1 Wally Marsh, b. 30 JAN 1962
+    │ + Inés Ortega, b. 1963, m. 1984
+    │ │ 2 Rose Marsh, b. 1985
+    │ │ │ 3 Ben Marsh, b. 2006
+
+The file is UTF-8, with one answer on each line, in any order. Blank lines and lines that start with `#` are skipped. `1:I3` is a person in the first file and `2:P3` one in the second, and either record stands for a joined person.
+
+| A line such as | Settles |
+|-|-|
+| `same I4=P4`, `different I4=P5` | who is who, just as the options do. The dashes may be kept. No other answer affects who is joined. |
+| `name 1:I3 Peggy /Park/` | the name on the chart. Questions keep the files' names. |
+| `born 2:P3 2 JUN 1949`, `died 1:I2 1957` | a date, even one that neither file has. The chart shows it alone, as written. |
+| `married 1:I1 1:I2 JUN 1948`, `divorced 1:I1 1:I2 1955` | the same, for two people who are partners in exactly one family. |
+| `child 1:I9 of 2:P3 step` | a link that at least one file has, as `birth`, `adopted`, `step`, `foster` or `none`. The chart and the counts follow it. |
+
+The combined tree lists a settled name or date first, citing the answers file, and then the cousins' own. It gives each link as settled, with a note on the child that says what each file had.
+
+A line that can't be used stops the run with its number, and nothing is written. So do two lines that settle one thing differently, and links that would make someone their own ancestor. To settle someone's sex, a person who's entered twice or a missing record, correct the file that's wrong.
+
+## Exit codes
+
+The exit code is 0 even if there are questions, 1 for a damaged file or an answer that can't be used, 2 for a wrong option, a file that can't be read or an `--out` that's one of the inputs, and 3 if the output can't be written.
 
 ## What you can rely on
 
 **Proved**, for any two trees that have been read and any answers, if the run finishes:
-- No join makes someone their own ancestor, by either file's links of birth and adoption. No such link is dropped or invented while people are matched and counted.
+- No join makes someone their own ancestor, by either file's links of birth and adoption. No such link is dropped or invented while people are matched.
+- The count uses the links that the family settled as birth or adoption, and the files' own where it settled nothing, and no others. Nobody is their own ancestor by those links either.
+- Each name, date and link in the answers file is what's settled for the person, couple or link that it names, wherever its line stands, and nothing else is settled. That the chart and the combined file show it is only tested.
 - Two records from one file are never joined, not even through a third.
 - A shared name alone never makes a match. Each joined pair was given by the family, or the two are both parents, both partners, both children or both siblings of a pair that was joined before them.
 - Every pair that's given as the same is joined. No other pair is joined if it's given as different, if one file has a man and the other a woman, or if both records have suffixes, such as Sr. and Jr., and share none.
 - In the table of generations, each row has the number of people whose shortest line from the guest is that long, and no generation lacks a row. "All descendants" is the number of people who descend from her. Two joined records count as one person.
 - Merging two records' lists of facts drops none and invents none, and marks each with exactly the files that had it. The list of a person's dates that the report draws on has each date from both records, marked with its file.
-- The only file that's written is `--out`, and only after the system has said that it's neither of the two trees. Another program could still swap the files in between.
+- The only file that's written is `--out`, and only after the system has said that it's neither of the two trees nor the answers file. Another program could still swap the files in between.
 
-The proofs start from each person's parents, partners, children, suffixes and facts as they were read, and from the records that an answer was taken to name. They stop at the table's cells. They don't show that a run finishes, that good input is accepted, or that anyone is matched without an answer.
+The proofs start from each person's parents, partners, children, suffixes and facts as they were read, from the combined families, and from the records and values that an answer was taken to have. They stop at the table's cells. They don't show that a run finishes, that good input is accepted, or that anyone is matched without an answer.
 
 **Checked on every run:** a match that the program has chosen is tested again as it's joined, and the program stops if that would break one of the first two rules.
 
 **Only tested:**
-- Reading the files and the suffixes in their names, finding the people that the options name and handing them to the matching, joining families, writing the combined file, drawing the chart and laying out the table.
+- Reading the trees, the suffixes in their names and the answers file, finding the people that the options and answers name and handing them to the matching, joining families, writing the combined file, drawing the chart and laying out the table.
 - Weighing names, dates and relatives to decide who is who. That the chosen match has no close rival is proved of the weights, but not that the weights are right.
 - That doubtful pairs, conflicting dates, and a child whom one file gives to a parent and the other to that parent's descendant reach the printed questions, that the count has a warning when an answer could change it, and that answers are refused just when they contradict each other or the rules.
+- That a refusal names the right lines, that a question goes once it's answered, that the lines which the questions offer can be used, that the order of the lines changes nothing that's written, and that no answer loses a cousin's date from the combined file.
 
-The tests check the rules in the combined file and the printed report, for generated trees that are full of namesakes, with generated answers. They also invent families with twins, stepchildren, marriages between descendants and children named for one who died. Two cousins record each one badly, and the tests check that no two different people are joined, and that the counts are right once the questions are answered. Others write names, suffixes, dates, marriages and adoptions in many ways, and read the combined file back to compare its links with the two trees'. A family of 30,000 takes about five seconds, or ten if it has no dates of birth.
+The tests check the rules in the combined file and the printed report, for generated trees that are full of namesakes, with generated answers. They also invent families with twins, stepchildren, marriages between descendants and children named for one who died. Two cousins record each one badly, and the tests check that no two different people are joined, and that the counts are right once the questions are answered, and again once an answers file has settled every name, birth and link. Others write names, suffixes, dates, marriages and adoptions in many ways, and read the combined file back to compare its links with the two trees'. A family of 30,000 takes about five seconds, or ten if it has no dates of birth.
 
 Matching is a judgment, so read the chart before you print it. Two people can be joined by mistake if they have the same place, given name and age, and each file has only one of them there. That can happen to two wives when no wedding, death, child or maiden name tells them apart, or to a baby whose death has no date or age and the child who got the name. It can also happen to twins whose partners have one name, or to half-brothers with one name when one has no dates. `--different` parts them. NOTES.md has the rules for matching, and src/nicknames.txt has the nicknames that it knows, which are mostly English.
 
-The only suffixes that it knows are Sr, Jr, II, III and IV, in any case, with or without a full stop or comma. Jr and II are one suffix. They may stand before, inside or after the surname's slashes, or on the name's NSFX line. Any other, such as V or Junior, isn't read as a suffix, and a suffix in just one record says nothing.
+The only suffixes that it knows are Sr, Jr, II, III and IV, in any case, with or without a full stop or comma. Jr and II are one suffix. They may stand before, inside or after the surname's slashes, or on the name's NSFX line. Any other, such as V or Junior, isn't read as a suffix, and a suffix in just one record says nothing. A name in an option or an answer never fits a record whose suffixes clash with it, so "Tom Hale Jr." doesn't find Tom Hale Sr.

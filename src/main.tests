@@ -149,6 +149,8 @@ test "a name can't send codes to the terminal" with scenarios {
 const ann: [u8] = embed "../examples/ann.ged"
 const ben: [u8] = embed "../examples/ben.ged"
 const example_report: Str = embed "../examples/report.txt"
+const example_answers: Str = embed "../examples/answers.txt"
+const answered_report: Str = embed "../examples/answered.txt"
 
 test "the README's example, before and after the family answers" with scenarios {
   with_tool(() => {
@@ -160,6 +162,12 @@ test "the README's example, before and after the family answers" with scenarios 
     answered = run_command("{command} --same I4=P4").stdout
     expect answered.contains("All descendants      8\n\n")
     expect not answered.contains("could change")
+
+    write_file("answers.txt", example_answers)
+    expect run_command("{command} --answers answers.txt")
+      == CommandResult { stdout: answered_report }
+
+    expect answered_report.ends_with("Questions\n---------\nNone.\n")
   })
 }
 
