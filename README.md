@@ -100,11 +100,11 @@ The exit code is 0 even if there are questions, 1 for a damaged file or an answe
 
 **Proved**, for any two trees that have been read and any answers, if the run finishes:
 - No join makes someone their own ancestor, by either file's links of birth and adoption. No such link is dropped or invented while people are matched.
-- The count uses the links that the family settled as birth or adoption, and the files' own where it settled nothing, and no others. Nobody is their own ancestor by those links either.
-- Each name, date and link in the answers file is what's settled for the person, couple or link that it names, wherever its line stands, and nothing else is settled. That the chart and the combined file show it is only tested.
 - Two records from one file are never joined, not even through a third.
 - A shared name alone never makes a match. Each joined pair was given by the family, or the two are both parents, both partners, both children or both siblings of a pair that was joined before them.
 - Every pair that's given as the same is joined. No other pair is joined if it's given as different, if one file has a man and the other a woman, or if both records have suffixes, such as Sr. and Jr., and share none.
+- Each name, date and link in the answers file is what's settled for the person, couple or link that it names, wherever its line stands, and nothing else is settled. That the chart and the combined file show it is only tested.
+- The count uses the links that the family settled as birth or adoption, and the files' own where it settled nothing, and no others. Nobody is their own ancestor by those links either.
 - In the table of generations, each row has the number of people whose shortest line from the guest is that long, and no generation lacks a row. "All descendants" is the number of people who descend from her. Two joined records count as one person.
 - Merging two records' lists of facts drops none and invents none, and marks each with exactly the files that had it. The list of a person's dates that the report draws on has each date from both records, marked with its file.
 - The only file that's written is `--out`, and only after the system has said that it's neither of the two trees nor the answers file. Another program could still swap the files in between.
