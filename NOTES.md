@@ -1,23 +1,26 @@
 # Notes
 
 ## Open questions
-- **Should a `child` answer be able to clear the way for a `same`?** Today it can't, since no other answer affects who is joined. A `same` that makes a loop by the files' own links is refused even if a `child` line takes one of those links away, and so is a file that has a loop of its own. The file still has to be corrected.
+- **Which branch gets someone who descends from two of her children?** That happens when cousins have a child, or when she adopts a grandchild. The ticket gives each row "all of that child's descendants" and adds up the rows, which would count them twice, against rule 5. So they're counted only in the branch where the chart numbers them, and get one name tag. The other branch's row is smaller than the ticket's words would make it.
 
 ## Rules that must always hold
 1. No merge or answer makes someone their own ancestor, by birth or adoption. Step and foster links aren't ancestry.
 2. Two people from the same file are never joined, not even through a third.
 3. A shared name alone never makes a match. Two records are joined only if the family says so, or if they're the same kind of relative of two that are joined already.
 4. When the files disagree on a date, both dates are kept, each with the file that it came from. No answer loses a date that a cousin recorded.
-5. Every descendant is counted, and only once.
+5. Every descendant is counted, and only once, among the generations and among the branches alike.
 6. When it isn't clear who is who, the family is asked, and nobody is joined on a guess.
 7. The cousins' own files and the answers file are never changed.
 8. Two records whose suffixes clash are never joined unless the family says so, whichever file comes first.
 9. When one file gives someone a birth parent, and the other gives that parent's descendant instead, the family is asked, until its answers settle that.
 10. Every answer is obeyed in the chart, the counts and the combined tree alike, or stops the run. None is quietly ignored, and their order doesn't matter.
+11. The branches go by the same joins and links as the chart, including those that the family's answers settle.
+12. `--branches` adds its section to the report, and changes nothing else.
 
 ## Counting
 - A descendant is a child by birth or adoption. Stepchildren and foster children are shown on the chart, but aren't counted.
 - Someone who descends by two lines is in the generation that's nearest to the guest of honor.
+- They're in the branch of that nearest line, or of the first on the chart if the lines are equally long. So a grandchild whom she adopted heads a branch, and is no part of the birth parent's. Settling a birth can reorder the chart and so move them, though a question about a date never brings the line that says the numbers could change.
 
 ## Matching
 - Two records are joined if their given names are the same or nicknames, nothing below speaks against it, and no other candidate for either fits nearly as well. Having the same name, where the other candidate has its nickname, isn't enough to settle that. Which file comes first makes no difference.
@@ -37,7 +40,7 @@
 - Two records' suffixes *clash* if both have one and they share none. Such records are only joined by `--same`, even with one birthday, and until then they aren't a relative in common for anyone else. A suffix doesn't break a tie between candidates.
 - A record has the suffixes of all its names, including their GIVN and SURN lines. One that follows words such as "son of" is someone else's.
 - A name in an option, or in a `same` or `different` line, never fits a record whose suffixes clash with it. It can fit one that has no suffix, unless the name has IV.
-- A `--same` that would break rule 1 or 2, or that's also given as `--different`, stops the run with nothing written. So does a file in which someone is already their own ancestor.
+- A `--same` that would break rule 1 or 2, or that's also given as `--different`, stops the run with nothing written. So does a file in which someone is already their own ancestor. A `child` answer that takes away a link of the loop doesn't clear the way for either, so the file has to be corrected.
 
 ## Questions
 - A pair that fails the rules above is asked about, unless it's plainly two people. Any two unmatched children of one parent are asked about, unless their names disagree and so do their sexes or their births, by over two years.
