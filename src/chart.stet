@@ -1,4 +1,5 @@
-// Draws the guest of honor's descendants as an outline, and counts each generation.
+// Draws the guest of honor's descendants as an outline, and counts each generation and branch.
+import printf
 import unicode
 import ./events { Accounts, Event }
 import ./generations { descendants, people_in_generation }
@@ -54,19 +55,24 @@ data Row { depth: Size, text: Text, counted: Size? = none }
 
 // Each descendant has one line that begins with their generation's number.
 pub fn draw(reunion: Reunion) -> List<Text> {
+  outline(reunion).map(row => "│ ".repeat(row.depth) + row.text)
+}
+
+fn outline(reunion: Reunion) -> List<Row> {
   households_of = by_partner(reunion.households, reunion.trees.people.size)
-  var lines = List<Text>(), placed = Set<Size>()
+  var rows = List<Row>(), placed = Set<Size>()
   var waiting: List<Row> = [
     Row { depth: 0, text: caption(reunion, reunion.guest), counted: reunion.guest },
   ]
   while waiting.pop() is some(row) {
-    lines.push("│ ".repeat(row.depth) + row.text)
     if row.counted is some(person) {
       waiting.append(family_rows(reunion, person, households_of[person], edit placed).reversed())
     }
+
+    rows.push(row)
   }
 
-  lines
+  rows
 }
 
 // Returns a row for each of a descendant's partners and children.
@@ -155,4 +161,31 @@ fn couple_dates(reunion: Reunion, household: Household) -> Text {
 
 fn dated(reunion: Reunion, event: Event, accounts: Accounts) -> Text {
   if accounts.summary(reunion.trees) is some(date) { ", {event.abbreviation} {date}" } else { "" }
+}
+
+// One of the guest's children, and how many people are counted with them, themselves included.
+data Branch { head: Size, size: Int }
+
+pub fn branches(reunion: Reunion) -> List<Text> {
+  found = tally_branches(outline(reunion))
+
+  // The table would drop a name's direction marks, which the printed chart shows as U+FFFD.
+  var cells: List<List<Text>> = found.map(branch => {
+    [printf.replace_control_chars(name(reunion, branch.head)), branch.size.with_commas()]
+  })
+
+  cells.push(["All branches", found.sum(branch => branch.size).with_commas()])
+  unicode.format_table(cells, [:left, :right]).lines().map(line => "{line}")
+}
+
+// Someone who descends from two of her children is only in the branch where the chart counts them.
+fn tally_branches(rows: [Row]) -> List<Branch> {
+  var found = List<Branch>()
+  for row in rows {
+    person = row.counted else continue
+    if row.depth == 1 { found.push(Branch { head: person, size: 1 }) }
+    if row.depth > 1 { found[found.size - 1].size += 1 }
+  }
+
+  found
 }

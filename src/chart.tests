@@ -1,5 +1,5 @@
 import ./reunion { Request }
-import ./sketch { gedcom_of, trees_from_gedcom, trees_of }
+import ./sketch { answered, gedcom_of, trees_from_gedcom, trees_of }
 
 fn drawn(first: Str, second: Str = "") -> Text {
   trees = trees_of("r F Rose\n{first}", "R F Rose\n{second}")
@@ -74,4 +74,58 @@ test "a child whose link is marked as disproven isn't counted" {
   trees = trees_from_gedcom(first, gedcom_of("R F Rose"))
   reunion = Reunion.of(trees, Request { guest: ("r", "R") })
   expect draw(reunion) == ["Rose", "│ - Ann (disproven child, not counted)"]
+}
+
+fn branches_of(first: Str, second: Str = "", answers: Str = "") -> Text {
+  branches(answered(trees_of("r F Rose\n{first}", "R F Rose\n{second}"), answers)).join("\n")
+}
+
+test "branches are in the chart's order, which is by marriage before it's by birth" {
+  first = "w M Walt\nf M Fred\na F Ann; 1950\nb M Bob; 1960\nk F Kim\nw+r > b\nf+r > a\n?+a > k"
+  expect branches_of(first) == """
+    Bob           1
+    Ann           2
+    All branches  3
+    """
+}
+
+const cousins = "a F Ann; 1950\nb M Bob; 1952\nc F Cleo\nd M Dan\n?+r > a b\n?+a > c\nb+? > d\n"
+
+test "the child of two cousins is counted once, in the branch that's first on the chart" {
+  first = cousins + "e F Eve\ng M Gus\nd+c > e\n?+e > g"
+  expect branches_of(first) == """
+    Ann           4
+    Bob           2
+    All branches  6
+    """
+
+  expect branches_of(first, answers: "born 1:b 1948") == """
+    Bob           4
+    Ann           2
+    All branches  6
+    """
+}
+
+test "someone who descends from two of her children is in the branch of the shorter line" {
+  expect branches_of(cousins + "e F Eve\n?+c > e\nb+? > e:adopted") == """
+    Ann           2
+    Bob           3
+    All branches  5
+    """
+}
+
+test "a grandchild whom the guest adopted heads a branch, and isn't in the birth parent's" {
+  expect branches_of("a F Ann\nb M Bob\nc F Cleo\n?+r > a b:adopted\n?+a > b\nb+? > c") == """
+    Ann           1
+    Bob           2
+    All branches  3
+    """
+}
+
+test "a descendant adds nothing to a branch in which they're a stepchild or a foster child" {
+  expect branches_of(cousins + "?+a > d:{each("step", "foster")}") == """
+    Ann           2
+    Bob           2
+    All branches  4
+    """
 }

@@ -1,5 +1,5 @@
 // cousins FIRST SECOND --guest A=B --out FILE [--same A=B]... [--different A=B]...
-//   [--answers FILE]
+//   [--answers FILE] [--branches]
 //
 // This is the only module that touches files or the terminal.
 import cli
@@ -22,6 +22,7 @@ data Options {
   same: List<PairText>,       // two records that are known to be one person
   different: List<PairText>,  // two records that are known to be two people
   answers: cli.File?,         // the family's answers, one on each line
+  branches: Bool,             // also count the branch of each of the guest's children
 }
 
 Options is cli.Cli {
@@ -134,7 +135,7 @@ fn run(options: Options) {
     fail stop(:lost_output, "can't write the combined tree: {e.unquoted()}")
   }
 
-  io.with_stdout(add => add(report.write(joined))) catch e {
+  io.with_stdout(add => add(report.write(joined, shows_branches: options.branches))) catch e {
     fail stop(:lost_output, "the report is incomplete: {e.unquoted()}")
   }
 }

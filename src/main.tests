@@ -146,6 +146,25 @@ test "a name can't send codes to the terminal" with scenarios {
   })
 }
 
+test "a branch has its name as the chart shows it, even with codes in it" with scenarios {
+  code = each("\u{1b}", "\u{200f}", "\u{202e}")
+  with_tool(() => {
+    write_file("b.ged", gedcom_of("R F Rosie\nE F Eve{code} /Marsh/; 1960\n?+R > E"))
+    printed = run_command("a.ged b.ged --guest r=R -o out.ged --branches").stdout
+    expect printed.contains("│ 1 Eve\u{fffd} Marsh, b.")
+    expect printed.contains("\nEve\u{fffd} Marsh    1\n")
+  })
+}
+
+test "--branches takes no value" with scenarios {
+  with_tool(() => {
+    expect run_command("--branches a.ged b.ged --guest r=R -o out.ged").exit_code == 0
+    expect run_command(
+      "a.ged b.ged --guest r=R -o out.ged --branches{each("=true", "=2", " 2")}"
+    ).exit_code == 2
+  })
+}
+
 const ann: [u8] = embed "../examples/ann.ged"
 const ben: [u8] = embed "../examples/ben.ged"
 const example_report: Str = embed "../examples/report.txt"

@@ -4,16 +4,20 @@ import ./chart
 import ./questions { Question }
 import ./reunion { Reunion }
 
-pub fn write(reunion: Reunion) -> Text {
+pub fn write(reunion: Reunion, shows_branches: Bool = false) -> Text {
   asked = questions.ask(reunion)
-  var counts = chart.counts(reunion)
+  var warning = List<Text>()
   urgent = asked.count(question => question.may_change_count)
   if urgent > 0 {
-    counts.push("{urgent.with_noun("question", "questions")} below could change these numbers.")
+    warning.push("{urgent.with_noun("question", "questions")} below could change these numbers.")
   }
 
   var lines = section("Chart", chart.draw(reunion))
-  lines.append(section("Generations", counts))
+  lines.append(section("Generations", chart.counts(reunion) + warning))
+  if shows_branches {
+    lines.append(section("Branches", chart.branches(reunion) + warning))
+  }
+
   lines.append(section("Files", files(reunion)))
   lines.append(question_sections(asked, reunion.has_answers_file))
 
