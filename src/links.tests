@@ -124,6 +124,14 @@ test "links are refused just if, all together, they make someone their own ances
   expect blamed(trees_of("r F Rose\n?+r > r:step", "R F Rose"), "child 1:r of 2:R birth") == [1]
 }
 
+test "taking a link away doesn't clear the way for a match, or mend a file's own loop" {
+  trees = trees_of("r F Rose\nt M Tom\n?+r > t", "R F Rose\nT M Tom\nT+? > R")
+  expect blamed(trees, "child 2:R of 2:T none\nsame t=T") == [2]
+
+  looped = trees_of("r F Rose\nt M Tom\n?+r > t\nt+? > r", "R F Rose")
+  expect refusal_of(looped, "child 1:r of 1:t none").ends_with("that file needs correcting first")
+}
+
 test "a question about one link goes once that's answered, however it is" {
   kind = each("birth", "adopted", "step")
   expect asked("?+r > t", "?+R > T:step", "") == "How"
