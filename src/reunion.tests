@@ -231,7 +231,7 @@ fn run(first: Str, second: Str, request: Request) -> Run {
     combined: gedcom.read(
       export.write(reunion.trees, reunion.pairing, reunion.households, reunion.settled)
     ),
-    printed: report.write(reunion),
+    printed: report.write(reunion, shows_branches: true),
   }
 }
 
@@ -354,6 +354,23 @@ fn Run.check_each_descendant_is_counted_once(self) {
   rows = @section("Generations").filter(line => not line.contains("could change"))
   expect rows.map(row => "{row.words().first() else ""} {row.words().list().last() else ""}")
     == expected + ["All {seen.size - 1}"]
+
+  @check_branches(seen.size - 1)
+}
+
+// The rows are the chart's first generation, and between them they have each descendant once.
+fn Run.check_branches(self, descendants: Int) {
+  children = @section("Chart").filter_map(line => {
+    "{(try line.strip_prefix("│ 1 ")).cut(',').0.trim_suffix(" (adopted)")}"
+  })
+
+  lines = @section("Branches")
+  rows = lines[..children.size + 1]
+  expect rows.map(row => "{row.cut_text("  ").0}") == children + ["All branches"]
+
+  sizes = rows.map(row => row.cut_last(' ').1?.to_int() else panic("a row ends with its number"))
+  expect sizes[..children.size].sum() == descendants and sizes.last() == descendants
+  expect lines[rows.size..] == @section("Generations").filter(line => line.contains("could change"))
 }
 
 // Returns the report's questions, without their numbers or indentation.

@@ -6,7 +6,8 @@ children who were named for one who died.
 
 No two different people may be joined. While a count is wrong, the report has to say that it could
 change, and once the questions have been answered truthfully, every count has to be the true one.
-Then an answers file settles every name, birth and link, and the counts have to follow it.
+Then an answers file settles every name, birth and link, and the counts have to follow it,
+both for generations and for branches.
 Pass a number to choose the size of the large family.
 """
 import collections
@@ -135,6 +136,19 @@ def true_counts(descent):
     return counts
 
 
+def true_branches(descent, heads):
+    """Counts each head's branch. Someone who descends from several goes with the nearest, or else the first."""
+    claims = collections.defaultdict(list)
+    for place, head in enumerate(heads):
+        generation, steps = {head}, 0
+        while generation:
+            for person in generation:
+                claims[person].append((steps, place))
+            generation, steps = {child for parent, child in descent if parent in generation}, steps + 1
+    sizes = collections.Counter(min(each)[1] for each in claims.values())
+    return [(f"Person {head}", f"{sizes[place]:,}") for place, head in enumerate(heads)]
+
+
 def counts_in(report):
     rows = re.findall(r"^ *(\d+)  .*hildren +([\d,]+)$", report, re.M)
     return {int(generation): int(count.replace(",", "")) for generation, count in rows}
@@ -164,11 +178,16 @@ def check_answers_file(rng, people, known, joined, descents, options):
         file.write("\n".join(lines))
 
     start = time.time()
-    report = run("A.ged", "B.ged", "--guest", "A0=B0", "--out", "out.ged", "--answers", "answers.txt")
+    report = run("--branches", "A.ged", "B.ged", "--guest", "A0=B0", "--out", "out.ged", "--answers", "answers.txt")
     seconds = time.time() - start
-    expected = true_counts((descents[0] | descents[1]) - cut)
+    descent = (descents[0] | descents[1]) - cut
+    expected = true_counts(descent)
     assert counts_in(report) == expected, "the counts don't follow the answers"
     assert "What's the date" not in report and " / " not in report and " or " not in report.split("Generations")[0]
+
+    heads = [int(at) for at in re.findall(r"^│ 1 Person (\d+)", report, re.M)]
+    rows = re.findall(r"^(Person \d+|All branches)  +([\d,]+)$", report, re.M)
+    assert rows == true_branches(descent, heads) + [("All branches", f"{sum(expected.values()):,}")], "wrong branches"
 
     with open("guest.ged", "w") as file:
         file.write("0 HEAD\n0 @G@ INDI\n0 TRLR\n")
