@@ -58,13 +58,27 @@ pub fn draw(reunion: Reunion) -> List<Text> {
   outline(reunion).map(row => "│ ".repeat(row.depth) + row.text)
 }
 
+// Only the guest and her descendants are counted, each at the depth of their generation.
+spec fn is_in_place(reunion: Reunion, row: Row) -> Bool {
+  if row.counted is some(person) {
+    reunion.generations.get(person) is some(some(n)) and n == row.depth
+  } else {
+    true
+  }
+}
+
 fn outline(reunion: Reunion) -> List<Row> {
+  claim every row in result { is_in_place(reunion, row) }
+
   households_of = by_partner(reunion.households, reunion.trees.people.size)
   var rows = List<Row>(), placed = Set<Size>()
   var waiting: List<Row> = [
     Row { depth: 0, text: caption(reunion, reunion.guest), counted: reunion.guest },
   ]
   while waiting.pop() is some(row) {
+    invariant every each in rows { is_in_place(reunion, each) }
+    invariant every each in waiting { is_in_place(reunion, each) }
+
     if row.counted is some(person) {
       waiting.append(family_rows(reunion, person, households_of[person], edit placed).reversed())
     }
@@ -82,6 +96,8 @@ fn family_rows(
   households: [Size],
   edit placed: Set<Size>,
 ) -> List<Row> {
+  claim every row in result { is_in_place(reunion, row) }
+
   depth = reunion.generations[person] else panic("only descendants are counted")
 
   // A child who's in two of these families is drawn with the partner who is most their parent.
@@ -180,6 +196,12 @@ pub fn branches(reunion: Reunion) -> List<Text> {
 
 // Someone who descends from two of her children is only in the branch where the chart counts them.
 fn tally_branches(rows: [Row]) -> List<Branch> {
+  claim result.map(branch => branch.head) == heads(rows)
+
+  // Nobody whom the chart counts is left out, or is in two branches.
+  claim result.sum(branch => branch.size)
+    == rows.count(row => row.counted is not none and row.depth > 0)
+
   var found = List<Branch>()
   for row in rows {
     person = row.counted else continue
@@ -188,4 +210,8 @@ fn tally_branches(rows: [Row]) -> List<Branch> {
   }
 
   found
+}
+
+spec fn heads(rows: [Row]) -> [Size] {
+  rows.filter(row => row.depth == 1).filter_map(row => row.counted)
 }
