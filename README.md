@@ -92,6 +92,24 @@ The combined tree lists a settled name or date first, citing the answers file, a
 
 A line that can't be used stops the run with its number, and nothing is written. So do two lines that settle one thing differently, and links that would make someone their own ancestor. To settle someone's sex, a person who's entered twice or a missing record, correct the file that's wrong.
 
+## Counting each branch
+
+`--branches` adds a section to the report, after the generations, with the size of each of her children's families:
+
+    tmp/main examples/ann.ged examples/ben.ged --guest I1=P1 --answers examples/answers.txt --branches --out combined.ged
+
+That prints the same report as above, with this in it:
+
+    Branches
+    --------
+    Peggy Park         4
+    Harold "Bud" Hale  1
+    Samuel Marsh       1
+    Wally Marsh        3
+    All branches       9
+
+A row counts the child and the child's descendants by birth or adoption, but no partners, stepchildren or foster children. Someone who descends from two of her children is counted once, in the branch where the chart numbers them, so "All branches" is the same as "All descendants".
+
 ## Exit codes
 
 The exit code is 0 even if there are questions, 1 for a damaged file or an answer that can't be used, 2 for a wrong option, a file that can't be read or an `--out` that's one of the inputs, and 3 if the output can't be written.
@@ -106,17 +124,19 @@ The exit code is 0 even if there are questions, 1 for a damaged file or an answe
 - Each name, date and link in the answers file is what's settled for the person, couple or link that it names, wherever its line stands, and nothing else is settled. That the chart and the combined file show it is only tested.
 - The count uses the links that the family settled as birth or adoption, and the files' own where it settled nothing, and no others. Nobody is their own ancestor by those links either.
 - In the table of generations, each row has the number of people whose shortest line from the guest is that long, and no generation lacks a row. "All descendants" is the number of people who descend from her. Two joined records count as one person.
+- The chart counts nobody who doesn't descend from her, and nobody in the wrong generation. There's a branch for each child whom it counts, in its order, and the branches' sizes add up to its number of counted lines below hers. That the chart has every descendant just once, and how many fall to each branch, are only tested.
 - Merging two records' lists of facts drops none and invents none, and marks each with exactly the files that had it. The list of a person's dates that the report draws on has each date from both records, marked with its file.
 - The only file that's written is `--out`, and only after the system has said that it's neither of the two trees nor the answers file. Another program could still swap the files in between.
 
-The proofs start from each person's parents, partners, children, suffixes and facts as they were read, from the combined families, and from the records and values that an answer was taken to have. They stop at the table's cells. They don't show that a run finishes, that good input is accepted, or that anyone is matched without an answer.
+The proofs start from each person's parents, partners, children, suffixes and facts as they were read, from the combined families, and from the records and values that an answer was taken to have. They stop at the cells of the table of generations, and before the chart and the branches are put into words. They don't show that a run finishes, that good input is accepted, or that anyone is matched without an answer.
 
 **Checked on every run:** a match that the program has chosen is tested again as it's joined, and the program stops if that would break one of the first two rules.
 
 **Only tested:**
-- Reading the trees, the suffixes in their names and the answers file, finding the people that the options and answers name and handing them to the matching, joining families, writing the combined file, drawing the chart and laying out the table.
+- Reading the trees, the suffixes in their names and the answers file, finding the people that the options and answers name and handing them to the matching, joining families, writing the combined file, drawing the chart and laying out the tables.
 - Weighing names, dates and relatives to decide who is who. That the chosen match has no close rival is proved of the weights, but not that the weights are right.
 - That doubtful pairs, conflicting dates, and a child whom one file gives to a parent and the other to that parent's descendant reach the printed questions, that the count has a warning when an answer could change it, and that answers are refused just when they contradict each other or the rules.
+- That "All branches" equals "All descendants", and that `--branches` changes nothing else in the report or the combined file.
 - That a refusal names the right lines, that a question goes once it's answered, that the lines which the questions offer can be used, that the order of the lines changes nothing that's written, and that no answer loses a cousin's date from the combined file.
 
 The tests check the rules in the combined file and the printed report, for generated trees that are full of namesakes, with generated answers. They also invent families with twins, stepchildren, marriages between descendants and children named for one who died. Two cousins record each one badly, and the tests check that no two different people are joined, and that the counts are right once the questions are answered, and again once an answers file has settled every name, birth and link. Others write names, suffixes, dates, marriages and adoptions in many ways, and read the combined file back to compare its links with the two trees'. A family of 30,000 takes about five seconds, or ten if it has no dates of birth.

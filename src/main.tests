@@ -187,6 +187,19 @@ test "the README's example, before and after the family answers" with scenarios 
       == CommandResult { stdout: answered_report }
 
     expect answered_report.ends_with("Questions\n---------\nNone.\n")
+
+    branches = """
+      Branches
+      --------
+      Peggy Park         4
+      Harold "Bud" Hale  1
+      Samuel Marsh       1
+      Wally Marsh        3
+      All branches       9
+      """
+
+    expect run_command("{command} --answers answers.txt --branches")
+      == CommandResult { stdout: answered_report.replace("Files\n", "{branches}\n\nFiles\n") }
   })
 }
 
