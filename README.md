@@ -124,7 +124,7 @@ The exit code is 0 even if there are questions, 1 for a damaged file or an answe
 - Each name, date and link in the answers file is what's settled for the person, couple or link that it names, wherever its line stands, and nothing else is settled. That the chart and the combined file show it is only tested.
 - The count uses the links that the family settled as birth or adoption, and the files' own where it settled nothing, and no others. Nobody is their own ancestor by those links either.
 - In the table of generations, each row has the number of people whose shortest line from the guest is that long, and no generation lacks a row. "All descendants" is the number of people who descend from her. Two joined records count as one person.
-- The chart counts nobody who doesn't descend from her, and nobody in the wrong generation. There's a branch for each child whom it counts, in its order, and the branches' sizes add up to its number of counted lines below hers. That the chart has every descendant just once, and how many fall to each branch, are only tested.
+- The chart counts nobody who doesn't descend from her, and nobody in the wrong generation. There's a branch for each person whom it counts in generation 1, in its order, and the branches' sizes add up to its number of counted lines below hers. That the chart has every descendant just once, and how many fall to each branch, are only tested.
 - Merging two records' lists of facts drops none and invents none, and marks each with exactly the files that had it. The list of a person's dates that the report draws on has each date from both records, marked with its file.
 - The only file that's written is `--out`, and only after the system has said that it's neither of the two trees nor the answers file. Another program could still swap the files in between.
 
