@@ -116,28 +116,29 @@ The exit code is 0 even if there are questions, 1 for a damaged file or an answe
 
 ## What you can rely on
 
-**Proved**, for any two trees that have been read and any answers, if the run finishes:
+**Proved**, for any two trees and any answers, if the run finishes:
 - No join makes someone their own ancestor, by either file's links of birth and adoption. No such link is dropped or invented while people are matched.
 - Two records from one file are never joined, not even through a third.
-- A shared name alone never makes a match. Each joined pair was given by the family, or the two are both parents, both partners, both children or both siblings of a pair that was joined before them.
-- Every pair that's given as the same is joined. No other pair is joined if it's given as different, if one file has a man and the other a woman, or if both records have suffixes, such as Sr. and Jr., and share none.
-- Each name, date and link in the answers file is what's settled for the person, couple or link that it names, wherever its line stands, and nothing else is settled. That the chart and the combined file show it is only tested.
-- The count uses the links that the family settled as birth or adoption, and the files' own where it settled nothing, and no others. Nobody is their own ancestor by those links either.
-- In the table of generations, each row has the number of people whose shortest line from the guest is that long, and no generation lacks a row. "All descendants" is the number of people who descend from her. Two joined records count as one person.
-- The chart counts nobody who doesn't descend from her, and nobody in the wrong generation. There's a branch for each person whom it counts in generation 1, in its order, and the branches' sizes add up to its number of counted lines below hers. That the chart has every descendant just once, and how many fall to each branch, are only tested.
-- Merging two records' lists of facts drops none and invents none, and marks each with exactly the files that had it. The list of a person's dates that the report draws on has each date from both records, marked with its file.
-- The only file that's written is `--out`, and only after the system has said that it's neither of the two trees nor the answers file. Another program could still swap the files in between.
+- A shared name alone never makes a match. Two records are joined only if the family says so, or if they're the same kind of relative (parent, partner, child or sibling) of two that were joined earlier.
+- Two records that the family says are the same are always joined. Otherwise, two are never joined if the family says that they're different, if one is a man and the other a woman, or if both have suffixes, such as Sr. and Jr., and share none.
+- Each name, date and link in the answers file is settled just as its line says, whatever the order of the lines, and nothing else is settled. That the chart and the combined file show it is only tested.
+- The count follows links of birth and adoption alone. Where the family has settled a link, its answer replaces what the files say. No answer makes someone their own ancestor.
+- The table of generations counts each descendant once, in their generation nearest to the guest of honor, and "All descendants" is their total. Two joined records count as one person, but someone whose two records weren't joined counts as two.
+- The chart counts only her descendants, each in that same generation. That it has every one of them just once is only tested.
+- Each child of hers whom the chart counts has a branch, in the chart's order. The branches add up to the number of descendants that the chart counts. The size of each branch is only tested.
+- A joined person keeps every date of birth and death that was read from either record, each marked with its file. Keeping a couple's dates is only tested, and so is getting any date or other fact into the report and the combined file.
+- The only file that's written is `--out`, and only after a check that it isn't one of the trees or the answers file. Another program could still swap the files between the check and the write.
 
-The proofs start from each person's parents, partners, children, suffixes and facts as they were read, from the combined families, and from the records and values that an answer was taken to have. They stop at the cells of the table of generations, and before the chart and the branches are put into words. They don't show that a run finishes, that good input is accepted, or that anyone is matched without an answer.
+The proofs don't cover reading the files, deciding which families are the same one, or writing out the results. So a link that's misread is counted as it was read. Nor do they show that the right people are joined, that every doubt is asked about, that good input is accepted, or that a run finishes.
 
 **Checked on every run:** a match that the program has chosen is tested again as it's joined, and the program stops if that would break one of the first two rules.
 
 **Only tested:**
 - Reading the trees, the suffixes in their names and the answers file, finding the people that the options and answers name and handing them to the matching, joining families, writing the combined file, drawing the chart and laying out the tables.
-- Weighing names, dates and relatives to decide who is who. That the chosen match has no close rival is proved of the weights, but not that the weights are right.
-- That doubtful pairs, conflicting dates, and a child whom one file gives to a parent and the other to that parent's descendant reach the printed questions, that the count has a warning when an answer could change it, and that answers are refused just when they contradict each other or the rules.
+- Scoring names, dates and relatives to decide who is who. It's proved that a chosen match scores clearly above its rivals, but not that the scores are right.
+- That doubtful pairs, conflicting dates, and a child whom one file gives to a parent and the other to that parent's descendant reach the printed questions, that the count has a warning when an answer could change it, and that answers are refused just when they contradict each other or the rules. Some doubts are missed, so a count can be wrong even with no questions left. [REVIEWS.md](REVIEWS.md) has the known cases.
 - That "All branches" equals "All descendants", and that `--branches` changes nothing else in the report or the combined file.
-- That a refusal names the right lines, that a question goes once it's answered, that the lines which the questions offer can be used, that the order of the lines changes nothing that's written, and that no answer loses a cousin's date from the combined file.
+- That a refusal names the right lines, that a question goes once it's answered, that the questions' `Answer:` lines can be used, that the order of the lines changes nothing that's written, and that no answer loses a cousin's date from the combined file.
 
 The tests check the rules in the combined file and the printed report, for generated trees that are full of namesakes, with generated answers. They also invent families with twins, stepchildren, marriages between descendants and children named for one who died. Two cousins record each one badly, and the tests check that no two different people are joined, and that the counts are right once the questions are answered, and again once an answers file has settled every name, birth and link. Others write names, suffixes, dates, marriages and adoptions in many ways, and read the combined file back to compare its links with the two trees'. A family of 30,000 takes about five seconds, or ten if it has no dates of birth.
 
