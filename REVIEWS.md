@@ -52,3 +52,60 @@ These were all seen. They follow the written rules or were known already, but co
 - **One warning can't be cleared.** Real twins Henry and Harry always get "Is one person entered twice?", even after `same` and `different` lines for all four pairs.
 - **A question can offer a `--same` that's then refused.** A has Rose, Tom Jr and Al in one line, and B has Rose, Al and Tom Jr. Once the Als are joined, it offers to join the Toms.
 - **A question can misstate the combined tree.** With `PEDI birth` in A and an ADOP event in B, it says "For now, the combined tree says birth child", but that tree reads back as adopted.
+
+## 2027-01-07, a second review, of 6f04842
+
+The code hasn't changed since the review above, whose findings aren't repeated here.
+
+Tried on the built program: stepfamilies, adoption by one of a couple, families with no parents, names with particles, without slashes or in other scripts, GEDCOM 7's lines, extreme dates, odd answers, and a large branch whose head isn't joined.
+
+Nothing was found in the encodings, a write that fails partway (the old `--out` survives), a note of 500,000 lines or a person with 10,000 photos. None of 3,000 randomly edited copies of the examples panicked. In 2,000 random pairs of trees, the program's own questions were answered at random, for up to eight rounds. No note or place was lost, no pointer led nowhere, and no answer was asked for again.
+
+### Bugs, worst first
+A is the first file and B the second, and the guest is Rose Hale, b. 1927. Every run exits with 0.
+
+1. **Two stepbrothers become one man, and a stepson's child is counted.**
+   - Input: both files have Rose, her husband Fred Marsh and their son Wally. A also has John Hale, b. 3 MAR 1950, the son of Rose alone. B has John Marsh, b. ABT 1948, the son of Fred alone, and John's daughter Zoe.
+   - Right: two Johns and two descendants, or a question. They have no parent in common, and NOTES.md says that different surnames need "the same day of birth, a confirmed pair, or a common parent and births that agree".
+   - Got: one "John Hale / John Marsh". Zoe is counted as Rose's grandchild, the total is 3, and Questions says "None." Without Wally, they stay apart.
+
+2. **Sisters whose middle names clash become one woman.**
+   - Input: Rose and Walter have one daughter in each file. A's is `María del Carmen /Hale/`, b. 3 MAR 1950, and B's is `María del Pilar /Hale/`, b. 9 NOV 1951. They have different husbands and children.
+   - Right: count both and ask, as it does for María Carmen and María Pilar. NOTES.md says that a clashing middle name needs the same day of birth, or births that agree in a confirmed pair.
+   - Got: one daughter with two husbands, and no warning on the count. Only her birth is asked about, and nothing at all if one is undated.
+   - These pairs are joined too: `Maria da Luz /Hale/` and `Maria da Graça /Hale/`; `Mary Ann Hale` and `Mary Jane Hale`, with no slashes; and `Mary Ann /Hale/` with `2 NICK Molly` and `Mary Jane /Hale/`. Written as `Mary Ann "Molly" /Hale/`, the last is asked about.
+
+3. **A child whom only her husband adopted is counted as hers.**
+   - Input: only A has Sam, the `PEDI birth` son of Carl and Edna Dunn. His record has `1 ADOP`, `2 FAMC @F1@`, `3 ADOP HUSB`, where F1 is Fred and Rose's family. Nothing else links him to F1.
+   - Right: no descendants, or a question. The file says that Edna bore him and that Fred alone adopted him, and NOTES.md counts only birth and adoption.
+   - Got: Sam is in generation 1 as Rose's own son, and Questions says "None." If he also has `1 FAMC @F1@`, `2 PEDI adopted`, he's counted as her adopted son.
+
+4. **A man's two wives become one, if their maiden names share a particle.**
+   - Input: both files have Rose's son Harold. In A, he and `Maria /dos Santos/`, b. 1951, have Tom, b. 1975. In B, he and an undated `Maria /dos Reis/` have Eva, b. 1995.
+   - Right: ask, as it does for Santos and Reis, by the rule on different surnames that's quoted in bug 1.
+   - Got: one wife, who's the mother of both, and Questions says "None." It's the same for van den Berg and van den Bosch, St. John and St. Clair, and Al-Masri and Al-Hassan.
+
+5. **Her own son is printed as adopted, if his stepfather adopted him.**
+   - Input: in both files, Sam is a `CHIL` of Walter and Rose, with no kind. He's also in F1, Fred and Rose's family, with `2 PEDI adopted`, and has `1 ADOP`, `2 FAMC @F1@`, `3 ADOP HUSB`.
+   - Right: no remark under Rose and Walter, since neither adopted him.
+   - Got: "1 Sam Hale, b. 1950 (adopted)" under Rose and Walter, and no question.
+
+6. **An adoption is lost from the combined tree, if the parents aren't recorded.**
+   - Input: each file has Rose and her brother Jim, b. 1930, in a family with no HUSB or WIFE. In B, Jim's link has `2 PEDI adopted`.
+   - Right: keep it, as it does with the files swapped. NOTES.md lists only the headers, CHAN and RIN as left out.
+   - Got: no trace of the adoption, and no question. If the other file knows their father, it's lost in either order.
+
+7. **One open question brings hundreds of false ones.**
+   - Input: the files are the same, except that Rose's son is Harold in A and Bud in B. His sons Tom and Joe each have a daughter, Ann Hale, b. 3 MAR 1999 and 9 NOV 2000.
+   - Right: one question. NOTES.md says that in a branch of look-alikes "only the head is asked about".
+   - Got: it also asks, twice, whether Tom's Ann is Joe's Ann, and offers a `--same` that would be wrong. An invented branch of 3,000 people with 20 given names got 307 such questions, and none once the head's was answered. One of 30,000 got 5,267.
+
+### For the owner to decide
+These were all seen. They follow the written rules or look deliberate, but could hurt.
+- **A child who's only sealed to her is counted.** Sam has `PEDI birth` to the Dunns, and `PEDI sealing` to Fred and Rose. He's counted as her son with no question, and the combined tree drops the word. NOTES.md doesn't mention sealing.
+- **What's written about an unknown person is dropped.** GEDCOM 7's `1 CHIL @VOID@`, with `2 PHRASE Daughter given up in 1945` and a note, leaves nothing in the report or the combined tree. Nor does a `HUSB @VOID@`.
+- **A date that isn't read doesn't keep namesakes apart.** John, born and died "1950?", is joined to John, b. 1962, who has a child. Only the birth is asked about. A John who was christened on 3 MAR 1950 is joined to one born in 1962, with no question.
+- **A surname without slashes can pass for a given name.** "Living Hale" and "Baby Hale" are joined with no question. So are sisters Ann, b. 1950, and an undated Beth, if both have `2 _AKA Miss Hale`.
+- **Impossible dates aren't asked about.** Peggy, 1949 to 1955, has a daughter born in 1980, who's counted. The answer `died 1:I3 1900` is accepted for someone born in 1949.
+- **A remark after an answer can reach the chart.** `name 1:I3 Peggy /Park/ # says Lucy` and `born 1:I3 1950 (or 1951?)` are both accepted, and printed with the remark.
+- **A second marriage can be drawn first.** If only B has her marriage of 1948, it comes after that of 1960, and so do its children under Branches.
