@@ -1,5 +1,7 @@
+import ./questions
 import ./reunion { Request }
-import ./sketch { trees_of }
+import ./sketch { position, trees_of }
+import ./verdict { Doubt }
 
 // Both files have Rose's daughters Ann and Bea.
 fn found(first: Str, second: Str, different: List<(Text, Text)> = []) -> Text {
@@ -73,4 +75,61 @@ test "a shared suffix doesn't make up for anything else" {
 test "look-alikes are found though their suffixes clash" {
   expect found("t M Tom Sr.\n?+a > t", "T M Tom Jr.\n?+B > T") == "t?T"
   expect found("t M Tom Sr.; 1 MAY 1980\nu M Tom Jr.; 1 MAY 1980\n?+a > t u", "") == "t?u"
+}
+
+// The years in which each date may lie. One that can't be read is as good as missing.
+table Born | text: Str         | earliest: Int? | latest: Int? {
+  missing  | ""                | none           | none
+  phrase   | "(after the war)" | none           | none
+  day      | "3 MAR 1970"      | 1970           | 1970
+  next_day | "4 MAR 1970"      | 1970           | 1970
+  year     | "1971"            | 1971           | 1971
+  about    | "ABT 1973"        | 1971           | 1975
+  before   | "BEF 1971"        | 0              | 1971
+  later    | "1980"            | 1980           | 1980
+}
+
+// Those with one number have one name.
+table Wife | sketch: Str          | name: Int? {
+  nobody   | ""                   | none
+  nameless | "Unknown"            | none
+  sue      | "Sue /Reed/; 1972"   | 1
+  susan    | "Susan /Reed/; 1982" | 1
+  other    | "Sue /Jones/; 1972"  | 2
+  lin      | "Lin /Reed/; 1972"   | 3
+}
+
+// Tom is the child of Rose, of her son or of her grandson, or else of nobody.
+type Depth = Int where 0 <= it <= 3
+
+data Tom { depth: Depth, born: Born, wife: Wife }
+
+fn Tom.sketch(self) -> Text {
+  var lines: List<Text> = ["p1 F Rose\np2 M Harold\np3 M Walt\n?+p1 > p2\np2+? > p3"]
+  lines.push("t M Tom /Hale/; {@born.text}")
+  if @depth > 0 { lines.push("p{@depth}+? > t") }
+  if @wife is not :nobody { lines.push("w F {@wife.sketch}\nt+w") }
+  lines.join("\n")
+}
+
+fn may_be_one_man(a: Tom, b: Tom) -> Bool {
+  match (a.born.earliest, a.born.latest, b.born.earliest, b.born.latest) {
+    (some(from), some(to), some(other_from), some(other_to)) =>
+      max(from - other_to, other_from - to) <= 2
+    else => a.wife.name is not none and a.wife.name == b.wife.name
+  }
+}
+
+test "a man in two generations is asked about just if he may be one man, and is never joined" (
+  a: Tom,
+  b: Tom,
+) {
+  if a.depth == b.depth { return }
+  trees = trees_of(a.sketch(), b.sketch().upper_ascii())
+  reunion = Reunion.of(trees, Request { guest: ("p1", "P1") })
+  expect not reunion.pairing.is_joined(position(trees, "t"))
+
+  asked = questions.ask(reunion).filter(each => each.lines.any(line => line.contains("--same t=T")))
+  expect asked.size == if may_be_one_man(a, b) { 1 } else { 0 }
+  expect asked.all(each => each.may_change_count and each.lines.has(Doubt.place.reason))
 }
