@@ -46,7 +46,8 @@
 - A pair that fails the rules above is asked about, unless it's plainly two people. Any two unmatched children of one parent are asked about, unless their names disagree and so do their sexes or their births, by over two years.
 - Suffixes that clash are the reason for a question only if the pair would otherwise be joined, or has no doubt but a close rival.
 - A descendant who looks like someone elsewhere in the other file is asked about, and never joined without an answer. In a branch of these, only the head is asked about.
-- Among those look-alikes, a shared suffix stands in for a shared age. They're asked about even undated and in different generations, unless their births are over two years apart.
+- Look-alikes are asked about in any two generations, unless their births are over two years apart. A vague birth, such as "before 1971", is apart only if all of its span is.
+- If a birth is missing or can't be read, look-alikes need one generation, a shared suffix, or partners with one name. Partners have one name if their given names are the same or nicknames, and neither their surnames nor their suffixes clash.
 - A question about two in-laws is listed as one that could change the count, if matching could spread from them to a descendant.
 - Two descendants in one file with the same given name and day of birth are both counted, and asked about. The name and the date may come from the other file's record of one of them.
 - These are asked about too: two birth fathers or mothers, a birth parent under twelve, different sexes, a child who's only recorded as a couple's stepchild, and a link to a record that's missing.

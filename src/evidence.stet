@@ -71,11 +71,17 @@ fn Knowledge.look_alike(self, a: Size, b: Size, relation: Relation) -> Bool {
 
   // Brothers often give their children the same names, so a child needs a date too.
   dates_fit = if relation is :child { birth.is_positive() } else { birth is not :far }
-  dates_fit
-    and names.compare_given(first.names, second.names).is_positive()
-    and not suffixes_clash(@trees, (a, b))
-    and not sexes_differ(first, second)
-    and not surnames_differ(@trees, first, second)
+  dates_fit and not sexes_differ(first, second) and have_one_name(@trees, a, b)
+}
+
+fn have_one_name(trees: Trees, a: Size, b: Size) -> Bool {
+  names.compare_given(trees.people[a].names, trees.people[b].names).is_positive()
+    and not suffixes_clash(trees, (a, b))
+    and not surnames_differ(trees, trees.people[a], trees.people[b])
+}
+
+pub fn have_partners_with_one_name(trees: Trees, first: Person, second: Person) -> Bool {
+  first.partners.any(a => second.partners.any(b => have_one_name(trees, a, b)))
 }
 
 fn Knowledge.share_a_sibling(self, a: Size, b: Size) -> Bool {

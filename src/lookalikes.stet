@@ -41,10 +41,13 @@ fn look_alike(reunion: Reunion, a: Size, b: Size) -> Bool {
   first = reunion.trees.people[a]
   second = reunion.trees.people[b]
   birth = dates.best_agreement(first.births, second.births)
-  is_same_age = birth.is_positive()
-    or (birth is not :far
-      and (reunion.generations[a] == reunion.generations[b]
-        or names.share_suffix(first.names, second.names)))
+  is_same_age = if first.births.is_empty() or second.births.is_empty() {
+    reunion.generations[a] == reunion.generations[b]
+      or names.share_suffix(first.names, second.names)
+      or evidence.have_partners_with_one_name(reunion.trees, first, second)
+  } else {
+    birth is not :far
+  }
 
   if not is_same_age or reunion.apart.has((a, b)) { return false }
   found = reunion.evidence(a, b)

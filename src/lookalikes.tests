@@ -59,7 +59,7 @@ fn a_generation_apart(first: Str, second: Str) -> Text {
 test "a shared suffix stands in for a shared age, unless the births are years apart" {
   (born, is_near) = each(("", true), ("1950", true), ("1952", true), ("1954", false))
   for (suffix, is_shared) in [("Jr.", true), ("II", true), ("III", false), ("", false)] {
-    is_found = born == "1950" or (is_shared and is_near)
+    is_found = is_near and (is_shared or born != "")
     expect a_generation_apart("M Tom Jr.; 1950", "M Thomas {suffix}; {born}")
       == if is_found { "t?T" } else { "" }
   }
