@@ -1317,3 +1317,56 @@ test "so are a son and an undated grandson whose wives have one name" with scena
 
   expect_printed((first, second), stdout)
 }
+
+test "two stepbrothers aren't joined through their half-brother" with scenarios {
+  first = """
+    A0 F Rose /Hale/; 1927
+    A1 M Fred /Marsh/; 1920
+    A2 M Wally /Marsh/; 1962
+    A3 M John /Hale/; 3 MAR 1950
+    A1+A0 > A2
+    ?+A0 > A3
+    """
+
+  second = """
+    B0 F Rose /Hale/; 1927
+    B1 M Fred /Marsh/; 1920
+    B2 M Wally /Marsh/; 1962
+    B3 M John /Marsh/; ABT 1948
+    B4 F Zoe /Marsh/; 1975
+    B1+B0 > B2
+    B1+? > B3
+    B3+? > B4
+    """
+
+  stdout = """
+    Chart
+    -----
+    Rose Hale, b. 1927
+    │ 1 John Hale, b. 3 MAR 1950
+    + Fred Marsh, b. 1920
+    │ 1 Wally Marsh, b. 1962
+
+    Generations
+    -----------
+    1  Children         2
+       All descendants  2
+    1 question below could change these numbers.
+
+    Files
+    -----
+    a.ged has 4 people, and b.ged has 5 people.
+    With 3 found in both, the combined tree has 6 people.
+
+    Questions that could change the count
+    -------------------------------------
+    1. Are these the same person?
+       - John Hale, b. 3 MAR 1950 (A3 in a.ged), child of Rose Hale
+       - John Marsh, b. ABT 1948 (B3 in b.ged), child of Fred Marsh
+       Their surnames differ.
+       If so, add --same A3=B3. If not, add --different A3=B3.
+
+    """
+
+  expect_printed((first, second), stdout)
+}
