@@ -16,6 +16,7 @@
 10. Every answer is obeyed in the chart, the counts and the combined tree alike, or stops the run. None is quietly ignored, and their order doesn't matter.
 11. The branches go by the same joins and links as the chart, including those that the family's answers settle.
 12. `--branches` adds its section to the report, and changes nothing else.
+13. A relative never hides a clash that would otherwise keep two people apart. Only the parents, partners and children that the rules for matching name can outweigh one.
 
 ## Counting
 - A descendant is a child by birth or adoption. Stepchildren and foster children are shown on the chart, but aren't counted.
@@ -27,6 +28,7 @@
 - A given name is enough for two records in the same place that nothing tells apart, even with no date or second relative in common.
 - Matches that are found together, and together would make someone their own ancestor, are all asked about.
 - A pair is *confirmed* if it has relatives in common on two of three sides: parents, partners and children.
+- A joined sibling counts as a common parent if each file gives that sibling the same parents as its own record, or gives neither any, unless each names just one parent. Any other sibling may be a half-sibling, who's enough for a match with nothing against it, but is no common parent and confirms nothing.
 - A given name that's only similar (a middle name, an initial, one letter off, or a clashing middle name) needs the same day of birth, or births that agree in a confirmed pair.
 - A given name that's different or missing needs the same day of birth in a confirmed pair. Words such as Unknown, Baby, Twin and "Daughter of Rose" aren't names.
 - One word in parentheses may be a nickname, so it can match the other record's given name. It can't match another word in parentheses, since both may be a maiden name or a remark.

@@ -16,7 +16,8 @@ pub fn Knowledge.evidence(self, a: Size, b: Size) -> Evidence {
   second = @trees.people[b]
   parents = @counterparts(a, b, :parent)
   children = @counterparts(a, b, :child)
-  shares_a_parent = not parents.is_empty() or @share_a_sibling(a, b)
+  siblings = if parents.is_empty() { @joined_siblings(a, b) } else { [] }
+  shares_a_parent = not parents.is_empty() or siblings.any(pair => @is_full_sibling(a, b, pair))
   partners = @counterparts(a, b, :partner)
   shares_a_partner = not partners.is_empty()
 
@@ -36,6 +37,7 @@ pub fn Knowledge.evidence(self, a: Size, b: Size) -> Evidence {
     death: dates.best_agreement(first.deaths, second.deaths),
     shares_a_parent,
     shares_both_parents: parents.size >= 2,
+    shares_a_half_sibling: not shares_a_parent and not siblings.is_empty(),
     shares_a_partner,
     shares_a_child: children.size > differs_as_parent,
     sexes_differ: sexes_differ(first, second),
@@ -84,9 +86,30 @@ pub fn have_partners_with_one_name(trees: Trees, first: Person, second: Person) 
   first.partners.any(a => second.partners.any(b => have_one_name(trees, a, b)))
 }
 
-fn Knowledge.share_a_sibling(self, a: Size, b: Size) -> Bool {
+fn Knowledge.joined_siblings(self, a: Size, b: Size) -> List<Pair> {
   others = Set.of(@trees.relatives(b, :sibling))
-  @trees.relatives(a, :sibling).any(sibling => others.has(@pairing.matches[sibling]))
+  @trees.relatives(a, :sibling)
+    .map(sibling => (sibling, @pairing.matches[sibling]))
+    .filter(pair => others.has(pair.1))
+}
+
+// Returns true if each file gives the sibling the same parents as its own record. With just one
+// known parent in each, a and b could still be the sibling's mother's child and father's child.
+fn Knowledge.is_full_sibling(self, a: Size, b: Size, sibling: Pair) -> Bool {
+  has_same_parents(@trees.people[a], @trees.people[sibling.0])
+    and has_same_parents(@trees.people[b], @trees.people[sibling.1])
+    and not [a, b].all(at => forebears(@trees.people[at]).count(each => @is_known(each)) == 1)
+}
+
+fn has_same_parents(a: Person, b: Person) -> Bool { forebears(a).sorted() == forebears(b).sorted() }
+
+fn forebears(child: Person) -> List<Size> {
+  child.parents.filter(parent => parent.kind.is_descent).map(parent => parent.person)
+}
+
+// Someone who has no name could be anyone, until they're joined.
+fn Knowledge.is_known(self, at: Size) -> Bool {
+  @pairing.is_joined(at) or @trees.people[at].names.has_given_name()
 }
 
 // Each has a birth parent whom the other lacks, and those two aren't a mother and a father.
@@ -96,14 +119,13 @@ fn Knowledge.parents_differ(self, first: Person, second: Person, shared_parents:
     .any(x => others.any(y => not sexes_differ(@trees.people[x], @trees.people[y])))
 }
 
-// Leaves out a parent who has no name, and so could be anyone.
 fn Knowledge.unshared_birth_parents(self, child: Person, shared_parents: [Size]) -> List<Size> {
   child.parents
     .filter(
       parent => assuming_birth(parent.kind) is :birth and not shared_parents.has(parent.person)
     )
     .map(parent => parent.person)
-    .filter(at => @pairing.is_joined(at) or @trees.people[at].names.has_given_name())
+    .filter(at => @is_known(at))
 }
 
 fn kind_of(child: Person, parent: Size) -> Kind {

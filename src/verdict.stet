@@ -8,9 +8,10 @@ pub data Evidence {
   birth: Agreement = :unknown,
   death: Agreement = :unknown,
 
-  // Relatives who are joined, or who look alike. A sibling stands in for unknown parents.
+  // Relatives who are joined, or who look alike. A full sibling stands in for a parent.
   shares_a_parent: Bool = false,
   shares_both_parents: Bool = false,
+  shares_a_half_sibling: Bool = false,  // But no parent, so they may be stepbrothers.
   shares_a_partner: Bool = false,
   shares_a_child: Bool = false,
 
@@ -50,6 +51,12 @@ pub fn judge(evidence: Evidence) -> Verdict {
     not evidence.sexes_differ and not evidence.died_too_early and not evidence.name_may_have_passed
   }
 
+  // A half-sibling is never what makes up for different surnames, parents or years of birth.
+  claim if result is :same and evidence.birth is not :same_day and not evidence.shares_a_parent {
+    (evidence.shares_a_partner and evidence.shares_a_child)
+      or not (evidence.surnames_differ or evidence.parents_differ or evidence.birth is :far)
+  }
+
   if not is_worth_asking(evidence) { return :different }
   if doubt(evidence) is some(reason) { :unsure(reason) } else { :same }
 }
@@ -63,7 +70,16 @@ pub fn may_become_same(evidence: Evidence) -> Bool {
 
 // Counts the sides of the family on which the two have someone in common.
 fn Evidence.ties(self) -> Int {
-  points(@shares_a_parent, 1) + points(@shares_a_partner, 1) + points(@shares_a_child, 1)
+  points(@shares_a_parent_or_sibling(), 1)
+    + points(@shares_a_partner, 1)
+    + points(@shares_a_child, 1)
+}
+
+fn Evidence.shares_a_parent_or_sibling(self) -> Bool { @shares_a_parent or @shares_a_half_sibling }
+
+// A half-sibling shows where two records belong, but isn't enough to outweigh a clash.
+fn Evidence.is_confirmed(self) -> Bool {
+  points(@shares_a_parent, 1) + points(@shares_a_partner, 1) + points(@shares_a_child, 1) >= 2
 }
 
 fn points(is_earned: Bool, amount: i8) -> Int {
@@ -75,14 +91,14 @@ fn is_worth_asking(evidence: Evidence) -> Bool {
   if evidence.sexes_differ or evidence.birth is :far { return false }
 
   // No list has every nickname, and a child who's missed here would be counted twice.
-  evidence.shares_a_parent
+  evidence.shares_a_parent_or_sibling()
     or evidence.given_name is not :different
     or evidence.birth.is_positive()
     or evidence.ties() >= 2
 }
 
 fn doubt(evidence: Evidence) -> Doubt? {
-  is_confirmed = evidence.ties() >= 2
+  is_confirmed = evidence.is_confirmed()
   same_day = evidence.birth is :same_day
   births_agree = evidence.birth.is_positive()
   given_name_fits = match evidence.given_name {
