@@ -140,6 +140,18 @@ test "a man's two wives aren't taken for one woman because they have one given n
   expect as_wives(first, second) is :unsure(_)
 }
 
+test "a man's two wives aren't taken for one woman because their surnames share a particle" {
+  (first, second) = each(
+    ("dos Santos", "dos Reis"),
+    ("van den Berg", "van den Bosch"),
+    ("St. John", "St. Clair"),
+    ("Al-Masri", "Al-Hassan"),
+  )
+
+  expect as_wives("x F Maria /{first}/; 1951\nt+x", "X F Maria /{second}/\nT+X")
+    == :unsure(:surname)
+}
+
 test "a baby who died isn't joined with a later child because a date is vague or in numbers" {
   (baby, later) = each(
     ("BEF 1951; 1951", "ABT 1952"),
