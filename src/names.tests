@@ -116,3 +116,95 @@ test "a description or an initial never agrees, even with itself" {
     expect not compare("{words} /Hale/", "{words} /Hale/").is_positive()
   }
 }
+
+// Everything here could hide a middle name, and none of it may.
+type Particle = del | de_la | da | dos | van_der | di
+type Ending = slashes | no_slashes | two_surnames | married_too | last_name_in_common
+type Alias = quoted | aside | nick | nick_with_surname | aka | second_name | short_second_name
+
+data Spelling { particle: Particle?, ending: Ending, aliases: List<Alias> }
+
+// Writes a Mary Hale, who may be known as Molly.
+fn Spelling.names(self, middle: Str) -> Names {
+  ending = match @ending {
+    :slashes => "/Hale/"
+    :no_slashes => "Hale"
+    :two_surnames => "Hale Ortega"
+    :married_too => "Hale Park"
+    :last_name_in_common => "Rose /Hale/"
+  }
+
+  var first = "Mary", parts = List<Node>(), others = List<Node>()
+  for alias in @aliases {
+    match alias {
+      :quoted => first.add(" \"Molly\"")
+      :aside => first.add(" (Molly)")
+      :nick => parts.push(Node { tag: "NICK", value: "Molly" })
+      :nick_with_surname => parts.push(Node { tag: "NICK", value: "Molly Hale" })
+      :aka => parts.push(Node { tag: "_AKA", value: "Polly /Park/" })
+      :second_name => others.push(Node { tag: "NAME", value: "Molly /Park/" })
+      :short_second_name => others.push(Node { tag: "NAME", value: "Mary Hale" })
+    }
+  }
+
+  particle = (@particle?.name else "").replace("_", " ")
+  name = Node { tag: "NAME", value: "{first} {particle} {middle} {ending}", children: parts }
+  Names.of([name] + others)
+}
+
+test "middle names clash or agree just the same, whatever is written around them" (
+  a: Spelling,
+  b: Spelling,
+) {
+  // Laura and Delia begin as particles do.
+  for (ours, theirs) in [("Carmen", "Pilar"), ("Luz", "Laura"), ("Delia", "Inés")] {
+    expect compare_given(a.names(ours), b.names(theirs)) == :similar
+    expect compare_given(a.names(theirs), b.names(ours)) == :similar
+    expect compare_given(a.names(ours), b.names(ours)) == :same
+  }
+}
+
+test "a nickname matches a record that has no middle name to clash" (spelling: Spelling) {
+  also_molly = Spelling { ..spelling, aliases: spelling.aliases + [:nick] }
+  expect compare_given(also_molly.names("Ann"), named("Molly /Hale/")) == :same
+  just_molly = Spelling { ..spelling, aliases: [:nick] }
+  expect compare_given(just_molly.names("Ann"), named("Molly Hale")) == :same
+}
+
+test "a surname that's written without slashes doesn't pass for a middle name" {
+  expect compare("Mary H. {each("Hale", "/Hale/")}", "Mary Ann Hale") == :similar
+  expect compare("Tom John {each("Johnson", "/Johnson/")}", "Tom Paul Johnson") == :similar
+  expect compare("Mary Ann Hale", each("Mary Hale", "Mary A. Hale", "Mary Ann Park")) == :same
+}
+
+test "a particle that's all of a middle name is still one" {
+  (ours, theirs) = each(("Minh Van", "Minh Duc"), ("Mary Della", "Mary Jane"))
+  ending = each("/Hale/", "Hale")
+  expect compare("{ours} {ending}", "{theirs} {ending}") == :similar
+  expect compare("{ours} {ending}", "{ours} {ending}") == :same
+  expect compare("Maria de {ending}", "Maria de Lourdes {ending}") == :same
+}
+
+fn surnames_agree(a: Str, b: Str) -> Bool {
+  share_surname(named("/{a}/").surnames, named("/{b}/").surnames)
+}
+
+test "a particle neither makes two surnames one, nor one surname two" {
+  particle = each([
+    "da", "de la", "della", "dos", "du", "van den", "von", "ter", "St.", "San", "Al", "bin", "O",
+  ])
+
+  for gap in [" ", "-"] {
+    santos = "{particle} Santos".replace(" ", gap)
+    expect not surnames_agree(santos, "{particle} Reis".replace(" ", gap))
+    expect surnames_agree(santos, santos) and surnames_agree(santos, "Santos")
+    expect named("Maria /{santos}/").answers_to("Maria {santos}")
+  }
+
+  expect not surnames_agree("García y López", "Pérez y Ruiz")
+}
+
+test "a name that's spelled like a particle is still a name" {
+  expect surnames_agree("Le", each("Le", "Le-Hale")) and not surnames_agree("Le", "Do")
+  expect not named("Tom /Hale/").answers_to(each("Al Hale", "Ben Hale", "Tom Do"))
+}
