@@ -16,7 +16,7 @@
 10. Every answer is obeyed in the chart, the counts and the combined tree alike, or stops the run. None is quietly ignored, and their order doesn't matter.
 11. The branches go by the same joins and links as the chart, including those that the family's answers settle.
 12. `--branches` adds its section to the report, and changes nothing else.
-13. A relative never hides a clash that would otherwise keep two people apart. Only the parents, partners and children that the rules for matching name can outweigh one.
+13. A relative, a particle or a nickname never hides a clash that would otherwise keep two people apart. Relatives outweigh a clash only where a rule for matching says so, as in a confirmed pair.
 
 ## Counting
 - A descendant is a child by birth or adoption. Stepchildren and foster children are shown on the chart, but aren't counted.
@@ -30,10 +30,13 @@
 - A pair is *confirmed* if it has relatives in common on two of three sides: parents, partners and children.
 - A joined sibling counts as a common parent if each file gives that sibling the same parents as its own record, or gives neither any, unless each names just one parent. Any other sibling may be a half-sibling, who's enough for a match with nothing against it, but is no common parent and confirms nothing.
 - A given name that's only similar (a middle name, an initial, one letter off, or a clashing middle name) needs the same day of birth, or births that agree in a confirmed pair.
+- Two records' middle names *clash* if both have some, and neither's first one fits any of the other's. Last words that they share don't count. Nor do particles, unless one has nothing else, as in Minh Van.
+- That holds whichever of their given names or nicknames agree. A record with several names needs just one whose middle names fit, but not a NICK or _AKA line, or a shorter form of another name.
 - A given name that's different or missing needs the same day of birth in a confirmed pair. Words such as Unknown, Baby, Twin and "Daughter of Rose" aren't names.
 - One word in parentheses may be a nickname, so it can match the other record's given name. It can't match another word in parentheses, since both may be a maiden name or a remark.
 - Births over two years apart need a confirmed pair. Deaths that far apart need that or the same day of birth.
 - Different surnames need the same day of birth, a confirmed pair, or a common parent and births that agree. Anyone who isn't recorded as male may have a partner's surname, but sharing that one doesn't make up for two different maiden names.
+- A particle isn't a surname in common, even before a hyphen, unless it's all that one of the two has, as Le may be.
 - Two partners of one person need the same day of birth or a confirmed pair, if they may be from two marriages. That's so if the weddings are over two years apart, one was divorced before the other's wedding, their names have different words in parentheses, or each has children and they share no surname but the partner's.
 - Different birth parents need the same day of birth, or births that agree in a confirmed pair.
 - A disagreement about an adoption, a stepchild or a foster child needs births that agree, and counts against the pair if there's another candidate. If it's about their own parents, it also needs the same day of birth or a confirmed pair. A file may leave an adoption unmentioned, unless that could confuse a birth parent with an adoptive one.

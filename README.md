@@ -144,4 +144,6 @@ The tests check the rules in the combined file and the printed report, for gener
 
 Matching is a judgment, so read the chart before you print it. Two people can be joined by mistake if they have the same place, given name and age, and each file has only one of them there. That can happen to two wives when no wedding, death, child or maiden name tells them apart, or to a baby whose death has no date or age and the child who got the name. It can also happen to twins whose partners have one name, or to half-brothers with one name when one has no dates. `--different` parts them. NOTES.md has the rules for matching, and src/nicknames.txt has the nicknames that it knows, which are mostly English.
 
+Two records whose middle names clash, as Mary Ann's and Mary Jane's do, are asked about unless a birthday or their families show that they're one person. A nickname, a shared last word or a shared particle doesn't hide that. So María del Carmen isn't taken for María del Pilar, or dos Santos for dos Reis, but María del Carmen matches María Carmen. The particles that it knows, in any case, are al, ap, ben, bin, bint, da, dal, dalla, das, de, degli, dei, del, dela, della, delle, dello, dem, den, der, des, di, do, dos, du, el, het, ibn, la, las, le, les, lo, los, mac, mc, saint, sainte, san, santa, st, ste, ten, ter, van, vande, vanden, vander, vom, von, zu, zum and zur. In a surname, so is a single letter, such as the y in García y López. Any other word is read as a name.
+
 The only suffixes that it knows are Sr, Jr, II, III and IV, in any case, with or without a full stop or comma. Jr and II are one suffix. They may stand before, inside or after the surname's slashes, or on the name's NSFX line. Any other, such as V or Junior, isn't read as a suffix, and a suffix in just one record says nothing. A name in an option or an answer never fits a record whose suffixes clash with it, so "Tom Hale Jr." doesn't find Tom Hale Sr.

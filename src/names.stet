@@ -25,8 +25,10 @@ table suffix_of(word: Str) -> Suffix? {
 // All the names that one record gives a person, in lower case and without accents.
 pub type Names {
   given: List<GivenName> = [],
+  middle_names: List<List<Text>> = [],  // Of each name that has some, and isn't a nickname.
   asides: List<Text> = [],
   pub readonly surnames: List<Text> = [],
+  surname_particles: List<Text> = [],
   pub readonly suffixes: List<Suffix> = [],
 }
 
@@ -50,7 +52,18 @@ const relatives: Set<Text> = Set.of(
     .map(word => "{word}")
 )
 
-const particles: List<Text> = [
+// Small words that go before a name, and that many names share. README.md lists them.
+const particles: Set<Text> = Set.of(
+  """
+    al ap ben bin bint da dal dalla das de degli dei del dela della delle dello dem den der des di
+    do dos du el het ibn la las le les lo los mac mc saint sainte san santa st ste ten ter van vande
+    vanden vander vom von zu zum zur
+    """.words()
+    .map(word => "{word}")
+)
+
+// A query may have these though the record doesn't. Others, such as Al, may be the name it seeks.
+const optional_particles: List<Text> = [
   "da", "de", "del", "der", "di", "la", "le", "mac", "mc", "van", "von",
 ]
 
@@ -78,7 +91,7 @@ pub fn Names.of(facts: [Node]) -> Names {
       if part.tag is "GIVN" | "SURN" | "NSFX" { names.suffixes.append(suffixes_in(part.value)) }
       match part.tag {
         "GIVN" => names.add(part.value)
-        "NICK" | "_AKA" => for name in part.value.split(',') { names.add(name) }
+        "NICK" | "_AKA" => for name in part.value.split(',') { names.add(name, is_nickname: true) }
         "SURN" | "_MARNM" =>
           names.add(if part.value.has('/') { part.value } else { "/{part.value}/" })
         else => {}
@@ -93,14 +106,20 @@ pub fn Names.of(facts: [Node]) -> Names {
 }
 
 // Adds a name such as `Margaret "Peggy" Ann /Hale/`.
-fn Names.add(edit self, name: Str) {
+fn Names.add(edit self, name: Str, is_nickname: Bool = false) {
   (before, rest) = name.cut('/')
   (surname, after) = (rest else "").cut('/')
   for part in surname.split('-') {
     words = words_in(part)
+
+    // Le is a particle in "Le Brun", but it's also a whole surname.
+    has_name = not words.all(is_surname_particle)
     for word in words {
-      // Le is a particle in "Le Brun", but it's also a whole surname.
-      if words.size == 1 or not particles.has(word) { @surnames.push_unique(word) }
+      if has_name and is_surname_particle(word) {
+        @surname_particles.push_unique(word)
+      } else {
+        @surnames.push_unique(word)
+      }
     }
   }
 
@@ -123,6 +142,7 @@ fn Names.add(edit self, name: Str) {
   }
 
   middle = copy formal[min(1, formal.size)..]
+  if not (is_nickname or middle.is_empty()) { @middle_names.push_unique(middle) }
   for words in [formal] + nicknames {
     first = words.first() else continue
     @given.push_unique(GivenName {
@@ -138,6 +158,9 @@ fn Names.add(edit self, name: Str) {
     }
   }
 }
+
+// One letter is an initial among given names, but it's a particle in "O Neill" or "Ruiz y Gil".
+fn is_surname_particle(word: Text) -> Bool { word.size == 1 or particles.has(word) }
 
 // Several words in parentheses, such as "twin of Bea", are a remark and not a name.
 fn only_word(aside: Str) -> Text? {
@@ -184,9 +207,11 @@ pub fn Names.answers_to(self, query: Str) -> Bool {
   asked = Names { suffixes: suffixes_in(query) }
   if suffixes_clash(self, asked) { return false }
   if asked.suffixes.has(:fourth) and not @suffixes.has(:fourth) { return false }
-  words = words_in(query).filter(word => not particles.has(word))
+  words = words_in(query).filter(word => not optional_particles.has(word))
   not words.is_empty() and words.all(word => {
-    @surnames.has(word) or @given.any(name => name.first == word or name.middle.has(word))
+    @surnames.has(word)
+      or @surname_particles.has(word)
+      or @given.any(name => name.first == word or name.middle.has(word))
   })
 }
 
@@ -206,8 +231,31 @@ pub fn Names.keys(self) -> List<Text> {
 }
 
 pub fn compare_given(first: Names, second: Names) -> Likeness {
-  first.given.flat_map(a => second.given.map(b => likeness(a, b))).min_by(each => Int(each))
-    else :unknown
+  best = first.given.flat_map(a => second.given.map(b => likeness(a, b))).min_by(each => Int(each))
+    else return :unknown
+
+  if best.is_positive() and all_middle_names_clash(first, second) { :similar } else { best }
+}
+
+// Mary Ann and Mary Jane may be sisters, even if either is also called Molly.
+fn all_middle_names_clash(first: Names, second: Names) -> Bool {
+  if first.middle_names.is_empty() or second.middle_names.is_empty() { return false }
+
+  surnames = first.surnames + second.surnames
+  (ours, theirs) = (first.fullest_middle_names(surnames), second.fullest_middle_names(surnames))
+  not ours.is_empty()
+    and not theirs.is_empty()
+    and ours.all(a => theirs.all(b => middle_names_clash(a, b)))
+}
+
+// A surname that has no slashes is read as a middle name, so this leaves out those that are known.
+// It also leaves out Mary Hale, if the record has Mary Ann Hale too.
+fn Names.fullest_middle_names(self, surnames: [Text]) -> List<List<Text>> {
+  found = @middle_names.map(words => words.filter(word => not surnames.has(word)))
+  found.filter(short => {
+    not short.is_empty()
+      and not found.any(long => long.size > short.size and short.all(word => long.has(word)))
+  })
 }
 
 // Mary (Smith) Hale and Mary (Jones) Hale may be one man's two wives.
@@ -232,7 +280,7 @@ fn likeness(a: GivenName, b: GivenName) -> Likeness {
   // Sisters have the same maiden name, and twins get the same remark.
   if a.is_aside and b.is_aside { return :different }
   if are_forms_of_one_name(a.first, b.first) {
-    if is_initial(a.first) or middle_names_clash(a, b) { return :similar }
+    if is_initial(a.first) or middle_names_clash(a.middle, b.middle) { return :similar }
     return if a.first == b.first { :same } else { :nickname }
   }
 
@@ -248,11 +296,33 @@ fn is_initial(word: Str) -> Bool {
   word.size == 1 or (word.char_count() == 1 and unicode.upper(word) != word)
 }
 
-// Maria Anna and Maria Rosa are often sisters.
-fn middle_names_clash(a: GivenName, b: GivenName) -> Bool {
-  not a.middle.is_empty()
-    and not b.middle.is_empty()
-    and not a.middle.any(x => b.middle.any(y => are_forms_of_one_name(x, y) or are_close(x, y)))
+// Maria Anna and Maria Rosa are often sisters. So are Maria del Carmen Hale and Maria del Pilar
+// Hale, so neither a particle nor a later word that they share makes up for the first.
+fn middle_names_clash(a: [Text], b: [Text]) -> Bool {
+  if a.is_empty() or b.is_empty() { return false }
+
+  // Maria da Luz is Maria de Luz.
+  in_full = without_particles(a, b)
+  if in_full.0 == in_full.1 { return false }
+
+  var shared = 0
+  while a[a.size - 1 - shared] == b[b.size - 1 - shared] {
+    shared += 1
+    if shared == min(a.size, b.size) { return false }
+  }
+
+  (ours, theirs) = without_particles(a[..a.size - shared], b[..b.size - shared])
+  not (fits_any(ours[0], theirs) or fits_any(theirs[0], ours))
+}
+
+// Leaves them in if one list has nothing else, since Van and Della are middle names too.
+fn without_particles(a: [Text], b: [Text]) -> (List<Text>, List<Text>) {
+  (x, y) = (a.filter(word => not particles.has(word)), b.filter(word => not particles.has(word)))
+  if x.is_empty() or y.is_empty() { (a, b) } else { (x, y) }
+}
+
+fn fits_any(name: Str, others: [Text]) -> Bool {
+  others.any(other => are_forms_of_one_name(name, other) or are_close(name, other))
 }
 
 fn are_forms_of_one_name(a: Str, b: Str) -> Bool {
@@ -264,8 +334,14 @@ fn are_forms_of_one_name(a: Str, b: Str) -> Bool {
 
 fn are_close(a: Str, b: Str) -> Bool { a.starts_with(b) or b.starts_with(a) or is_respelling(a, b) }
 
+// Le-Hale may be a Le who married, but Al-Masri isn't Al-Hassan.
 pub fn share_surname(first: [Text], second: [Text]) -> Bool {
-  first.any(a => second.any(b => a == b or is_respelling(a, b)))
+  first.any(a => second.any(b => {
+    if a != b and not is_respelling(a, b) { return false }
+    not (is_surname_particle(a) or is_surname_particle(b))
+      or first.all(is_surname_particle)
+      or second.all(is_surname_particle)
+  }))
 }
 
 // One letter is added or changed. It can't be the first, or Larry would be Harry, and the names
