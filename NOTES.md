@@ -1,6 +1,7 @@
 # Notes
 
 ## Open questions
+- **Should a child whom only her partner adopted be counted when that file has no birth mother?** Rule 14 says that an adoption by him never makes the child hers, but the ticket's one simple rule says that the child is then her own, since that's how a stepfather's adoption looks. The simple rule is followed, with no question, and README.md gives that as its limit.
 - **Which branch gets someone who descends from two of her children?** That happens when cousins have a child, or when she adopts a grandchild. The ticket gives each row "all of that child's descendants" and adds up the rows, which would count them twice, against rule 5. So they're counted only in the branch where the chart numbers them, and get one name tag. The other branch's row is smaller than the ticket's words would make it.
 
 ## Rules that must always hold
@@ -17,9 +18,12 @@
 11. The branches go by the same joins and links as the chart, including those that the family's answers settle.
 12. `--branches` adds its section to the report, and changes nothing else.
 13. A relative, a particle or a nickname never hides a clash that would otherwise keep two people apart. Relatives outweigh a clash only where a rule for matching says so, as in a confirmed pair.
+14. Nobody is her descendant just because her partner adopted them.
 
 ## Counting
 - A descendant is a child by birth or adoption. Stepchildren and foster children are shown on the chart, but aren't counted.
+- An adoption names one of a couple by `ADOP HUSB`, `ADOP WIFE`, or a `_FREL` or `_MREL` line with nothing for the other. README.md says what the child then is to the other. A PEDI line that isn't `adopted`, or "STAT disproven", still holds for that other, and so does a link of theirs in another of that file's families.
+- For that rule, a birth mother is a woman, or a WIFE of no recorded sex, whose link is a birth or of no stated kind, and who didn't adopt the child. It's the same for a father. A link that only the rule gives doesn't count as one.
 - Someone who descends by two lines is in the generation that's nearest to the guest of honor.
 - They're in the branch of that nearest line, or of the first on the chart if the lines are equally long. So a grandchild whom she adopted heads a branch, and is no part of the birth parent's. Settling a birth can reorder the chart and so move them, though a question about a date never brings the line that says the numbers could change.
 
@@ -84,6 +88,7 @@
 - The trees are GEDCOM files. They can be in UTF-8, UTF-16 with a byte-order mark, or Windows-1252 if the header says ANSI. ANSEL with accents is refused, and so is a file that has no trailer.
 - Adoptions and stepchildren are read from PEDI, ADOP, _FREL and _MREL. A kind of child that isn't recognized isn't counted, and nor is a link with "STAT disproven". One that's only challenged is.
 - The combined tree is GEDCOM 5.5.1 in UTF-8, and replaces any file at `--out`. It has everyone from both files, descendant or not, with their notes, sources and unknown tags. It leaves out the headers, CHAN and RIN.
+- It says what a child is to each parent, by _FREL and _MREL, wherever an ADOP event could have a link read otherwise. Where one of a couple adopted the other's own child, the CHIL line has `_OWN Y`. That's read as saying so, whatever other birth parents the file has.
 - A suffix that's only on a name's NSFX line is printed after the name in the report, as it's written there. The rest of that line isn't, and the combined tree keeps names as they are.
 - Its people and families have new ids, and cite their old ones. Questions and answers use the old ids.
 - Two families become one if they have the same couple, the same single parent (or none) and a child in common, or if one adds nothing to the other. If a couple married twice, their children and then their wedding dates say which family is which. A family that an ADOP event points to always adds something. A child never gains a parent that neither file gave them.

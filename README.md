@@ -110,6 +110,12 @@ That prints the same report as above, with this in it:
 
 A row counts the child and the child's descendants by birth or adoption, but no partners, stepchildren or foster children. Someone who descends from two of her children is counted once, in the branch where the chart numbers them, so "All branches" is the same as "All descendants".
 
+## An adoption by one of a couple
+
+An adoption that names just her husband, as `ADOP HUSB` does, isn't hers, even if the link has `PEDI adopted`. If that file gives the child another birth mother, the child is her stepchild. Otherwise the child is her own, with no "(adopted)". It's the same for a husband, with `ADOP WIFE`. What the file says of her alone, such as `_MREL` or her own adoption of the child, still decides, and so does an answer.
+
+The limit of this rule is that it can't tell her own child from one whose birth mother that file leaves out. Such a child is counted as hers, with no question unless the other file disagrees. A line such as `child 1:I9 of 1:I1 step` in the answers file puts that right.
+
 ## Exit codes
 
 The exit code is 0 even if there are questions, 1 for a damaged file or an answer that can't be used, 2 for a wrong option, a file that can't be read or an `--out` that's one of the inputs, and 3 if the output can't be written.

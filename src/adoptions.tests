@@ -94,6 +94,12 @@ fn Account.expected(self) -> Kind {
     else if @other_link(:rival) is :birth | :unstated { :step } else { :unstated }
 }
 
+// Generated accounts seldom leave the guest's link unsaid, which is when the rule applies.
+fn Account.variants(self) -> List<Account> {
+  unsaid = Account { ..self, of_guest: none }
+  [self, unsaid, Account { ..unsaid, of_couple: none }, Account { ..unsaid, of_couple: :adopted }]
+}
+
 fn read(file: Str) -> Trees { trees_from_gedcom(file, gedcom_of("")) }
 
 fn link_to(trees: Trees, parent: Size) -> Kind? {
@@ -104,14 +110,31 @@ test "an adoption that names one of a couple is never the other's" (
   account: Account,
   sexes: Sexes,
 ) {
-  trees = read(account.file(sexes))
-  expect link_to(trees, 1) == account.expected()
-  expect link_to(trees, 2) == :adopted
+  for variant in account.variants() {
+    trees = read(variant.file(sexes))
+    expect link_to(trees, 1) == variant.expected()
+    expect link_to(trees, 2) == :adopted
+  }
 }
 
 fn joined(first: Str, second: Str, answers: Str) -> Reunion {
   same = ["s", "p", "e", "c"].map(id => "same {id}={id}\n").join("")
   answered(trees_from_gedcom(first, second.replace("@r@", "@R@")), same + answers)
+}
+
+fn check_read_back(a: Account, b: Account, sexes: Sexes, of_guest: Word?, of_partner: Word?) {
+  lines = [("r", of_guest), ("p", of_partner)].filter_map(
+    ((id, word)) => "child 1:s of 1:{id} {(try word).name}\n"
+  )
+
+  reunion = joined(a.file(sexes), b.file(sexes), lines.join(""))
+  if of_guest is not none { expect reunion.kind(0, 1) == kind_of(of_guest) }
+
+  back = read(export.write(reunion.trees, reunion.pairing, reunion.households, reunion.settled))
+  for parent in 1..=4 {
+    is_linked = not reunion.stated_kinds(0, parent).is_empty()
+    expect link_to(back, parent) == if is_linked { reunion.kind(0, parent) } else { none }
+  }
 }
 
 test "the combined tree reads back with the same links, whatever is said of the adoption" (
@@ -121,24 +144,10 @@ test "the combined tree reads back with the same links, whatever is said of the 
   of_guest: Word?,
   of_partner: Word?,
 ) {
-  lines = [("r", of_guest), ("p", of_partner)].filter_map(
-    ((id, word)) => "child 1:s of 1:{id} {(try word).name}\n"
-  )
-
-  reunion = joined(a.file(sexes), b.file(sexes), lines.join(""))
-  if of_guest is not none { expect reunion.kind(0, 1) == kind_of(of_guest) }
-
-  back = read(export.write(reunion.trees, reunion.pairing, reunion.households, reunion.settled))
-  others = [a, b].flat_map(account => account.other_families.filter_map(other => other?.0))
-  for parent in 1..=4 {
-    if reunion.stated_kinds(0, parent).is_empty() {
-      expect link_to(back, parent) is none
-      continue
+  for first in a.variants() {
+    for second in b.variants() {
+      check_read_back(first, second, sexes, none, none)
+      check_read_back(first, second, sexes, of_guest, of_partner)
     }
-
-    // Beside an adoptive parent, a link of no stated kind may have to be spelled out as a birth.
-    kind = reunion.kind(0, parent)
-    may_be_spelled_out = kind is :unstated and parent == 1 and not others.is_empty()
-    expect link_to(back, parent) == kind or (may_be_spelled_out and link_to(back, parent) is :birth)
   }
 }

@@ -8,7 +8,7 @@ import ./labels
 import ./pairing { Pairing }
 import ./settled { Settled, parents_of }
 import ./sourced
-import ./trees { Child, Kind, Role, Side, Trees, adopts }
+import ./trees { Child, Kind, Role, Side, Trees, adopts, own_child_mark }
 
 // `new_ids` says what each of the files' people and families is called in the combined tree.
 // `swapped` has the families whose partners are in the opposite places there.
@@ -281,14 +281,7 @@ fn Export.family(self, id: Str, household: Household) -> Record {
   var lines =
     household.partners.map(partner => pointer(partner.role.tag, person_id(partner.person)))
   for child in household.children {
-    var kinds = List<Node>()
-    if common_kind(household, child) is none {
-      for partner in household.partners {
-        kind = child.kind_to(partner.role)
-        if kind is not :unstated { kinds.push(line(partner.role.kind_tag, kind.name)) }
-      }
-    }
-
+    kinds = kind_lines(household, child, @adoptions(child.person, id))
     lines.push(pointer("CHIL", person_id(child.person), kinds))
   }
 
@@ -302,6 +295,40 @@ fn Export.family(self, id: Str, household: Household) -> Record {
   }
 
   new_record(id, "FAM", lines + facts)
+}
+
+// Returns the links from the child's ADOP events to the family that has this new id.
+fn Export.adoptions(self, child: Size, family: Str) -> List<Node> {
+  @pairing.records(child).flat_map(record => {
+    person = @trees.people[record]
+    person.facts
+      .flat_map(fact => if fact.tag == "ADOP" { fact.children } else { [] })
+      .filter(link => {
+        link.tag == "FAMC" and link.target() is some(id) and @new_id(person.side, id) == family
+      })
+  })
+}
+
+// Says what the child is to each parent, unless a PEDI line would be read back as the same.
+fn kind_lines(household: Household, child: Child, adoptions: [Node]) -> List<Node> {
+  if common_kind(household, child) is some(kind)
+      and adoptions.all(link => kind is :adopted and Role.all.all(role => adopts(link, role))) {
+    return []
+  }
+
+  var lines = List<Node>()
+  for partner in household.partners {
+    kind = child.kind_to(partner.role)
+    if kind is not :unstated { lines.push(line(partner.role.kind_tag, kind.name)) }
+  }
+
+  // Without this, a birth mother from the other file would make her own child her stepchild.
+  kinds = household.partners.map(partner => child.kind_to(partner.role))
+  if kinds.has(:unstated) and (kinds.has(:adopted) or not adoptions.is_empty()) {
+    lines.push(own_child_mark)
+  }
+
+  lines
 }
 
 // Returns what the child is to the parents, if it's the same for both.

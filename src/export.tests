@@ -178,16 +178,12 @@ test "the combined file has the two files' parents, and no kind of link that the
 ) {
   back = read_back(["p0", "p1", "p2", "c0", "c1"], a.records(), b.records())
   files = [a, b].map(account => tree_of(account.records()))
-
-  // A file may give a birth and an adoption for one link, and then the combined file has both too.
-  without_births = [a, b].map(account => tree_of(account.records().replace("REL birth", "REL")))
   for child in 3..5 {
     for parent in 0..3 {
       stated = files.flat_map(trees => kinds_between(trees, child, parent))
-      is_adopted = without_births.any(trees => kinds_between(trees, child, parent).has(:adopted))
       written = kinds_between(back, child, parent)
       expect written.is_empty() == stated.is_empty()
-      expect written.all(kind => stated.has(kind) or (kind is :adopted and is_adopted))
+      expect written.all(kind => stated.has(kind))
       expect written.any(kind => kind.is_descent) == stated.any(kind => kind.is_descent)
     }
   }
@@ -228,11 +224,7 @@ test "each link reads back as it was settled, however the files wrote it, and th
         continue
       }
 
-      // If the files give both a birth and an adoption, which one is read back depends on whether
-      // the event still points to the family.
-      earlier = kinds_between(before, child, parent).first()
-      expect written == earlier
-        or (earlier is :adopted and written is :birth and reunion.kind(child, parent) is :birth)
+      expect written == kinds_between(before, child, parent).first()
     }
   }
 }

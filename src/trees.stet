@@ -54,16 +54,28 @@ pub data Person {
 // `details` are the notes and citations on a link between a person and a family.
 pub data Partner { person: Size, role: Role, details: List<Node> = [] }
 
+// The combined tree puts this on a link where one of a couple adopted the other's own child.
+pub const own_child_mark = Node { tag: "_OWN", value: "Y" }
+
 pub data Child {
   person: Size,
   couple_kind: Kind = :unstated,
   kinds: [Kind; 2] = [:unstated, :unstated],  // By role.
+  is_marked_own: Bool = false,
   details: List<Node> = [],
 }
 
 // What a file says about one parent overrides what it says about the couple.
 pub fn Child.kind_to(self, role: Role) -> Kind {
   if @kinds[Int(role)] is :unstated { @couple_kind } else { @kinds[Int(role)] }
+}
+
+// Returns true if all that puts the child with this one of a couple is the other's adoption.
+fn Child.is_only_adopted_by_other(self, role: Role) -> Bool {
+  @kinds[Int(role)] is :unstated
+    and @kinds[Int(role.opposite())] is :adopted
+    and @couple_kind is :unstated | :adopted
+    and not @is_marked_own
 }
 
 pub data Family {
@@ -96,6 +108,7 @@ pub fn Trees.of(take file_names: [Text; 2], first: [Record], second: [Record]) -
   trees.add_file(:first, first)
   trees.add_file(:second, second)
   for edit family in trees.families { family.separate_roles() }
+  read_adoptions_by_one(edit trees.families, trees.people)
   for at, family in trees.families { note_relatives(edit trees.people, at, family) }
   trees
 }
@@ -314,6 +327,61 @@ fn Family.separate_roles(edit self) {
   }
 }
 
+// What one family says that a child is to one of its partners.
+data Link { parent: Size, is_mother: Bool, kind: Kind }
+
+// A parent's place in the family only counts if their sex isn't recorded.
+fn Link.of(child: Child, parent: Partner, people: [Person]) -> Link {
+  sex = people[parent.person].sex
+  is_mother = sex is :female or (sex is :unknown and parent.role is :wife)
+  Link { parent: parent.person, is_mother, kind: child.kind_to(parent.role) }
+}
+
+// An adoption that names one of a couple isn't the other's, so the child's other families have to
+// say what the child is to that other.
+fn read_adoptions_by_one(edit families: [Family], people: [Person]) {
+  var stated = List.filled(people.size, List<Link>())
+  for family in families {
+    for child in family.children {
+      for parent in family.partners {
+        if child.is_only_adopted_by_other(parent.role) { continue }
+        stated[child.person].push(Link.of(child, parent, people))
+      }
+    }
+  }
+
+  for edit family in families {
+    for edit child in family.children {
+      role = Role.all.first_where(each => child.is_only_adopted_by_other(each)) else continue
+      kinds = family.partners
+        .filter(parent => parent.role == role)
+        .map(parent => kind_beside_adoption(Link.of(child, parent, people), stated[child.person]))
+
+      // Two of three partners may share the place, and then neither gains a child from the other.
+      child.kinds[Int(role)] = kinds.max_by(kind => Int(kind)) else continue
+      child.couple_kind = :unstated
+    }
+  }
+}
+
+// The child is her own, unless another family says otherwise of her, or has another birth mother.
+// It's the same for a father.
+fn kind_beside_adoption(link: Link, stated: [Link]) -> Kind {
+  if closest_kind(stated, link.parent) is some(kind) {
+    return if kind.is_descent { :unstated } else { kind }
+  }
+
+  has_another = stated.any(other => {
+    other.is_mother == link.is_mother and closest_kind(stated, other.parent) is :birth | :unstated
+  })
+
+  if has_another { :step } else { :unstated }
+}
+
+fn closest_kind(links: [Link], parent: Size) -> Kind? {
+  links.filter(link => link.parent == parent).map(link => link.kind).min_by(kind => Int(kind))
+}
+
 // Returns the family's entry for this child, which is added if it's new.
 fn Family.child(edit self, person: Size) -> edit Child {
   if not @children.any(each => each.person == person) { @children.push(Child { person }) }
@@ -323,6 +391,11 @@ fn Family.child(edit self, person: Size) -> edit Child {
 fn Family.add_child(edit self, person: Size, link: Node) {
   edit child = @child(person)
   for detail in link.children {
+    if detail == own_child_mark {
+      child.is_marked_own = true
+      continue
+    }
+
     kind = read_kind(detail.value)
     if detail.tag is not "PEDI" | "_FREL" | "_MREL"
         and not (detail.tag == "STAT" and kind is :disproven) {
