@@ -1571,3 +1571,53 @@ test "her own son isn't called adopted, though his stepfather adopted him" with 
 
   expect_printed((first, first.replace("A0", "B0")), stdout)
 }
+
+test "two birth mothers are asked about when one file has both" with scenarios {
+  first = """
+    A0 F Rose /Hale/; 1927
+    A1 F Peggy /Hale/; 1949
+    A2 M Tom /Hale/; 3 MAR 1968
+    ?+A0 > A1 A2
+    ?+A1 > A2
+    """
+
+  second = """
+    B0 F Rose /Hale/; 1927
+    B1 F Peggy /Hale/; 1949
+    B2 M Tom /Hale/; 3 MAR 1968
+    ?+B0 > B1
+    ?+B1 > B2
+    """
+
+  stdout = """
+    Chart
+    -----
+    Rose Hale, b. 1927
+    │ 1 Peggy Hale, b. 1949
+    │ │ - Tom Hale, b. 3 MAR 1968 (child, counted elsewhere)
+    │ 1 Tom Hale, b. 3 MAR 1968
+
+    Generations
+    -----------
+    1  Children         2
+       All descendants  2
+    1 question below could change these numbers.
+
+    Files
+    -----
+    a.ged has 3 people, and b.ged has 3 people.
+    With 3 found in both, the combined tree has 3 people.
+
+    Questions that could change the count
+    -------------------------------------
+    1. Which of these is a birth parent of Tom Hale (A2 in a.ged, B2 in b.ged)?
+       - Rose Hale, b. 1927 (A0 in a.ged)
+       - Peggy Hale, b. 1949 (A1 in a.ged)
+       Both are kept. One may be an adoptive parent or a step-parent.
+       Answer: child 1:A2 of 1:A0 KIND
+       Answer: child 1:A2 of 1:A1 KIND
+
+    """
+
+  expect_answered((first, second), "# Nothing yet\n", CommandResult { stdout })
+}
