@@ -19,6 +19,7 @@
 12. `--branches` adds its section to the report, and changes nothing else.
 13. A relative, a particle or a nickname never hides a clash that would otherwise keep two people apart. Relatives outweigh a clash only where a rule for matching says so, as in a confirmed pair.
 14. Nobody is her descendant just because her partner adopted them.
+15. Two birth mothers or fathers from different families are asked about, whichever files give them.
 
 ## Counting
 - A descendant is a child by birth or adoption. Stepchildren and foster children are shown on the chart, but aren't counted.
@@ -61,6 +62,8 @@
 - Two descendants in one file with the same given name and day of birth are both counted, and asked about. The name and the date may come from the other file's record of one of them.
 - These are asked about too: two birth fathers or mothers, a birth parent under twelve, different sexes, a child who's only recorded as a couple's stepchild, and a link to a record that's missing.
 - If each file gives someone a birth parent whom the other doesn't list as a parent of any kind, and one of the two descends from the other in the combined tree, the family is asked which is the birth parent, whatever their sexes and however far apart they are. Both links are kept, and no question offers `--same` for the two. A child who's recorded as adopted by a grandparent raises no such question.
+- The question about two birth parents is also asked when one file has both, unless they're a couple in one of the child's families in either file. It goes by what each link is in the combined tree, so that tree raises it again as an input. A parent whose record has no sex has the other file's.
+- It's asked once for each two, with no `--same`, and has the warning if either is the guest or her descendant. They're named by their records in the earlier file that gives both as birth parents, or else that lists both at all, in that file's order of people.
 - If one file makes a child a descendant and the other says stepchild or foster child, they're counted and asked about. The combined tree has only the first account.
 - Conflicting dates of birth, death, marriage and divorce are asked about. Two places, or two dates of another event such as a baptism or a burial, are both kept without a question.
 

@@ -126,17 +126,17 @@ fn entered_twice(reunion: Reunion, a: Size, b: Size) -> Question {
   }
 }
 
-// The files give one person different birth mothers or fathers, or a parent and that parent's
+// One file or both give a person two birth mothers or fathers, or a parent and that parent's
 // descendant.
 fn rival_parents(reunion: Reunion, at: Size, asked: Set<Pair>) -> List<Question> {
-  var questions = List<Question>()
-  for (a, b) in differing_parents(reunion, reunion.settled, at) {
-    if are_answered(reunion, at, [a, b]) { continue }
+  var questions = List<Question>(), seen = Set<(Size, Size)>()
+  for (a, b) in differing_parents(reunion, reunion.settled, at) + parents_in_one_file(reunion, at) {
+    (x, y) = (reunion.pairing.identity(a), reunion.pairing.identity(b))
+    people = (min(x, y), max(x, y))
+    if seen.has(people) or are_answered(reunion, at, [a, b]) { continue }
     is_one_line = reunion.descent.are_in_one_line(a, b)
-    if not is_one_line
-        and (asked.has((a, b)) or sexes_differ(reunion.trees.people[a], reunion.trees.people[b])) {
-      continue
-    }
+    if not is_one_line and (asked.has((a, b)) or are_man_and_woman(reunion, a, b)) { continue }
+    seen.add(people)
 
     var lines: List<Text> = [
       "Which of these is a birth parent of {short(reunion, at)}?",
@@ -145,7 +145,9 @@ fn rival_parents(reunion: Reunion, at: Size, asked: Set<Pair>) -> List<Question>
       "Both are kept. One may be an adoptive parent or a step-parent.",
     ]
 
-    if not (is_one_line
+    is_one_file = reunion.trees.people[a].side == reunion.trees.people[b].side
+    if not (is_one_file
+        or is_one_line
         or reunion.pairing.is_joined(a)
         or reunion.pairing.is_joined(b)
         or reunion.apart.has((a, b))
@@ -156,11 +158,65 @@ fn rival_parents(reunion: Reunion, at: Size, asked: Set<Pair>) -> List<Question>
     questions.push(Question {
       lines,
       answers: link_answers(reunion, at, [a, b]),
-      may_change_count: leads_to_descendant(reunion, (a, b)),
+      may_change_count: if is_one_file {
+        involves_descendant(reunion, [a, b])
+      } else {
+        leads_to_descendant(reunion, (a, b))
+      },
     })
   }
 
   questions
+}
+
+// A record with no sex has the other file's, as it will in the combined tree.
+fn are_man_and_woman(reunion: Reunion, a: Size, b: Size) -> Bool {
+  [x, y] = [a, b].map(at => {
+    if reunion.trees.people[at].sex is :unknown { reunion.pairing.matches[at] } else { at }
+  }) else panic("there are two")
+
+  sexes_differ(reunion.trees.people[x], reunion.trees.people[y])
+}
+
+// Returns each two of a person's birth parents whom one file has, unless they're a couple in one of
+// the person's families. Two may come up again, and the first time has the records to name them by.
+fn parents_in_one_file(reunion: Reunion, at: Size) -> List<(Size, Size)> {
+  records = reunion.pairing.records(at)
+  if records.all(record => reunion.trees.people[record].childhood_families.size < 2) { return [] }
+
+  // A file may list one of the two as a step-parent, and leave it to the other to say birth.
+  var as_births = List<(Size, Size)>(), others = List<(Size, Size)>()
+  for record in records {
+    parents = reunion.trees.people[record].parents
+      .filter(parent => assuming_birth(reunion.kind(at, parent.person)) is :birth)
+      .sorted_by(parent => parent.person)
+
+    for place, a in parents {
+      for b in parents[place + 1..] {
+        if are_a_couple(reunion, at, [a.person, b.person]) { continue }
+        kinds = [a, b].map(each => reunion.settled.kind_of(reunion.pairing, record, each))
+        edit found = if kinds.all(kind => assuming_birth(kind) is :birth) {
+          as_births
+        } else {
+          others
+        }
+
+        found.push((a.person, b.person))
+      }
+    }
+  }
+
+  as_births + others
+}
+
+// Returns true if either file has both parents in one of the child's families.
+fn are_a_couple(reunion: Reunion, child: Size, parents: [Size]) -> Bool {
+  reunion.pairing.records(child).any(record => {
+    reunion.trees.people[record].childhood_families.any(family => {
+      partners = reunion.trees.families[family].partners.map(each => each.person)
+      parents.all(parent => reunion.pairing.records(parent).any(each => partners.has(each)))
+    })
+  })
 }
 
 fn are_answered(reunion: Reunion, child: Size, parents: [Size]) -> Bool {

@@ -21,6 +21,14 @@ data Family { partners: [(Adult, Word)?; 2] }
 fn Family.links(self) -> List<(Adult, Word)> {
   var links = @partners.filter_map(each => each)
   links.dedup_by(link => link.0)
+
+  // Beside an adoption, a link that says nothing may be a step link. adoptions.tests has those.
+  if links.any(link => link.1 is :adopted) {
+    for edit link in links {
+      if link.1 is :unstated { link.1 = :birth }
+    }
+  }
+
   links
 }
 
@@ -88,14 +96,18 @@ fn asked_about(reunion: Reunion, x: Adult, y: Adult) -> List<Question> {
   })
 }
 
+fn read_back(reunion: Reunion) -> Reunion {
+  written = export.write(reunion.trees, reunion.pairing, reunion.households)
+  answered(trees_from_gedcom(written.replace("@I1@", "@r@"), gedcom_of("R F Rose")), "")
+}
+
 test "two birth parents who can't both be right are asked about once, and again when read back" (
   a: Account,
   b: Account,
 ) {
   trees = trees_of(a.sketch(Adult.all), b.sketch(Adult.all.reversed()).upper_ascii())
   reunion = answered(trees, "same t=T\nsame p=P\nsame h=H\nsame w=W\nsame l=L")
-  written = export.write(trees, reunion.pairing, reunion.households)
-  back = answered(trees_from_gedcom(written.replace("@I1@", "@r@"), gedcom_of("R F Rose")), "")
+  back = read_back(reunion)
   for at, x in Adult.all {
     for y in Adult.all[at + 1..] {
       expected = if are_rivals(a, b, x, y) { 1 } else { 0 }
@@ -126,4 +138,11 @@ test "one file's two mothers are asked about until both links are answered, or o
 
   asked = asked_about(answered(trees, given), :rose, :peggy)
   expect asked.map(question => question.answers.size) == if open > 0 { [open] } else { [] }
+}
+
+test "a child whom her husband adopted is asked about, if only the other file has a birth mother" {
+  first = "r F rose\nw M walt\nt M Tom\nw+r > t:adopted/"
+  reunion = answered(trees_of(first, "R F rose\nP F peggy\nT M Tom\n?+P > T"), "same t=T")
+  expect asked_about(reunion, :rose, :peggy).size == 1
+  expect asked_about(read_back(reunion), :rose, :peggy).size == 1
 }
