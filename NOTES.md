@@ -2,7 +2,6 @@
 
 ## Open questions
 - **Should a child whom only her partner adopted be counted when that file has no birth mother?** Rule 14 says that an adoption by him never makes the child hers, but the ticket's one simple rule says that the child is then her own, since that's how a stepfather's adoption looks. The simple rule is followed, with no question, and README.md gives that as its limit.
-- **Which branch gets someone who descends from two of her children?** That happens when cousins have a child, or when she adopts a grandchild. The ticket gives each row "all of that child's descendants" and adds up the rows, which would count them twice, against rule 5. So they're counted only in the branch where the chart numbers them, and get one name tag. The other branch's row is smaller than the ticket's words would make it.
 
 ## Rules that must always hold
 1. No merge or answer makes someone their own ancestor, by birth or adoption. Step and foster links aren't ancestry.
@@ -26,7 +25,7 @@
 - An adoption names one of a couple by `ADOP HUSB`, `ADOP WIFE`, or a `_FREL` or `_MREL` line with nothing for the other. README.md says what the child then is to the other. A PEDI line that isn't `adopted`, or "STAT disproven", still holds for that other, and so does a link of theirs in another of that file's families.
 - For that rule, a birth mother is a woman, or a WIFE of no recorded sex, whose link is a birth or of no stated kind, and who didn't adopt the child. It's the same for a father. A link that only the rule gives doesn't count as one.
 - Someone who descends by two lines is in the generation that's nearest to the guest of honor.
-- They're in the branch of that nearest line, or of the first on the chart if the lines are equally long. So a grandchild whom she adopted heads a branch, and is no part of the birth parent's. Settling a birth can reorder the chart and so move them, though a question about a date never brings the line that says the numbers could change.
+- Someone who descends from two of her children is counted once, in the branch where the chart numbers them. That's the branch of the nearest line, or of the first on the chart if the lines are equally long. So a grandchild whom she adopted heads a branch, and is no part of the birth parent's. Settling a birth can reorder the chart and so move them, though a question about a date never brings the line that says the numbers could change.
 
 ## Matching
 - Two records are joined if their given names are the same or nicknames, nothing below speaks against it, and no other candidate for either fits nearly as well. Having the same name, where the other candidate has its nickname, isn't enough to settle that. Which file comes first makes no difference.
