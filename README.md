@@ -141,8 +141,9 @@ The proofs don't cover reading the files, deciding which families are the same o
 
 **Only tested:**
 - Reading the trees, the suffixes in their names and the answers file, finding the people that the options and answers name and handing them to the matching, joining families, writing the combined file, drawing the chart and laying out the tables.
-- Scoring names, dates and relatives to decide who is who. It's proved that a chosen match scores clearly above its rivals, but not that the scores are right.
-- That doubtful pairs, conflicting dates, and a child whom one file gives to a parent and the other to that parent's descendant reach the printed questions, that the count has a warning when an answer could change it, and that answers are refused just when they contradict each other or the rules. Some doubts are missed, so a count can be wrong even with no questions left. [REVIEWS.md](REVIEWS.md) has the known cases.
+- Scoring names, dates and relatives to decide who is who, and that a half-sibling, a particle or a nickname doesn't hide a clash. It's proved that a chosen match scores clearly above its rivals, but not that the scores are right.
+- That an adoption by one of a couple isn't taken for the other's, and that the combined tree reads back with the same links.
+- That doubtful pairs, look-alikes in different generations, conflicting dates, two birth mothers or fathers, and a child whom one file gives to a parent and the other to that parent's descendant reach the printed questions, that the count has a warning when an answer could change it, and that answers are refused just when they contradict each other or the rules. Some doubts are missed, so a count can be wrong even with no questions left. [REVIEWS.md](REVIEWS.md) has the known cases.
 - That "All branches" equals "All descendants", and that `--branches` changes nothing else in the report or the combined file.
 - That a refusal names the right lines, that a question goes once it's answered, that the questions' `Answer:` lines can be used, that the order of the lines changes nothing that's written, and that no answer loses a cousin's date from the combined file.
 
@@ -150,6 +151,6 @@ The tests check the rules in the combined file and the printed report, for gener
 
 Matching is a judgment, so read the chart before you print it. Two people can be joined by mistake if they have the same place, given name and age, and each file has only one of them there. That can happen to two wives when no wedding, death, child or maiden name tells them apart, or to a baby whose death has no date or age and the child who got the name. It can also happen to twins whose partners have one name, or to half-brothers with one name when one has no dates. `--different` parts them. NOTES.md has the rules for matching, and src/nicknames.txt has the nicknames that it knows, which are mostly English.
 
-Two records whose middle names clash, as Mary Ann's and Mary Jane's do, are asked about unless a birthday or their families show that they're one person. A nickname, a shared last word or a shared particle doesn't hide that. So María del Carmen isn't taken for María del Pilar, or dos Santos for dos Reis, but María del Carmen matches María Carmen. The particles that it knows, in any case, are al, ap, ben, bin, bint, da, dal, dalla, das, de, degli, dei, del, dela, della, delle, dello, dem, den, der, des, di, do, dos, du, el, het, ibn, la, las, le, les, lo, los, mac, mc, saint, sainte, san, santa, st, ste, ten, ter, van, vande, vanden, vander, vom, von, zu, zum and zur. In a surname, so is a single letter, such as the y in García y López. Any other word is read as a name.
+Two records in the same place whose middle names clash, as Mary Ann's and Mary Jane's do, are asked about unless a birthday or their families show that they're one person. A nickname, a shared last word or a shared particle doesn't hide that. So María del Carmen isn't taken for María del Pilar, or dos Santos for dos Reis, but María del Carmen matches María Carmen. The particles that it knows, in any case, are al, ap, ben, bin, bint, da, dal, dalla, das, de, degli, dei, del, dela, della, delle, dello, dem, den, der, des, di, do, dos, du, el, het, ibn, la, las, le, les, lo, los, mac, mc, saint, sainte, san, santa, st, ste, ten, ter, van, vande, vanden, vander, vom, von, zu, zum and zur. In a surname, so is a single letter, such as the y in García y López. Any other word is read as a name.
 
 The only suffixes that it knows are Sr, Jr, II, III and IV, in any case, with or without a full stop or comma. Jr and II are one suffix. They may stand before, inside or after the surname's slashes, or on the name's NSFX line. Any other, such as V or Junior, isn't read as a suffix, and a suffix in just one record says nothing. A name in an option or an answer never fits a record whose suffixes clash with it, so "Tom Hale Jr." doesn't find Tom Hale Sr.

@@ -1,5 +1,7 @@
 # Reviews
 
+Mended since they were found: bugs 1 and 2 of the first review and its last gap, and bugs 1 to 5 of the second. The owner has decided that someone with two lines of descent stays in just one branch. The rest are open.
+
 ## 2027-01-07, of 512fdee
 
 Tried on the built program: small families at the edges of the rules, the gaps that README.md and NOTES.md name, the combined file as an input, a file cut short, pipes, `--out` through symbolic and hard links, odd names, and files of up to 50,000 people. Also 6,000 random pairs of trees with `child` answers. None panicked. In the 5,507 that were accepted, the chart, the generations and the branches had one total, the generations were the same with the files swapped and with the combined file read back, and reversing and repeating the answers changed nothing.
