@@ -1,8 +1,5 @@
 # Notes
 
-## Open questions
-- **Should a child whom only her partner adopted be counted when that file has no birth mother?** Rule 14 says that an adoption by him never makes the child hers, but the ticket's one simple rule says that the child is then her own, since that's how a stepfather's adoption looks. The simple rule is followed, with no question, and README.md gives that as its limit.
-
 ## Rules that must always hold
 1. No merge or answer makes someone their own ancestor, by birth or adoption. Step and foster links aren't ancestry.
 2. Two people from the same file are never joined, not even through a third.
@@ -17,7 +14,7 @@
 11. The branches go by the same joins and links as the chart, including those that the family's answers settle.
 12. `--branches` adds its section to the report, and changes nothing else.
 13. A relative, a particle or a nickname never hides a clash that would otherwise keep two people apart. Relatives outweigh a clash only where a rule for matching says so, as in a confirmed pair.
-14. Nobody is her descendant just because her partner adopted them.
+14. Her partner's adoption of a child doesn't make the child her descendant, provided that the same file gives the child another birth mother. If it gives none, the child is counted as hers, with no question unless the other file disagrees.
 15. Two birth mothers or fathers from different families are asked about, whichever files give them.
 
 ## Counting
