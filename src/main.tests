@@ -203,104 +203,125 @@ test "the README's example, before and after the family answers" with scenarios 
   })
 }
 
-// Runs the command on two sketches, which both get the guest Rose as A0 or B0. In the second, a |
-// starts a new line of GEDCOM.
-fn expect_report(first: Str, second: Str, answers: Str, stdout: Str) {
-  with_tool(() => {
-    write_file("a.ged", gedcom_of("A0 F Rose /Hale/; 14 MAR 1927\n{first}"))
-    write_file("b.ged", gedcom_of("B0 F Rose /Hale/; 1927\n{second}").replace("|", "\n"))
-    expect run_command("a.ged b.ged --guest A0=B0 --out out.ged {answers}")
-      == CommandResult { stdout }
+// Runs the command on two sketches whose guests are A0 and B0. `options` go on the command line,
+// and `answers` is the text of an answers file.
+fn expect_run(
+  sketches: (Str, Str),
+  expected: CommandResult,
+  options: Str = "",
+  answers: Str? = none,
+) {
+  scenarios.run(main, autostart: false, () => {
+    write_file("a.ged", gedcom_of(sketches.0))
+    write_file("b.ged", gedcom_of(sketches.1))
+    var command = "a.ged b.ged --guest A0=B0 {options}"
+    if answers is some(text) {
+      write_file("answers.txt", text)
+      command += " --answers answers.txt"
+    }
+
+    expect run_command("{command} --out out.ged") == expected
+    expect (read_file("out.ged") is none) == (expected.exit_code != 0)
+    if answers is some(text) { expect read_file("answers.txt") == text }
+    if options.contains("--branches") { expect_only_branches_added(command, expected.stdout) }
   })
 }
 
-const senior_and_junior = "A1 M Tom /Hale/ Sr.\nA2 M Tom /Hale/ Jr.\n?+A0 > A1\nA1+? > A2"
-const junior_alone = "B2 M Tom /Hale/ Jr.\n?+B0 > B2"
+// Runs the command again without --branches, which has to leave out just that section.
+fn expect_only_branches_added(command: Str, stdout: Str) {
+  others = stdout.split_text("\n\n").filter(section => not section.starts_with("Branches\n"))
+  plain = command.replace("--branches", "")
+  expect run_command("{plain} --out plain.ged") == CommandResult { stdout: others.join("\n\n") }
+  expect read_file("plain.ged") == read_file("out.ged")
+}
+
+const senior_and_junior = """
+  A0 F Rose /Hale/; 14 MAR 1927
+  A1 M Tom /Hale/ Sr.
+  A2 M Tom /Hale/ Jr.
+  ?+A0 > A1
+  A1+? > A2
+  """
+const junior_alone = "B0 F Rose /Hale/; 1927\nB2 M Tom /Hale/ Jr.\n?+B0 > B2"
 
 test "a cousin who skipped a generation is asked about Senior and about Junior" with scenarios {
-  expect_report(
-    senior_and_junior,
-    junior_alone,
-    "",
+  stdout = """
+    Chart
+    -----
+    Rose Hale, b. 14 MAR 1927
+    │ 1 Tom Hale Sr.
+    │ │ 2 Tom Hale Jr.
+    │ 1 Tom Hale Jr.
+
+    Generations
+    -----------
+    1  Children         2
+    2  Grandchildren    1
+       All descendants  3
+    2 questions below could change these numbers.
+
+    Files
+    -----
+    a.ged has 3 people, and b.ged has 2 people.
+    With 1 found in both, the combined tree has 4 people.
+
+    Questions that could change the count
+    -------------------------------------
+    1. Are these the same person?
+       - Tom Hale Sr. (A1 in a.ged), child of Rose Hale
+       - Tom Hale Jr. (B2 in b.ged), child of Rose Hale
+       Their names have different suffixes, as a father's and a son's do.
+       If so, add --same A1=B2. If not, add --different A1=B2.
+
+    2. Are these the same person?
+       - Tom Hale Jr. (A2 in a.ged), child of Tom Hale Sr.
+       - Tom Hale Jr. (B2 in b.ged), child of Rose Hale
+       They look alike, but the files put them in different places in the family.
+       If so, add --same A2=B2. If not, add --different A2=B2.
+
     """
-      Chart
-      -----
-      Rose Hale, b. 14 MAR 1927
-      │ 1 Tom Hale Sr.
-      │ │ 2 Tom Hale Jr.
-      │ 1 Tom Hale Jr.
 
-      Generations
-      -----------
-      1  Children         2
-      2  Grandchildren    1
-         All descendants  3
-      2 questions below could change these numbers.
-
-      Files
-      -----
-      a.ged has 3 people, and b.ged has 2 people.
-      With 1 found in both, the combined tree has 4 people.
-
-      Questions that could change the count
-      -------------------------------------
-      1. Are these the same person?
-         - Tom Hale Sr. (A1 in a.ged), child of Rose Hale
-         - Tom Hale Jr. (B2 in b.ged), child of Rose Hale
-         Their names have different suffixes, as a father's and a son's do.
-         If so, add --same A1=B2. If not, add --different A1=B2.
-
-      2. Are these the same person?
-         - Tom Hale Jr. (A2 in a.ged), child of Tom Hale Sr.
-         - Tom Hale Jr. (B2 in b.ged), child of Rose Hale
-         They look alike, but the files put them in different places in the family.
-         If so, add --same A2=B2. If not, add --different A2=B2.
-
-      """,
-  )
+  expect_run((senior_and_junior, junior_alone), CommandResult { stdout })
 }
 
 test "brothers are told apart by a suffix on the NSFX line" with scenarios {
-  first = "A1 M George /Hale II/; 1950\n?+A0 > A1"
-  second = "B1 M George /Hale/|2 NSFX III; 1952\n?+B0 > B1"
-  expect_report(
-    first,
-    second,
-    "",
+  first = "A0 F Rose /Hale/; 14 MAR 1927\nA1 M George /Hale II/; 1950\n?+A0 > A1"
+  second = "B0 F Rose /Hale/; 1927\nB1 M George /Hale/|2 NSFX III; 1952\n?+B0 > B1"
+  stdout = """
+    Chart
+    -----
+    Rose Hale, b. 14 MAR 1927
+    │ 1 George Hale II, b. 1950
+    │ 1 George Hale III, b. 1952
+
+    Generations
+    -----------
+    1  Children         2
+       All descendants  2
+    1 question below could change these numbers.
+
+    Files
+    -----
+    a.ged has 2 people, and b.ged has 2 people.
+    With 1 found in both, the combined tree has 3 people.
+
+    Questions that could change the count
+    -------------------------------------
+    1. Are these the same person?
+       - George Hale II, b. 1950 (A1 in a.ged), child of Rose Hale
+       - George Hale III, b. 1952 (B1 in b.ged), child of Rose Hale
+       Their names have different suffixes, as a father's and a son's do.
+       If so, add --same A1=B1. If not, add --different A1=B1.
+
     """
-      Chart
-      -----
-      Rose Hale, b. 14 MAR 1927
-      │ 1 George Hale II, b. 1950
-      │ 1 George Hale III, b. 1952
 
-      Generations
-      -----------
-      1  Children         2
-         All descendants  2
-      1 question below could change these numbers.
-
-      Files
-      -----
-      a.ged has 2 people, and b.ged has 2 people.
-      With 1 found in both, the combined tree has 3 people.
-
-      Questions that could change the count
-      -------------------------------------
-      1. Are these the same person?
-         - George Hale II, b. 1950 (A1 in a.ged), child of Rose Hale
-         - George Hale III, b. 1952 (B1 in b.ged), child of Rose Hale
-         Their names have different suffixes, as a father's and a son's do.
-         If so, add --same A1=B1. If not, add --different A1=B1.
-
-      """,
-  )
+  expect_run((first, second), CommandResult { stdout })
 }
 
 test "Junior and Senior with one birthday are joined only by the family" with scenarios {
-  first = "A1 M Tom JR /Hale/; 1 MAY 1950\n?+A0 > A1"
-  second = "B1 M Thomas /Hale/ Sr.; 1 MAY 1950\n?+B0 > B1"
-  (answers, stdout) = each(
+  first = "A0 F Rose /Hale/; 14 MAR 1927\nA1 M Tom JR /Hale/; 1 MAY 1950\n?+A0 > A1"
+  second = "B0 F Rose /Hale/; 1927\nB1 M Thomas /Hale/ Sr.; 1 MAY 1950\n?+B0 > B1"
+  (options, stdout) = each(
     (
       "",
       """
@@ -357,44 +378,48 @@ test "Junior and Senior with one birthday are joined only by the family" with sc
     ),
   )
 
-  expect_report(first, second, answers, stdout)
+  expect_run((first, second), CommandResult { stdout }, options)
 }
 
 test "three Toms are joined where their suffixes agree, or one has none" with scenarios {
   first = "{senior_and_junior}\nA3 M Tom /Hale/ III\nA2+? > A3"
-  second =
-    "B1 M Tom /Hale/\nB2 M Tom /Hale/ II\nB3 M Tom /Hale/ III\n" + "?+B0 > B1\nB1+? > B2\nB2+? > B3"
-
-  expect_report(
-    first,
-    second,
-    "",
+  second = """
+    B0 F Rose /Hale/; 1927
+    B1 M Tom /Hale/
+    B2 M Tom /Hale/ II
+    B3 M Tom /Hale/ III
+    ?+B0 > B1
+    B1+? > B2
+    B2+? > B3
     """
-      Chart
-      -----
-      Rose Hale, b. 14 MAR 1927
-      │ 1 Tom Hale Sr. / Tom Hale
-      │ │ 2 Tom Hale Jr. / Tom Hale II
-      │ │ │ 3 Tom Hale III
 
-      Generations
-      -----------
-      1  Children             1
-      2  Grandchildren        1
-      3  Great-grandchildren  1
-         All descendants      3
+  stdout = """
+    Chart
+    -----
+    Rose Hale, b. 14 MAR 1927
+    │ 1 Tom Hale Sr. / Tom Hale
+    │ │ 2 Tom Hale Jr. / Tom Hale II
+    │ │ │ 3 Tom Hale III
 
-      Files
-      -----
-      a.ged has 4 people, and b.ged has 4 people.
-      With 4 found in both, the combined tree has 4 people.
+    Generations
+    -----------
+    1  Children             1
+    2  Grandchildren        1
+    3  Great-grandchildren  1
+       All descendants      3
 
-      Questions
-      ---------
-      None.
+    Files
+    -----
+    a.ged has 4 people, and b.ged has 4 people.
+    With 4 found in both, the combined tree has 4 people.
 
-      """,
-  )
+    Questions
+    ---------
+    None.
+
+    """
+
+  expect_run((first, second), CommandResult { stdout })
 }
 
 test "the combined tree keeps a name and its NSFX line as they are" with scenarios {
@@ -435,12 +460,21 @@ test "a man who's the son of both his father and his grandmother is asked about"
 
     """
 
-  expect_report(senior_and_junior, junior_alone, "--same A2=B2", stdout)
+  expect_run((senior_and_junior, junior_alone), CommandResult { stdout }, options: "--same A2=B2")
 }
 
 test "so is a woman whom one file has two generations too high" with scenarios {
-  first = "A1 F Sue /Hale/; 1946\nA2 M Al /Fox/; 1964\nA3 F Eve /Fox/; 1982\n"
-    + "?+A0 > A1\n?+A1 > A2\nA2+? > A3"
+  first = """
+    A0 F Rose /Hale/; 14 MAR 1927
+    A1 F Sue /Hale/; 1946
+    A2 M Al /Fox/; 1964
+    A3 F Eve /Fox/; 1982
+    ?+A0 > A1
+    ?+A1 > A2
+    A2+? > A3
+    """
+
+  second = "B0 F Rose /Hale/; 1927\nB3 F Eve /Fox/; 1982\n?+B0 > B3"
 
   stdout = """
     Chart
@@ -472,11 +506,11 @@ test "so is a woman whom one file has two generations too high" with scenarios {
 
     """
 
-  expect_report(first, "B3 F Eve /Fox/; 1982\n?+B0 > B3", "--same A3=B3", stdout)
+  expect_run((first, second), CommandResult { stdout }, options: "--same A3=B3")
 }
 
 test "a man whom his grandmother adopted raises no question" with scenarios {
-  second = "B2 M Tom /Hale/ Jr.|1 FAMC @F2@|2 PEDI adopted\n?+B0 > B2"
+  second = "B0 F Rose /Hale/; 1927\nB2 M Tom /Hale/ Jr.|1 FAMC @F2@|2 PEDI adopted\n?+B0 > B2"
   stdout = """
     Chart
     -----
@@ -501,21 +535,7 @@ test "a man whom his grandmother adopted raises no question" with scenarios {
 
     """
 
-  expect_report(senior_and_junior, second, "--same A2=B2", stdout)
-}
-
-// Runs the command on two sketches whose guests are A0 and B0, with this answers file. In the
-// second, a | starts a new line of GEDCOM.
-fn expect_answered(sketches: (Str, Str), answers: Str, expected: CommandResult, options: Str = "") {
-  with_tool(() => {
-    write_file("a.ged", gedcom_of(sketches.0))
-    write_file("b.ged", gedcom_of(sketches.1).replace("|", "\n"))
-    write_file("answers.txt", answers)
-    command = "a.ged b.ged --guest A0=B0 --out out.ged --answers answers.txt {options}"
-    expect run_command(command) == expected
-    expect (read_file("out.ged") is none) == (expected.exit_code != 0)
-    expect read_file("answers.txt") == answers
-  })
+  expect_run((senior_and_junior, second), CommandResult { stdout }, options: "--same A2=B2")
 }
 
 const hales = (
@@ -620,7 +640,7 @@ test "with no answers yet, each date question says how to answer it" with scenar
 
     """
 
-  expect_answered(hales, answers, CommandResult { stdout })
+  expect_run(hales, CommandResult { stdout }, answers: answers)
 }
 
 test "names, dates and a match are settled until no question is left" with scenarios {
@@ -664,7 +684,7 @@ test "names, dates and a match are settled until no question is left" with scena
 
     """
 
-  expect_answered(hales, answers, CommandResult { stdout })
+  expect_run(hales, CommandResult { stdout }, answers: answers)
 }
 
 test "a question about two parents stays until both links are answered" with scenarios {
@@ -705,7 +725,7 @@ test "a question about two parents stays until both links are answered" with sce
 
     """
 
-  expect_answered(skipped_generation, answers, CommandResult { stdout })
+  expect_run(skipped_generation, CommandResult { stdout }, answers: answers)
 }
 
 test "a link that's taken away moves a branch to its true generation" with scenarios {
@@ -740,7 +760,12 @@ test "a link that's taken away moves a branch to its true generation" with scena
 
     """
 
-  expect_answered(skipped_generation, answers, CommandResult { stdout }, "--same A2=B2")
+  expect_run(
+    skipped_generation,
+    CommandResult { stdout },
+    options: "--same A2=B2",
+    answers: answers,
+  )
 }
 
 test "a stepchild's branch isn't counted, and a settled birth moves a sister" with scenarios {
@@ -782,38 +807,20 @@ test "a stepchild's branch isn't counted, and a settled birth moves a sister" wi
 
     """
 
-  expect_answered(marshes, answers, CommandResult { stdout })
+  expect_run(marshes, CommandResult { stdout }, answers: answers)
 }
 
 test "an adoption that would make the guest her own ancestor is refused" with scenarios {
   first = "A0 F Rose /Hale/; 1927\nA1 M Tom /Hale/\n?+A0 > A1"
   second = "B0 F Rose /Hale/; 1927|1 FAMC @F2@|2 PEDI step\nB1 M Tom /Hale/\nB1+? > B0"
   expected = refusal(1, "answers.txt: line 2: someone would be their own ancestor")
-  expect_answered((first, second), "same A1=B1\nchild 1:A0 of 1:A1 adopted\n", expected)
+  expect_run((first, second), expected, answers: "same A1=B1\nchild 1:A0 of 1:A1 adopted\n")
 }
 
 test "two births for one person's two records are refused" with scenarios {
   reason = "line 1 and line 3: they settle one thing differently, as 2 JUN 1949 and 1950"
   answers = "born 1:A2 2 JUN 1949\n# Ben's aunt says\nborn 2:B2 1950\n"
-  expect_answered(hales, answers, refusal(1, "answers.txt: {reason}"))
-}
-
-// Checks the report with --branches, and that a run without it differs by just that section.
-fn expect_branches(sketches: (Str, Str), stdout: Str, answers: Str = "") {
-  with_tool(() => {
-    write_file("a.ged", gedcom_of(sketches.0))
-    write_file("b.ged", gedcom_of(sketches.1))
-    var command = "a.ged b.ged --guest A0=B0"
-    if not answers.is_empty() {
-      write_file("answers.txt", answers)
-      command += " --answers answers.txt"
-    }
-
-    expect run_command("{command} --out out.ged --branches") == CommandResult { stdout }
-    others = stdout.split_text("\n\n").filter(section => not section.starts_with("Branches\n"))
-    expect run_command("{command} --out plain.ged") == CommandResult { stdout: others.join("\n\n") }
-    expect read_file("out.ged") is some(combined) and read_file("plain.ged") == combined
-  })
+  expect_run(hales, refusal(1, "answers.txt: {reason}"), answers: answers)
 }
 
 test "a branch has a child's descendants from both files" with scenarios {
@@ -876,7 +883,7 @@ test "a branch has a child's descendants from both files" with scenarios {
 
     """
 
-  expect_branches((first, second), stdout)
+  expect_run((first, second), CommandResult { stdout }, options: "--branches")
 }
 
 const two_marriages = (
@@ -935,7 +942,7 @@ test "branches count adopted children, but no stepchild or foster child" with sc
 
     """
 
-  expect_branches(two_marriages, stdout)
+  expect_run(two_marriages, CommandResult { stdout }, options: "--branches")
 }
 
 test "branches follow the links that the family has settled" with scenarios {
@@ -981,7 +988,7 @@ test "branches follow the links that the family has settled" with scenarios {
 
     """
 
-  expect_branches(two_marriages, stdout, answers)
+  expect_run(two_marriages, CommandResult { stdout }, options: "--branches", answers: answers)
 }
 
 const harold_and_bud = (
@@ -1042,7 +1049,7 @@ test "a question that could change the count is mentioned under both tables" wit
 
     """
 
-  expect_branches(harold_and_bud, stdout)
+  expect_run(harold_and_bud, CommandResult { stdout }, options: "--branches")
 }
 
 test "an answer joins two branches, under the name that's settled" with scenarios {
@@ -1083,7 +1090,7 @@ test "an answer joins two branches, under the name that's settled" with scenario
 
     """
 
-  expect_branches(harold_and_bud, stdout, answers)
+  expect_run(harold_and_bud, CommandResult { stdout }, options: "--branches", answers: answers)
 }
 
 test "a guest with no children has only the row for all branches" with scenarios {
@@ -1118,7 +1125,7 @@ test "a guest with no children has only the row for all branches" with scenarios
 
     """
 
-  expect_branches((first, "B0 F Rose /Hale/; 1927"), stdout)
+  expect_run((first, "B0 F Rose /Hale/; 1927"), CommandResult { stdout }, options: "--branches")
 }
 
 test "branches line up, with an accent and numbers of two widths" with scenarios {
@@ -1185,17 +1192,7 @@ test "branches line up, with an accent and numbers of two widths" with scenarios
 
     """
 
-  expect_branches((first, second), stdout)
-}
-
-// Runs the command on two sketches whose guests are A0 and B0. In either, a | starts a new line of
-// GEDCOM.
-fn expect_printed(sketches: (Str, Str), stdout: Str) {
-  with_tool(() => {
-    write_file("a.ged", gedcom_of(sketches.0).replace("|", "\n"))
-    write_file("b.ged", gedcom_of(sketches.1).replace("|", "\n"))
-    expect run_command("a.ged b.ged --guest A0=B0 --out out.ged") == CommandResult { stdout }
-  })
+  expect_run((first, second), CommandResult { stdout }, options: "--branches")
 }
 
 test "a son and a grandson who were born a day apart are asked about" with scenarios {
@@ -1255,7 +1252,7 @@ test "a son and a grandson who were born a day apart are asked about" with scena
 
     """
 
-  expect_printed((first, second), stdout)
+  expect_run((first, second), CommandResult { stdout })
 }
 
 test "so are a son and an undated grandson whose wives have one name" with scenarios {
@@ -1315,7 +1312,7 @@ test "so are a son and an undated grandson whose wives have one name" with scena
 
     """
 
-  expect_printed((first, second), stdout)
+  expect_run((first, second), CommandResult { stdout })
 }
 
 test "two stepbrothers aren't joined through their half-brother" with scenarios {
@@ -1368,7 +1365,7 @@ test "two stepbrothers aren't joined through their half-brother" with scenarios 
 
     """
 
-  expect_printed((first, second), stdout)
+  expect_run((first, second), CommandResult { stdout })
 }
 
 test "two sisters whose middle names share a particle are both counted" with scenarios {
@@ -1426,7 +1423,7 @@ test "two sisters whose middle names share a particle are both counted" with sce
 
     """
 
-  expect_printed((first, second), stdout)
+  expect_run((first, second), CommandResult { stdout })
 }
 
 test "so are sisters whose names have no slashes, or have a NICK line" with scenarios {
@@ -1483,7 +1480,7 @@ test "so are sisters whose names have no slashes, or have a NICK line" with scen
 
     """
 
-  expect_printed((first, second), stdout)
+  expect_run((first, second), CommandResult { stdout })
 }
 
 // Lines for a child's record, where F1 is Fred and Rose's family.
@@ -1532,7 +1529,7 @@ test "a child whom only her husband adopted is her stepchild" with scenarios {
 
     """
 
-  expect_printed((first, second), stdout)
+  expect_run((first, second), CommandResult { stdout })
 }
 
 test "her own son isn't called adopted, though his stepfather adopted him" with scenarios {
@@ -1569,7 +1566,7 @@ test "her own son isn't called adopted, though his stepfather adopted him" with 
 
     """
 
-  expect_printed((first, first.replace("A0", "B0")), stdout)
+  expect_run((first, first.replace("A0", "B0")), CommandResult { stdout })
 }
 
 test "two birth mothers are asked about when one file has both" with scenarios {
@@ -1619,5 +1616,5 @@ test "two birth mothers are asked about when one file has both" with scenarios {
 
     """
 
-  expect_answered((first, second), "# Nothing yet\n", CommandResult { stdout })
+  expect_run((first, second), CommandResult { stdout }, answers: "# Nothing yet\n")
 }

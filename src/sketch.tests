@@ -7,7 +7,8 @@ import ./trees { Trees }
 // Turns a sketch into GEDCOM. A person is a line such as `tom M Tom /Hale/; 1950; 2011`, with an
 // id, a sex, a name and perhaps dates of birth and death. A family is a line such as
 // `rose+walt > tom ann:adopted jo:birth/step; 1948`, where `?` is an unknown partner, the two words
-// for jo are about the two partners, and the date is the marriage's.
+// for jo are about the two partners, and the date is the marriage's. A family's id is F and the
+// number of its line, from 0. A | starts a new line of GEDCOM, as in `Tom /Hale/|2 NICK Bud`.
 pub fn gedcom_of(sketch: Str) -> Text {
   var out = "0 HEAD\n"
   for number, line in sketch.lines() {
@@ -36,7 +37,7 @@ pub fn gedcom_of(sketch: Str) -> Text {
     }
   }
 
-  out + "0 TRLR\n"
+  out.replace("|", "\n") + "0 TRLR\n"
 }
 
 fn event(tag: Str, date: Str) -> Text {
