@@ -11,7 +11,7 @@ test "a suffix that's only on the NSFX line is printed after the name, as it's w
     == "Tom Hale {suffix}"
 }
 
-test "the NSFX line adds nothing else" {
+test "an NSFX line adds nothing to a name but a suffix that it lacks" {
   expect printed("Tom /Hale/ Jr.\n2 NSFX {each("Jr.", "JR", "II")}") == "Tom Hale Jr."
   expect printed("Tom /Hale/\n2 NSFX {each("MD", "V", "son of Tom Sr.", "")}") == "Tom Hale"
   expect printed("Son of Al /Hale/ Jr.\n2 NSFX Jr.") == "Son of Al Hale Jr."

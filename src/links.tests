@@ -94,7 +94,7 @@ test "settling a father doesn't turn a birth mother into an adoptive one" {
   expect read_back(answered(trees, "child 1:t of 1:f birth")) == "Fred:birth Rose:birth"
 }
 
-test "nor does moving a child out of one of her families" {
+test "moving a child out of one of a birth mother's families doesn't make her an adoptive one" {
   first = gedcom_of("r F Rose\nt M Tom\nf M Fred\nf+r > t:birth\n?+r > t:birth")
     .replace("0 @f@", "1 ADOP\n2 FAMC @F4@\n0 @f@")
 

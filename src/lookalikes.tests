@@ -20,7 +20,7 @@ test "a child whom the files put under different sisters is found, until the fam
   expect found(first, "L F Lucy; 1980\n?+B > L", different: [("l", "L")]) == ""
 }
 
-test "a baby whose death is in only one file is found too" {
+test "a baby whose death is in only one file is found" {
   expect found("l F Lucy; 1980; 1980\n?+a > l", "L F Lucy; 1980\n?+B > L") == "l?L"
 }
 
@@ -65,7 +65,7 @@ test "a shared suffix stands in for a shared age, unless the births are years ap
   }
 }
 
-test "a shared suffix doesn't make up for anything else" {
+test "a shared suffix doesn't make up for a different name or sex, or an early death" {
   tom = "M Tom /Hale/ Jr."
   expect a_generation_apart(tom, tom) == "t?T"
   other = each("M Joe /Hale/ Jr.", "M Tom /Park/ Jr.", "F Tom /Hale/ Jr.", "{tom}; 1950; 1951")

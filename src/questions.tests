@@ -71,7 +71,7 @@ test "a child in one file who's a stepchild in the other is asked about" {
     """
 }
 
-test "other contradictions are asked about" {
+test "doubtful or broken links, different sexes and people who may be doubled are asked about" {
   expect asked("", "T M Tom; 1930\n?+R > T")
     .starts_with("* Is Tom (T in b.ged) really a child of Rose")
   expect asked("f M Fred\nt M Tom\nf+r > t:step", "")

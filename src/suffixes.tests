@@ -84,7 +84,7 @@ test "a record with two suffixes clashes only with one that has neither" {
   expect outcome_of(both, "Tom /Hale/ III") == "suffix"
 }
 
-test "no other word is a suffix" {
+test "words such as V, Junior and MD aren't suffixes" {
   name = each("Tom /Hale/ V", "Tom /Hale/ Junior", "Tom J.R. /Hale/", "Tom Ivor /Hale/")
   expect outcome_of(name, "Tom /Hale/ Sr.") == "joined"
   expect outcome_of("Tom /Hale/\n2 {each("NSFX MD", "NICK JR")}", "Tom /Hale/ Sr.") == "joined"
