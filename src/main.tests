@@ -21,18 +21,19 @@ pub fn refusal(exit_code: u8, message: Str) -> CommandResult {
   CommandResult { exit_code, stderr: "cousins: {message}\n" }
 }
 
-// Runs the command on two sketches whose guests are A0 and B0. `options` go on the command line,
-// and `answers` is the text of an answers file.
+// Runs the command on two sketches. `options` go on the command line, and `answers` is the text of
+// an answers file.
 pub fn expect_run(
   sketches: (Str, Str),
   expected: CommandResult,
   options: Str = "",
   answers: Str? = none,
+  guest: Str = "A0=B0",
 ) {
   scenarios.run(main, autostart: false, () => {
     write_file("a.ged", gedcom_of(sketches.0))
     write_file("b.ged", gedcom_of(sketches.1))
-    var command = "a.ged b.ged --guest A0=B0 {options}"
+    var command = "a.ged b.ged --guest '{guest}' {options}"
     if answers is some(text) {
       write_file("answers.txt", text)
       command += " --answers answers.txt"

@@ -87,3 +87,49 @@ test "her own son isn't called adopted, though his stepfather adopted him" with 
 
   expect_run((first, first.replace("A0", "B0")), CommandResult { stdout })
 }
+
+test "a child he adopted is hers, with no other birth mother or with _OWN" with scenarios {
+  first = """
+    A0 F Rose /Hale/; 1927
+    A1+A0
+    A1 M Fred /Marsh/; 1920
+    A2 M Sam /Marsh/{adopted_by_fred}; 1950
+    A3 F Eva /Marsh/|1 FAMC @F1@|2 _FREL adopted; 1952
+    A4 M Kit /Marsh/|1 FAMC @F1@|2 _FREL adopted|2 _OWN Y; 1954
+    A5 F Edna /Dunn/
+    ?+A5 > A3 A4
+    """
+
+  second = "B0 F Rose /Hale/; 1927"
+
+  stdout = """
+    Chart
+    -----
+    Rose Hale, b. 1927
+    + Fred Marsh, b. 1920
+    │ 1 Sam Marsh, b. 1950
+    │ - Eva Marsh, b. 1952 (stepchild, not counted)
+    │ 1 Kit Marsh, b. 1954
+
+    Generations
+    -----------
+    1  Children         2
+       All descendants  2
+    1 question below could change these numbers.
+
+    Files
+    -----
+    a.ged has 6 people, and b.ged has 1 person.
+    With 1 found in both, the combined tree has 6 people.
+
+    Questions that could change the count
+    -------------------------------------
+    1. Which of these is a birth parent of Kit Marsh (A4 in a.ged)?
+       - Rose Hale, b. 1927 (A0 in a.ged)
+       - Edna Dunn (A5 in a.ged)
+       Both are kept. One may be an adoptive parent or a step-parent.
+
+    """
+
+  expect_run((first, second), CommandResult { stdout })
+}

@@ -286,3 +286,60 @@ test "two births for one person's two records are refused" with scenarios {
   answers = "born 1:A2 2 JUN 1949\n# Ben's aunt says\nborn 2:B2 1950\n"
   expect_run(hales, refusal(1, "answers.txt: {reason}"), answers: answers)
 }
+
+test "a file's disproven link is drawn, but one that's settled as none isn't" with scenarios {
+  first = """
+    A0 F Rose /Hale/; 1927
+    A1 M Tom /Hale/|1 FAMC @F4@|2 STAT disproven; 1950
+    A2 F Sue /Hale/; 1952
+    A3 F Eva /Hale/; 1954
+    ?+A0 > A1 A2 A3
+    """
+
+  second = "B0 F Rose /Hale/; 1927"
+
+  stdout = """
+    Chart
+    -----
+    Rose Hale, b. 1927
+    │ - Tom Hale, b. 1950 (disproven child, not counted)
+    │ 1 Eva Hale, b. 1954
+
+    Generations
+    -----------
+    1  Children         1
+       All descendants  1
+
+    Files
+    -----
+    a.ged has 4 people, and b.ged has 1 person.
+    With 1 found in both, the combined tree has 4 people.
+
+    Questions
+    ---------
+    None.
+
+    """
+
+  expect_run((first, second), CommandResult { stdout }, answers: "child 1:A2 of 1:A0 none\n")
+}
+
+test "an option and a line that would join two brothers are refused" with scenarios {
+  first = """
+    A0 F Rose /Hale/; 1927
+    A1 M Tom /Hale/; 1950
+    A2 M Joe /Hale/; 1952
+    ?+A0 > A1 A2
+    """
+
+  second = """
+    B0 F Rose /Hale/; 1927
+    B1 M Tom /Hale/; 1950
+    ?+B0 > B1
+    """
+
+  both = "Joe Hale, b. 1952 (A2 in a.ged) and Tom Hale, b. 1950 (B1 in b.ged)"
+  reason = "{both} can't be one person: that would join two people from the same file"
+  expected = refusal(1, "answers.txt: line 1: {reason}")
+  expect_run((first, second), expected, options: "--same A1=B1", answers: "same A2=B1\n")
+}

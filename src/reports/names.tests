@@ -263,3 +263,101 @@ test "sisters stay apart, though their names lack slashes or have a NICK line" w
 
   expect_run((first, second), CommandResult { stdout })
 }
+
+test "a particle may be added to the guest's name, and doesn't join two wives" with scenarios {
+  first = """
+    A0 F Rose /Hale/; 1927
+    A1 M Harold /Hale/; 1949
+    A2 F Maria /dos Santos/; 1951
+    ?+A0 > A1
+    A1+A2
+    """
+
+  second = """
+    B0 F Rose /Hale/; 1927
+    B1 M Harold /Hale/; 1949
+    B2 F Maria /dos Reis/
+    ?+B0 > B1
+    B1+B2
+    """
+
+  stdout = """
+    Chart
+    -----
+    Rose Hale, b. 1927
+    │ 1 Harold Hale, b. 1949
+    │ + Maria dos Santos, b. 1951
+    │ + Maria dos Reis
+
+    Generations
+    -----------
+    1  Children         1
+       All descendants  1
+
+    Files
+    -----
+    a.ged has 3 people, and b.ged has 3 people.
+    With 2 found in both, the combined tree has 4 people.
+
+    Other questions
+    ---------------
+    1. Are these the same person?
+       - Maria dos Santos, b. 1951 (A2 in a.ged), partner of Harold Hale
+       - Maria dos Reis (B2 in b.ged), partner of Harold Hale
+       Their surnames differ.
+       If so, add --same A2=B2. If not, add --different A2=B2.
+
+    """
+
+  expect_run((first, second), CommandResult { stdout }, guest: "Rose van Hale=Rose Hale")
+}
+
+test "a nickname in quotes or parentheses matches, unless middle names clash" with scenarios {
+  first = """
+    A0 F Rose /Hale/; 1927
+    A1 M Harold (Bud) /Hale/; 1949
+    A2 F Clara Ann "Birdie" /Hale/; 1955
+    A3 F Mary Ann "Molly" /Hale/; 1960
+    ?+A0 > A1 A2 A3
+    """
+
+  second = """
+    B0 F Rose /Hale/; 1927
+    B1 M Bud /Hale/; 1949
+    B2 F Birdie /Hale/; 1955
+    B3 F Molly Jane /Hale/; 1961
+    ?+B0 > B1 B2 B3
+    """
+
+  stdout = """
+    Chart
+    -----
+    Rose Hale, b. 1927
+    │ 1 Harold (Bud) Hale / Bud Hale, b. 1949
+    │ 1 Clara Ann "Birdie" Hale / Birdie Hale, b. 1955
+    │ 1 Mary Ann "Molly" Hale, b. 1960
+    │ 1 Molly Jane Hale, b. 1961
+
+    Generations
+    -----------
+    1  Children         4
+       All descendants  4
+    1 question below could change these numbers.
+
+    Files
+    -----
+    a.ged has 4 people, and b.ged has 4 people.
+    With 3 found in both, the combined tree has 5 people.
+
+    Questions that could change the count
+    -------------------------------------
+    1. Are these the same person?
+       - Mary Ann "Molly" Hale, b. 1960 (A3 in a.ged), child of Rose Hale
+       - Molly Jane Hale, b. 1961 (B3 in b.ged), child of Rose Hale
+       They have the same place in the family, but their given names don't agree.
+       If so, add --same A3=B3. If not, add --different A3=B3.
+
+    """
+
+  expect_run((first, second), CommandResult { stdout })
+}

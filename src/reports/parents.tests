@@ -207,3 +207,105 @@ test "two birth mothers are asked about when one file has both" with scenarios {
 
   expect_run((first, second), CommandResult { stdout }, answers: "# Nothing yet\n")
 }
+
+test "two birth fathers who may be one man are offered as one" with scenarios {
+  first = """
+    A0 F Rose /Hale/; 1927
+    A1 M Walter /Hale/; 1924
+    A2 M Tom /Hale/; 1 MAY 1950
+    A1+A0 > A2
+    """
+
+  second = """
+    B0 F Rose /Hale/; 1927
+    B1 M Fred /Marsh/; 1920
+    B2 M Tom /Hale/; 1 MAY 1950
+    B1+? > B2
+    ?+B0 > B2
+    """
+
+  stdout = """
+    Chart
+    -----
+    Rose Hale, b. 1927
+    + Walter Hale, b. 1924
+    │ 1 Tom Hale, b. 1 MAY 1950
+
+    Generations
+    -----------
+    1  Children         1
+       All descendants  1
+
+    Files
+    -----
+    a.ged has 3 people, and b.ged has 3 people.
+    With 2 found in both, the combined tree has 4 people.
+
+    Other questions
+    ---------------
+    1. Which of these is a birth parent of Tom Hale (A2 in a.ged, B2 in b.ged)?
+       - Walter Hale, b. 1924 (A1 in a.ged)
+       - Fred Marsh, b. 1920 (B1 in b.ged)
+       Both are kept. One may be an adoptive parent or a step-parent.
+       If they're one person, add --same A1=B1.
+
+    """
+
+  expect_run((first, second), CommandResult { stdout })
+}
+
+test "the doubts within one file are all asked about, in order" with scenarios {
+  first = """
+    A0 F Rose /Hale/; 1927
+    A1+A0 > A2 A3 A4 A5 A9
+    A1 M Fred /Marsh/; 1920
+    A2 F Lucy /Marsh/; 1935
+    A3 M Sam /Marsh/|1 FAMC @F1@|2 PEDI step; 1946
+    A4 M Tom /Marsh/; 1 MAY 1962
+    A5 M Thomas /Marsh/; 1 MAY 1962
+    """
+
+  second = "B0 F Rose /Hale/; 1927"
+
+  stdout = """
+    Chart
+    -----
+    Rose Hale, b. 1927
+    + Fred Marsh, b. 1920
+    │ 1 Lucy Marsh, b. 1935
+    │ - Sam Marsh, b. 1946 (stepchild, not counted)
+    │ 1 Tom Marsh, b. 1 MAY 1962
+    │ 1 Thomas Marsh, b. 1 MAY 1962
+
+    Generations
+    -----------
+    1  Children         3
+       All descendants  3
+    4 questions below could change these numbers.
+
+    Files
+    -----
+    a.ged has 6 people, and b.ged has 1 person.
+    With 1 found in both, the combined tree has 6 people.
+
+    Questions that could change the count
+    -------------------------------------
+    1. Is one person entered twice?
+       - Tom Marsh, b. 1 MAY 1962 (A4 in a.ged), child of Fred Marsh and Rose Hale
+       - Thomas Marsh, b. 1 MAY 1962 (A5 in a.ged), child of Fred Marsh and Rose Hale
+       Both are counted. If they're one person, correct the file that has them both.
+
+    2. Is Lucy Marsh (A2 in a.ged) really a child of Rose Hale (A0 in a.ged, B0 in b.ged)?
+       By their dates of birth, the parent would have been under twelve.
+
+    3. Whose child is Sam Marsh (A3 in a.ged), who's only recorded as a stepchild?
+       - Fred Marsh (A1 in a.ged)
+       - Rose Hale (A0 in a.ged, B0 in b.ged)
+
+    4. Who is missing from a.ged?
+       Record F1 refers to A9, which that file doesn't have, so the link is left out.
+
+    """
+
+  expect_run((first, second), CommandResult { stdout })
+}
