@@ -1,10 +1,8 @@
 // The guest's partner adopts Sam. The files say so in many ways, and may give him other parents.
-import ./export
 import ./reunion { Reunion }
-import ./sketch { answered, gedcom_of, trees_from_gedcom }
+import ./sketch { LinkWord, answered, detail, gedcom_of, read_back, trees_from_gedcom }
 import ./trees { Kind, Role, Trees }
 
-type Word = birth | adopted | step | foster
 type Adoption = event | line | event_for_each | event_for_both
 
 // One of Sam's other families, which has one parent. A rival is of the guest's sex.
@@ -13,17 +11,13 @@ type Parent = rival | rivals_partner | guest
 data Account {
   guest_role: Role,
   adoption: Adoption,
-  of_couple: Word?,
-  of_guest: Word?,
-  other_families: [(Parent, Word?)?; 2],
+  of_couple: LinkWord?,
+  of_guest: LinkWord?,
+  other_families: [(Parent, LinkWord?)?; 2],
 }
 
 // Without a sex, someone's place in a family says if they're a mother or a father.
 type Sexes = guest_is_female | guest_is_male | unrecorded
-
-fn detail(tag: Str, word: Word?) -> Text {
-  if word is some(kind) { "2 {tag} {kind.name}\n" } else { "" }
-}
 
 // Sam is first in the file, and the guest is second.
 fn Account.file(self, sexes: Sexes) -> Text {
@@ -63,7 +57,7 @@ fn Account.file(self, sexes: Sexes) -> Text {
   "0 HEAD\n{sam}{adults.join("")}{families}0 TRLR\n"
 }
 
-fn kind_of(word: Word?) -> Kind {
+fn kind_of(word: LinkWord?) -> Kind {
   Kind.from_name(word?.name else "unstated") else panic("it's one")
 }
 
@@ -122,7 +116,13 @@ fn joined(first: Str, second: Str, answers: Str) -> Reunion {
   answered(trees_from_gedcom(first, second.replace("@r@", "@R@")), same + answers)
 }
 
-fn check_read_back(a: Account, b: Account, sexes: Sexes, of_guest: Word?, of_partner: Word?) {
+fn check_read_back(
+  a: Account,
+  b: Account,
+  sexes: Sexes,
+  of_guest: LinkWord?,
+  of_partner: LinkWord?,
+) {
   lines = [("r", of_guest), ("p", of_partner)].filter_map(
     ((id, word)) => "child 1:s of 1:{id} {(try word).name}\n"
   )
@@ -130,7 +130,7 @@ fn check_read_back(a: Account, b: Account, sexes: Sexes, of_guest: Word?, of_par
   reunion = joined(a.file(sexes), b.file(sexes), lines.join(""))
   if of_guest is not none { expect reunion.kind(0, 1) == kind_of(of_guest) }
 
-  back = read(export.write(reunion.trees, reunion.pairing, reunion.households, reunion.settled))
+  back = read_back(reunion)
   for parent in 1..=4 {
     is_linked = not reunion.stated_kinds(0, parent).is_empty()
     expect link_to(back, parent) == if is_linked { reunion.kind(0, parent) } else { none }
@@ -141,8 +141,8 @@ test "the combined tree reads back with the same links, whatever is said of the 
   a: Account,
   b: Account,
   sexes: Sexes,
-  of_guest: Word?,
-  of_partner: Word?,
+  of_guest: LinkWord?,
+  of_partner: LinkWord?,
 ) {
   for first in a.variants() {
     for second in b.variants() {

@@ -1,12 +1,11 @@
-import ./matching
 import ./answers { AnswerFile }
 import ./reunion { Request, Reunion }
-import ./sketch { gedcom_of, position, trees_from_gedcom }
+import ./sketch {
+  LinkWord, answered, detail, gedcom_of, read_back, trees_from_gedcom, trees_of, written,
+}
 
 fn combined(first: Str, second: Str) -> Text {
-  trees = trees_from_gedcom(first, second)
-  pairing = matching.pair_up(trees, [(position(trees, "r"), position(trees, "R"))], Set()).pairing
-  write(trees, pairing, households.combine(trees, pairing))
+  written(answered(trees_from_gedcom(first, second), ""))
 }
 
 fn file(lines: Str) -> Text { "0 HEAD\n{lines}\n0 TRLR\n" }
@@ -76,8 +75,8 @@ test "each file's own sources and notes come along, even if their ids are the sa
 }
 
 test "adoptions and stepchildren read back as they were" {
-  first = gedcom_of("r F Rose\nw M Walt\nl F Lucy\nt M Tom\nw+r > l:adopted t:step/birth")
-  back = trees_from_gedcom(combined(first, gedcom_of("R F Rose")), gedcom_of(""))
+  first = "r F Rose\nw M Walt\nl F Lucy\nt M Tom\nw+r > l:adopted t:step/birth"
+  back = read_back(answered(trees_of(first, "R F Rose"), ""))
   expect back.people[2..].map(person => person.parents.map(parent => parent.kind))
     == [[:adopted, :adopted], [:step, :birth]]
 }
@@ -88,16 +87,12 @@ test "a person gets one sex, and a disagreement is noted" {
     .contains("1 SEX U\n1 NOTE Sex: male in a.ged, female in b.ged\n")
 }
 
-// Joins the people who have these ids in both files, and reads the combined tree back.
-fn read_back(ids: [Str], first: Str, second: Str) -> Trees {
+// Joins the people who have these ids in both files. The first of them is the guest.
+fn joined(ids: [Str], first: Str, second: Str, answers: Str = "") -> Reunion {
+  same = ids.map(id => ("{id}", "{id}"))
+  given = AnswerFile { name: "ans", bytes: copy answers.bytes }
   trees = trees_from_gedcom(file(first), file(second))
-  known = ids.map(id => {
-    last = trees.people.find_last_where(person => person.id == id) else panic("both files have it")
-    (position(trees, id), Size(last))
-  })
-
-  pairing = matching.pair_up(trees, known, Set()).pairing
-  trees_from_gedcom(write(trees, pairing, households.combine(trees, pairing)), gedcom_of(""))
+  Reunion.of(trees, Request { guest: same[0], same, answers: given })
 }
 
 test "joining two families doesn't make a stepchild a descendant" {
@@ -120,28 +115,23 @@ test "joining two families doesn't make a stepchild a descendant" {
   )
 
   people = "0 @w@ INDI\n0 @r@ INDI\n0 @l@ INDI\n"
-  back = read_back(["w", "r", "l"], people + first, people + second)
+  back = read_back(joined(["w", "r", "l"], people + first, people + second))
   expect back.people[2].parents.map(parent => parent.kind.is_descent) == [false, true]
 }
 
 // One file's account of a family, in any of the ways that GEDCOM allows or that programs write.
 type Place = husb | wife | own_record
 type Adopter = husb | wife | both
-type Pedigree = birth | adopted | step
 
 data ChildLink {
-  pedi: Pedigree?,
-  frel: Pedigree?,
-  mrel: Pedigree?,
+  pedi: LinkWord?,
+  frel: LinkWord?,
+  mrel: LinkWord?,
   adoption: Adopter?,
   is_disproven: Bool,
 }
 
 data Account { adults: [Place?; 3], children: [ChildLink?; 2] }
-
-fn detail(tag: Str, word: Pedigree?) -> Text {
-  if word is some(kind) { "2 {tag} {kind.name}\n" } else { "" }
-}
 
 fn Account.records(self) -> Text {
   var people = "", family = "0 @f@ FAM\n"
@@ -166,6 +156,8 @@ fn Account.records(self) -> Text {
   people + family
 }
 
+const everyone: [Str] = ["p0", "p1", "p2", "c0", "c1"]
+
 fn tree_of(records: Str) -> Trees { trees_from_gedcom(file(records), gedcom_of("")) }
 
 fn kinds_between(trees: Trees, child: Size, parent: Size) -> List<Kind> {
@@ -176,15 +168,15 @@ test "the combined file has the two files' parents, and no kind of link that the
   a: Account,
   b: Account,
 ) {
-  back = read_back(["p0", "p1", "p2", "c0", "c1"], a.records(), b.records())
+  back = read_back(joined(everyone, a.records(), b.records()))
   files = [a, b].map(account => tree_of(account.records()))
   for child in 3..5 {
     for parent in 0..3 {
       stated = files.flat_map(trees => kinds_between(trees, child, parent))
-      written = kinds_between(back, child, parent)
-      expect written.is_empty() == stated.is_empty()
-      expect written.all(kind => stated.has(kind))
-      expect written.any(kind => kind.is_descent) == stated.any(kind => kind.is_descent)
+      found = kinds_between(back, child, parent)
+      expect found.is_empty() == stated.is_empty()
+      expect found.all(kind => stated.has(kind))
+      expect found.any(kind => kind.is_descent) == stated.any(kind => kind.is_descent)
     }
   }
 }
@@ -196,9 +188,8 @@ test "each link reads back as it was settled, however the files wrote it, and th
   b: Account,
   words: [[Word?; 3]; 2],
 ) {
-  trees = trees_from_gedcom(file(a.records()), file(b.records()))
-  before = read_back(["p0", "p1", "p2", "c0", "c1"], a.records(), b.records())
-  var lines = "same p1=p1\nsame p2=p2\nsame c0=c0\nsame c1=c1\n"
+  before = read_back(joined(everyone, a.records(), b.records()))
+  var lines = ""
   var expected = Map<(Size, Size), Kind?>()
   for child in 3..5 {
     for parent in 0..3 {
@@ -210,21 +201,20 @@ test "each link reads back as it was settled, however the files wrote it, and th
     }
   }
 
-  given = AnswerFile { name: "ans", bytes: lines.into_bytes() }
-  reunion = Reunion.of(trees, Request { guest: ("p0", "p0"), answers: given })
-  out = write(trees, reunion.pairing, reunion.households, reunion.settled)
-  back = trees_from_gedcom(out, gedcom_of(""))
+  reunion = joined(everyone, a.records(), b.records(), lines)
+  out = written(reunion)
+  back = read_back(reunion)
   expect out.count("1 NOTE Link to") == expected.size
   expect out.count("1 ADOP\n") >= max(a.records().count("1 ADOP\n"), b.records().count("1 ADOP\n"))
   for child in 3..5 {
     for parent in 0..3 {
-      written = kinds_between(back, child, parent).first()
+      found = kinds_between(back, child, parent).first()
       if expected.get((child, parent)) is some(kind) {
-        expect written == kind
+        expect found == kind
         continue
       }
 
-      expect written == kinds_between(before, child, parent).first()
+      expect found == kinds_between(before, child, parent).first()
     }
   }
 }
@@ -232,7 +222,7 @@ test "each link reads back as it was settled, however the files wrote it, and th
 test "the ages at a wedding stay with the right partners, if the files list them in opposite orders" {
   people = "0 @w@ INDI\n0 @r@ INDI\n0 @f@ FAM\n"
   second = "1 HUSB @r@\n1 WIFE @w@\n1 MARR\n2 HUSB\n3 AGE 21y"
-  back = read_back(["w", "r"], people + "1 HUSB @w@\n1 WIFE @r@", people + second)
+  back = read_back(joined(["w", "r"], people + "1 HUSB @w@\n1 WIFE @r@", people + second))
   expect back.families[0].facts[0].children[0].tag == "WIFE"
 }
 

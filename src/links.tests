@@ -1,10 +1,11 @@
 // Settles what children are to their parents, and looks at the chart, the counts, the questions and
 // the combined tree.
 import ./chart
-import ./export
 import ./questions
 import ./reunion { Reunion }
-import ./sketch { answered, blamed, gedcom_of, refusal_of, trees_from_gedcom, trees_of }
+import ./sketch {
+  answered, blamed, gedcom_of, read_back, refusal_of, trees_from_gedcom, trees_of, written,
+}
 import ./trees { Trees }
 
 // Both files have Rose and Tom, whom the family says are the same.
@@ -20,13 +21,9 @@ fn asked(first: Str, second: Str, answers: Str) -> Text {
   questions.ask(joined(first, second, answers)).map(each => each.lines[0].cut(' ').0).join(" ")
 }
 
-fn written(reunion: Reunion) -> Text {
-  export.write(reunion.trees, reunion.pairing, reunion.households, reunion.settled)
-}
-
 // Returns Tom's links, as they're read back from the combined tree.
-fn read_back(reunion: Reunion) -> Text {
-  back = trees_from_gedcom(written(reunion), gedcom_of(""))
+fn links_read_back(reunion: Reunion) -> Text {
+  back = read_back(reunion)
   back.people[1].parents
     .map(parent => "{back.people[parent.person].facts[0].value}:{parent.kind.name}")
     .sorted()
@@ -57,7 +54,7 @@ test "a link reads back as it was settled in every family, and the other links s
   kind = each("birth", "adopted", "step", "foster")
   first = "f M Fred\nf+r > t:adopted/{each("birth", "adopted", "step", "disproven", "")}"
   reunion = joined(first, "W M Walt\nW+R > T:step/birth", "child 1:t of 1:r {kind}")
-  expect read_back(reunion) == "Fred:adopted Rose:{kind} Walt:step"
+  expect links_read_back(reunion) == "Fred:adopted Rose:{kind} Walt:step"
 }
 
 test "a note on the child says what each file had" {
@@ -80,7 +77,7 @@ test "an adoption event doesn't undo an answer, and keeps its date and its notes
     with_lines("1 ADOP\n2 DATE 1952\n2 FAMC @F3@\n3 ADOP {each("BOTH", "HUSB")}\n3 NOTE Court")
   kind = each("birth", "step")
   reunion = answered(trees, "child 1:t of 1:r {kind}")
-  expect read_back(reunion) == "Fred:adopted Rose:{kind}"
+  expect links_read_back(reunion) == "Fred:adopted Rose:{kind}"
   expect written(reunion).contains("1 ADOP\n2 DATE 1952\n") and written(reunion).contains("Court")
   expect written(answered(trees, "child 1:t of 1:f adopted")).contains("1952\n2 FAMC @F1@\n")
 }
@@ -90,8 +87,8 @@ test "settling a father doesn't turn a birth mother into an adoptive one" {
     .replace("0 @f@", "1 ADOP\n2 FAMC @F3@\n3 ADOP WIFE\n0 @f@")
 
   trees = trees_from_gedcom(first, gedcom_of("R F Rose"))
-  expect read_back(answered(trees, "")) == "Fred:unstated Rose:birth"
-  expect read_back(answered(trees, "child 1:t of 1:f birth")) == "Fred:birth Rose:birth"
+  expect links_read_back(answered(trees, "")) == "Fred:unstated Rose:birth"
+  expect links_read_back(answered(trees, "child 1:t of 1:f birth")) == "Fred:birth Rose:birth"
 }
 
 test "moving a child out of one of a birth mother's families doesn't make her an adoptive one" {
@@ -99,7 +96,7 @@ test "moving a child out of one of a birth mother's families doesn't make her an
     .replace("0 @f@", "1 ADOP\n2 FAMC @F4@\n0 @f@")
 
   trees = trees_from_gedcom(first, gedcom_of("R F Rose"))
-  expect read_back(answered(trees, "child 1:t of 1:f none")) == "Rose:birth"
+  expect links_read_back(answered(trees, "child 1:t of 1:f none")) == "Rose:birth"
 }
 
 test "a link has to be in one of the files, and can only be settled one way" {
@@ -179,10 +176,10 @@ test "none takes a child off the chart under that parent alone" {
   first = "f M Fred\na F Ann; 1948\nb F Bea\nk F Kim\nf+r > t a:birth/adopted b\nt+? > k"
   without_rose = joined(first, "?+R > T", "child 2:T of 1:r none")
   expect not drawn(without_rose).contains("Tom") and not drawn(without_rose).contains("Kim")
-  expect read_back(without_rose) == "Fred:unstated"
+  expect links_read_back(without_rose) == "Fred:unstated"
 
   without_fred = joined(first, "", "child 1:t of 1:f none\nchild 1:a of 1:f none")
-  expect read_back(without_fred) == "Rose:unstated"
+  expect links_read_back(without_fred) == "Rose:unstated"
   expect drawn(without_fred) == """
     Rose, b. 1927
     │ 1 Ann, b. 1948 (adopted)
@@ -195,14 +192,15 @@ test "none takes a child off the chart under that parent alone" {
        All descendants  4
     """
 
-  expect read_back(joined(first, "?+R > T", "child 1:t of 1:f none\nchild 1:t of 1:r none")) == ""
+  expect links_read_back(joined(first, "?+R > T", "child 1:t of 1:f none\nchild 1:t of 1:r none"))
+    == ""
 }
 
 test "a child who loses a rival father gets a new family only if it adds something" {
   (kind, expected, families) = each(("", "Rose:unstated", 2), ("adopted", "Rose:adopted", 3))
   answers = "different f=W\nchild 1:t of 1:f none"
   reunion = joined("f M Fred\nf+r > t:/{kind}", "W M Walt\nW+R > T", answers)
-  expect read_back(reunion) == "{expected} Walt:unstated"
+  expect links_read_back(reunion) == "{expected} Walt:unstated"
   expect written(reunion).count(" FAM\n") == families
   expect chart.draw(reunion)[1..3] == ["+ Fred", "+ Walt"]
   expect questions.ask(reunion).is_empty()
@@ -214,15 +212,16 @@ test "a link that's taken away raises no question, and its notes are kept" {
 
   trees = with_lines("1 FAMC @F3@\n2 NOTE A letter\n1 ADOP\n2 DATE 1952\n2 FAMC @F3@\n3 ADOP HUSB")
   reunion = answered(trees, "child 1:t of 1:r none")
-  expect read_back(reunion) == "Fred:adopted"
+  expect links_read_back(reunion) == "Fred:adopted"
   expect written(reunion).contains("1 NOTE A letter\n") and written(reunion).contains("DATE 1952")
   expect written(reunion).contains("child in a.ged, no link in b.ged, settled as none in ans")
 }
 
 test "a link to one of three partners is settled without changing the other two" {
   (first, kind) = ("f M Fred\ns F Sue\nf+r+s > t", each("birth", "step"))
-  expect read_back(joined(first, "", "child 1:t of 1:s {kind}"))
+  expect links_read_back(joined(first, "", "child 1:t of 1:s {kind}"))
     == "Fred:unstated Rose:unstated Sue:{kind}"
 
-  expect read_back(joined(first, "", "child 1:t of 1:s none")) == "Fred:unstated Rose:unstated"
+  expect links_read_back(joined(first, "", "child 1:t of 1:s none"))
+    == "Fred:unstated Rose:unstated"
 }

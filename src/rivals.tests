@@ -1,9 +1,8 @@
 // Each file puts Tom in up to three families. The family has to be asked about each two of his
 // birth parents who can't both be right, whichever files give them.
-import ./export
 import ./questions { Question }
-import ./reunion { Reunion }
-import ./sketch { answered, gedcom_of, trees_from_gedcom, trees_of }
+import ./reunion { Request, Reunion }
+import ./sketch { answered, read_back, trees_of }
 
 // The first file lists them in this order, and the second in reverse.
 table Adult | id: Str | sex: Str | is_roses_child: Bool {
@@ -96,9 +95,9 @@ fn asked_about(reunion: Reunion, x: Adult, y: Adult) -> List<Question> {
   })
 }
 
-fn read_back(reunion: Reunion) -> Reunion {
-  written = export.write(reunion.trees, reunion.pairing, reunion.households)
-  answered(trees_from_gedcom(written.replace("@I1@", "@r@"), gedcom_of("R F Rose")), "")
+// Runs again on the combined tree, where the guest is the first person.
+fn second_run(reunion: Reunion) -> Reunion {
+  Reunion.of(read_back(reunion, "R F Rose"), Request { guest: ("I1", "R") })
 }
 
 test "two birth parents who can't both be right are asked about once, and again when read back" (
@@ -107,7 +106,7 @@ test "two birth parents who can't both be right are asked about once, and again 
 ) {
   trees = trees_of(a.sketch(Adult.all), b.sketch(Adult.all.reversed()).upper_ascii())
   reunion = answered(trees, "same t=T\nsame p=P\nsame h=H\nsame w=W\nsame l=L")
-  back = read_back(reunion)
+  back = second_run(reunion)
   for at, x in Adult.all {
     for y in Adult.all[at + 1..] {
       expected = if are_rivals(a, b, x, y) { 1 } else { 0 }
@@ -144,5 +143,5 @@ test "a child whom her husband adopted is asked about, if only the other file ha
   first = "r F rose\nw M walt\nt M Tom\nw+r > t:adopted/"
   reunion = answered(trees_of(first, "R F rose\nP F peggy\nT M Tom\n?+P > T"), "same t=T")
   expect asked_about(reunion, :rose, :peggy).size == 1
-  expect asked_about(read_back(reunion), :rose, :peggy).size == 1
+  expect asked_about(second_run(reunion), :rose, :peggy).size == 1
 }

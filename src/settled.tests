@@ -1,8 +1,6 @@
 import ./chart
-import ./export
 import ./questions
-import ./reunion { Reunion }
-import ./sketch { answered, blamed, refusal_of, trees_of }
+import ./sketch { answered, blamed, refusal_of, trees_of, written }
 
 // The files disagree on Meg's birth and on Rose's first wedding. Rose married Fred twice.
 fn family() -> Trees {
@@ -17,10 +15,6 @@ fn drawn(answers: Str) -> List<Text> { chart.draw(answered(family(), answers)) }
 
 fn asked(answers: Str) -> List<Text> {
   questions.ask(answered(family(), answers)).map(question => question.lines[0])
-}
-
-fn written(reunion: Reunion) -> Text {
-  export.write(reunion.trees, reunion.pairing, reunion.households, reunion.settled)
 }
 
 test "the chart shows a settled name or date alone, through either record" {

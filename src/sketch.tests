@@ -1,5 +1,6 @@
-// A short way for tests to write family trees.
+// A short way for tests to write family trees, join them and read the result back.
 import ./answers { AnswerFile }
+import ./export
 import ./gedcom
 import ./reunion { Refused, Request, Reunion }
 import ./trees { Trees }
@@ -44,6 +45,14 @@ fn event(tag: Str, date: Str) -> Text {
   if date.is_empty() { "" } else { "1 {tag}\n2 DATE {date}\n" }
 }
 
+// What a file or an answer may call a link.
+pub type LinkWord = birth | adopted | step | foster
+
+// Returns a line such as `2 PEDI step`, or nothing if there's no word.
+pub fn detail(tag: Str, word: LinkWord?) -> Text {
+  if word is some(kind) { "2 {tag} {kind.name}\n" } else { "" }
+}
+
 pub fn trees_from_gedcom(first: Str, second: Str) -> Trees {
   Trees.of(["a.ged", "b.ged"], gedcom.read(first), gedcom.read(second))
 }
@@ -61,6 +70,15 @@ pub fn position(trees: Trees, id: Str) -> Size {
 pub fn answered(trees: Trees, answers: Str) -> Reunion {
   file = AnswerFile { name: "ans", bytes: copy answers.bytes }
   Reunion.of(trees, Request { guest: ("r", "R"), answers: file })
+}
+
+pub fn written(reunion: Reunion) -> Text {
+  export.write(reunion.trees, reunion.pairing, reunion.households, reunion.settled)
+}
+
+// Reads the combined tree as the first file of another run, whose second file is this sketch.
+pub fn read_back(reunion: Reunion, second: Str = "") -> Trees {
+  trees_from_gedcom(written(reunion), gedcom_of(second))
 }
 
 // Returns the reason why the answers are refused, which is empty if they aren't.
