@@ -72,7 +72,7 @@ fn Account.other_link(self, parent: Parent) -> Kind? {
     .min_by(kind => Int(kind))
 }
 
-// What the ticket says that Sam is to the guest.
+// What Sam is to the guest, by the rule in README.md and NOTES.md.
 fn Account.expected(self) -> Kind {
   stated: Kind? = if @adoption is :event_for_each | :event_for_both {
     if @of_guest is :birth { :birth } else { :adopted }

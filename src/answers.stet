@@ -1,10 +1,10 @@
 // Reads the family's answers file, and finds the records that each line names.
 import shlex
 import ./dates
-import ./events { Event }
 import ./evidence { Pair }
-import ./reunion { NamedPair, Refused, find_pair }
-import ./trees { Kind, Side, Trees }
+import ./lookup { NamedPair, find_pair }
+import ./refused { Refused }
+import ./trees { Event, Kind, Side, Trees }
 
 pub data AnswerFile { name: Text, bytes: List<u8> }
 

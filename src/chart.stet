@@ -1,11 +1,12 @@
 // Draws the guest of honor's descendants as an outline, and counts each generation and branch.
 import printf
 import unicode
-import ./events { Accounts, Event }
+import ./events { Accounts }
 import ./generations { descendants, people_in_generation }
 import ./households { Household, by_partner }
 import ./labels
 import ./reunion { Reunion }
+import ./trees { Event }
 
 pub fn counts(reunion: Reunion) -> List<Text> {
   unicode.format_table(count_rows(reunion), [:right, :left, :right]).lines().map(line => "{line}")

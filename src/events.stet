@@ -3,14 +3,7 @@ import ./dates
 import ./households { Household }
 import ./reunion { Reunion }
 import ./sourced { Sourced }
-import ./trees { Trees, dates_of }
-
-pub table Event | tag: Str | abbreviation: Str | verb: Str {
-  birth         | "BIRT"   | "b."              | "born"
-  death         | "DEAT"   | "d."              | "died"
-  marriage      | "MARR"   | "m."              | "married"
-  divorce       | "DIV"    | "div."            | "divorced"
-}
+import ./trees { Event, Trees, dates_of }
 
 // Each date that the files give for an event, as it's written, and any that the family has settled.
 pub data Accounts { dates: List<Sourced<Text>>, settled: Text? }

@@ -1,14 +1,13 @@
 // Writes the combined tree as GEDCOM. A joined record has the lines of both of its originals, and
 // each name and event cites the file or files that it came from. What the family has settled comes
 // before those, and cites the answers file.
-import ./events { Event }
 import ./gedcom { Node, Record, pointer }
 import ./households { Household }
 import ./labels
 import ./pairing { Pairing }
 import ./settled { Settled, parents_of }
 import ./sourced
-import ./trees { Child, Kind, Role, Side, Trees, adopts, own_child_mark }
+import ./trees { Child, Event, Kind, Role, Side, Trees, adopts, own_child_mark }
 
 // `new_ids` says what each of the files' people and families is called in the combined tree.
 // `swapped` has the families whose partners are in the opposite places there.

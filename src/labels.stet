@@ -1,7 +1,7 @@
-// Names people in messages, and finds the ones that the user names.
+// Names people in messages.
 import ./gedcom { Node }
 import ./names { suffixes_in }
-import ./trees { Person, Relation, Side, Trees, dates_of }
+import ./trees { Person, Relation, Trees, dates_of }
 
 // Returns each of a person's names, without GEDCOM's slashes.
 pub fn names_of(person: Person) -> List<Text> {
@@ -55,18 +55,4 @@ pub fn closest_relatives(trees: Trees, at: Size) -> Text {
   }
 
   ""
-}
-
-// Returns the person who has this id, or else everyone who has this name.
-pub fn look_up(trees: Trees, side: Side, query: Str) -> List<Size> {
-  id = query.trim_prefix("@").trim_suffix("@")
-  by_id = trees.people.find_where(person => person.side == side and person.id == id)
-  if by_id is some(at) and not id.is_empty() { return [at] }
-
-  var found = List<Size>()
-  for at, person in trees.people {
-    if person.side == side and person.names.answers_to(query) { found.push(at) }
-  }
-
-  found
 }

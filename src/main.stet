@@ -8,8 +8,10 @@ import printf
 import ./answers { AnswerFile }
 import ./export
 import ./gedcom { Record }
+import ./lookup { NamedPair }
+import ./refused { Refused }
 import ./report
-import ./reunion { NamedPair, Refused, Request, Reunion }
+import ./reunion { Request, Reunion }
 import ./trees { Trees }
 
 // Joins two family trees in GEDCOM files. A=B names a person in FIRST and one in SECOND, each by

@@ -2,14 +2,14 @@
 import shlex
 import ./answers
 import ./dates
-import ./events { Accounts, Event }
+import ./events { Accounts }
 import ./evidence { Pair, assuming_birth, kinds_clash, sexes_differ, suffixes_clash }
 import ./households { Household }
 import ./labels { describe }
 import ./lookalikes
 import ./reunion { Reunion }
 import ./settled { Settled, parents_of }
-import ./trees { Relation }
+import ./trees { Event, Relation }
 import ./verdict { Doubt }
 
 // The first line asks, and any others explain. `answers` are the lines that would settle it in the

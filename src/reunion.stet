@@ -5,14 +5,14 @@ import ./evidence { Knowledge, Pair }
 import ./generations
 import ./households { Household }
 import ./labels { describe }
+import ./lookup { NamedPair, find_pair }
 import ./matching { Undecided }
 import ./pairing { Pairing }
+import ./refused { Refused }
+import ./relinking
 import ./settled { Settled }
 import ./trees { Kind, Side, Trees }
 import ./verdict { Evidence }
-
-// Two people as the user names them, from the first file and the second.
-pub type NamedPair = (Text, Text)
 
 pub data Request {
   guest: NamedPair,
@@ -36,9 +36,6 @@ pub type Reunion {
   claim matching.has_links_of(@pairing, @trees) and matching.joins_across_files(@pairing, @trees)
   claim @descent.matches == @pairing.matches and @settled.has_links_in(@descent, @trees)
   claim generations.is_numbering(@descent, @guest, @generations)
-
-// Why the trees can't be joined as asked. It has a line for the reason, and one for each detail.
-pub data Refused { lines: List<Text> }
 
 pub fn Reunion.of(take trees: Trees, request: Request) -> Reunion {
   proved require trees.is_in_file_order()
@@ -70,7 +67,7 @@ pub fn Reunion.of(take trees: Trees, request: Request) -> Reunion {
 
   Reunion {
     guest: guest.0,
-    households: households.as_settled(combined, settled),
+    households: relinking.as_settled(combined, settled),
     generations: generations.number(descent, guest.0),
     pairing: outcome.pairing,
     descent,
@@ -112,23 +109,6 @@ pub fn Reunion.kind(self, child: Size, parent: Size) -> Kind {
     [only] => only
     [first, second] => first.reconciled_with(second)
     else => panic("one or both files link a child to each of their parents")
-  }
-}
-
-pub fn find_pair(trees: Trees, pair: NamedPair) -> Pair {
-  (find_one(trees, :first, pair.0), find_one(trees, :second, pair.1))
-}
-
-fn find_one(trees: Trees, side: Side, query: Str) -> Size {
-  found = labels.look_up(trees, side, query)
-  file = trees.file_name(side)
-  match found {
-    [at] => at
-    [] => fail Refused { lines: ["nobody in {file} has the id or name \"{query}\""] }
-    else => {
-      reason = "\"{query}\" could be {found.size} people in {file}, so give one of their ids:"
-      fail Refused { lines: [reason] + found.map(at => "  {describe(trees, at)}") }
-    }
   }
 }
 

@@ -1,13 +1,12 @@
 // Works out what the family's answers settle about the people and families of the combined tree.
 import graph
 import ./answers { Answers, Topic }
-import ./events { Event }
 import ./households { Household }
 import ./labels { describe }
 import ./matching
 import ./pairing { Pairing }
-import ./reunion { Refused }
-import ./trees { Kind, Parent, Trees }
+import ./refused { Refused }
+import ./trees { Event, Kind, Parent, Trees }
 
 // One thing that can be settled. A person is given by `Pairing.identity`, and a family by the first
 // of its records, so that there's only one way to say each.

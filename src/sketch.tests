@@ -2,7 +2,7 @@
 import ./answers { AnswerFile }
 import ./export
 import ./gedcom
-import ./reunion { Refused, Request, Reunion }
+import ./reunion { Request, Reunion }
 import ./trees { Trees }
 
 // Turns a sketch into GEDCOM. A person is a line such as `tom M Tom /Hale/; 1950; 2011`, with an

@@ -1,6 +1,6 @@
 // Both files give Rose a son called Tom Hale, with one birthday and one wife. Only a suffix could
 // tell the two apart.
-import ./labels
+import ./lookup
 import ./matching
 import ./sketch { gedcom_of, position, trees_from_gedcom }
 
@@ -68,11 +68,11 @@ test "a name that the family gives never fits a record with another suffix" {
   style = each(styles)
   for ours, words in spellings {
     trees = trees_from_gedcom(file(style.replace("#", words[0])), file("Tom /Hale/"))
-    expect labels.look_up(trees, :first, "Tom Hale") == [1]
+    expect lookup.look_up(trees, :first, "Tom Hale") == [1]
     for theirs, others in spellings {
       for word in others {
-        expect labels.look_up(trees, :first, "Tom Hale {word}").has(1) == (ours == theirs)
-        expect labels.look_up(trees, :second, "Tom Hale {word}").has(4) == (others[0] != "IV")
+        expect lookup.look_up(trees, :first, "Tom Hale {word}").has(1) == (ours == theirs)
+        expect lookup.look_up(trees, :second, "Tom Hale {word}").has(4) == (others[0] != "IV")
       }
     }
   }

@@ -30,6 +30,13 @@ pub fn Role.opposite(self) -> Role {
 
 pub type Relation = parent | partner | child | sibling
 
+pub table Event | tag: Str | abbreviation: Str | verb: Str {
+  birth         | "BIRT"   | "b."              | "born"
+  death         | "DEAT"   | "d."              | "died"
+  marriage      | "MARR"   | "m."              | "married"
+  divorce       | "DIV"    | "div."            | "divorced"
+}
+
 pub data Parent { person: Size, kind: Kind }
 
 // What one family's record says about a couple, whether or not they had a wedding.

@@ -1,5 +1,5 @@
 // Decides what the evidence says about two records, one from each file, that have the same place in
-// the family. README.md has these rules in words.
+// the family. NOTES.md has these rules in words.
 import ./dates { Agreement }
 import ./names { Likeness }
 
