@@ -1,7 +1,8 @@
 // The guest's partner adopts Sam. The files say so in many ways, and may give him other parents.
+import ./kinds { Kind }
 import ./reunion { Reunion }
 import ./sketch { LinkWord, answered, detail, gedcom_of, read_back, trees_from_gedcom }
-import ./trees { Kind, Role, Trees }
+import ./trees { Role, Trees }
 
 type Adoption = event | line | event_for_each | event_for_both
 

@@ -2,9 +2,10 @@
 import shlex
 import ./dates
 import ./evidence { Pair }
+import ./kinds { Kind }
 import ./lookup { NamedPair, find_pair }
 import ./refused { Refused }
-import ./trees { Event, Kind, Side, Trees }
+import ./trees { Event, Side, Trees }
 
 pub data AnswerFile { name: Text, bytes: List<u8> }
 

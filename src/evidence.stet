@@ -1,8 +1,9 @@
 // Gathers what the two files say for and against two records being one person.
 import ./dates
+import ./kinds { Kind, kinds_clash }
 import ./names
 import ./pairing { Pairing }
-import ./trees { Kind, Marriage, Person, Relation, Trees }
+import ./trees { Marriage, Person, Relation, Trees }
 import ./verdict { Evidence }
 
 // A record of the first file, and one of the second.
@@ -121,9 +122,7 @@ fn Knowledge.parents_differ(self, first: Person, second: Person, shared_parents:
 
 fn Knowledge.unshared_birth_parents(self, child: Person, shared_parents: [Size]) -> List<Size> {
   child.parents
-    .filter(
-      parent => assuming_birth(parent.kind) is :birth and not shared_parents.has(parent.person)
-    )
+    .filter(parent => parent.kind.is_by_birth and not shared_parents.has(parent.person))
     .map(parent => parent.person)
     .filter(at => @is_known(at))
 }
@@ -136,13 +135,8 @@ fn is_adopted_by_couple(child: Person) -> Bool {
   child.parents.count(parent => parent.kind is :adopted) >= 2
 }
 
-pub fn assuming_birth(kind: Kind) -> Kind {
+fn assuming_birth(kind: Kind) -> Kind {
   if kind is :unstated { :birth } else { kind }
-}
-
-// Returns true if two files can't both be right about what a child is to a parent.
-pub fn kinds_clash(a: Kind, b: Kind) -> Bool {
-  a.is_descent != b.is_descent or (a, b) is (:birth, :adopted) | (:adopted, :birth)
 }
 
 pub fn sexes_differ(a: Person, b: Person) -> Bool {

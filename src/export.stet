@@ -3,11 +3,12 @@
 // before those, and cites the answers file.
 import ./gedcom { Node, Record, pointer }
 import ./households { Household }
+import ./kinds { Kind }
 import ./labels
 import ./pairing { Pairing }
 import ./settled { Settled, parents_of }
 import ./sourced
-import ./trees { Child, Event, Kind, Role, Side, Trees, adopts, own_child_mark }
+import ./trees { Child, Event, Role, Side, Trees, adopts, own_child_mark }
 
 // `new_ids` says what each of the files' people and families is called in the combined tree.
 // `swapped` has the families whose partners are in the opposite places there.

@@ -2,8 +2,9 @@
 // a parent that neither file gave them.
 import ./dates
 import ./gedcom
+import ./kinds { Kind }
 import ./pairing { Pairing }
-import ./trees { Child, Family, Kind, Partner, Role, Trees, spans_of }
+import ./trees { Child, Family, Partner, Role, Trees, spans_of }
 
 // A family of the combined tree. Its people are given by `Pairing.identity`, and without details.
 // One that an answer has split off from another has one partner, and no records.

@@ -3,8 +3,9 @@ import shlex
 import ./answers
 import ./dates
 import ./events { Accounts }
-import ./evidence { Pair, assuming_birth, kinds_clash, sexes_differ, suffixes_clash }
+import ./evidence { Pair, sexes_differ, suffixes_clash }
 import ./households { Household }
+import ./kinds { kinds_clash }
 import ./labels { describe }
 import ./lookalikes
 import ./reunion { Reunion }
@@ -188,18 +189,14 @@ fn parents_in_one_file(reunion: Reunion, at: Size) -> List<(Size, Size)> {
   var as_births = List<(Size, Size)>(), others = List<(Size, Size)>()
   for record in records {
     parents = reunion.trees.people[record].parents
-      .filter(parent => assuming_birth(reunion.kind(at, parent.person)) is :birth)
+      .filter(parent => reunion.kind(at, parent.person).is_by_birth)
       .sorted_by(parent => parent.person)
 
     for place, a in parents {
       for b in parents[place + 1..] {
         if are_a_couple(reunion, at, [a.person, b.person]) { continue }
         kinds = [a, b].map(each => reunion.settled.kind_of(reunion.pairing, record, each))
-        edit found = if kinds.all(kind => assuming_birth(kind) is :birth) {
-          as_births
-        } else {
-          others
-        }
+        edit found = if kinds.all(kind => kind.is_by_birth) { as_births } else { others }
 
         found.push((a.person, b.person))
       }
@@ -247,7 +244,7 @@ fn differing_parents(reunion: Reunion, settled: Settled, at: Size) -> List<Pair>
 fn unshared_birth_parents(reunion: Reunion, settled: Settled, record: Size) -> List<Size> {
   reunion.trees.people[record].parents
     .filter(
-      parent => assuming_birth(settled.kind_of(reunion.pairing, record, parent)) is :birth
+      parent => settled.kind_of(reunion.pairing, record, parent).is_by_birth
         and reunion.stated_kinds(record, parent.person).size == 1
     )
     .map(parent => parent.person)
@@ -274,7 +271,7 @@ fn links_to_parents(reunion: Reunion, at: Size) -> List<Question> {
       })
     }
 
-    if assuming_birth(reunion.kind(at, parent)) is :birth
+    if reunion.kind(at, parent).is_by_birth
         and dates.is_within_childhood(reunion.births(parent), reunion.births(at)) {
       questions.push(Question {
         lines: [

@@ -1,7 +1,8 @@
 // Rearranges the households to follow the links that the family has settled.
 import ./households { Household }
+import ./kinds { Kind, closer }
 import ./settled { Settled }
-import ./trees { Child, Kind, Partner, closer }
+import ./trees { Child, Partner }
 
 // A link that had to leave its household, which is given by its position.
 data Moved { from: Size, parent: Partner, child: Size, kind: Kind }

@@ -4,6 +4,7 @@ import ./dates { Span }
 import ./evidence { Knowledge, Pair }
 import ./generations
 import ./households { Household }
+import ./kinds { Kind }
 import ./labels { describe }
 import ./lookup { NamedPair, find_pair }
 import ./matching { Undecided }
@@ -11,7 +12,7 @@ import ./pairing { Pairing }
 import ./refused { Refused }
 import ./relinking
 import ./settled { Settled }
-import ./trees { Kind, Side, Trees }
+import ./trees { Side, Trees }
 import ./verdict { Evidence }
 
 pub data Request {

@@ -2,11 +2,12 @@
 import graph
 import ./answers { Answers, Topic }
 import ./households { Household }
+import ./kinds { Kind }
 import ./labels { describe }
 import ./matching
 import ./pairing { Pairing }
 import ./refused { Refused }
-import ./trees { Event, Kind, Parent, Trees }
+import ./trees { Event, Parent, Trees }
 
 // One thing that can be settled. A person is given by `Pairing.identity`, and a family by the first
 // of its records, so that there's only one way to say each.

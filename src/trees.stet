@@ -2,21 +2,11 @@
 // its position here, so the same Size never means different things in the two files.
 import ./dates { Span }
 import ./gedcom { Node, Record }
+import ./kinds { Kind, better_informed, closer, closest, farthest }
 import ./names { Names }
 
 pub type Side = first | second
 pub type Sex = female | male | unknown
-
-// What a child is to one parent. If a file gives several of these, the earliest here stands.
-pub table Kind | is_descent: Bool | noun: Str {
-  birth        | true             | "birth child"
-  adopted      | true             | "adopted child"
-  unstated     | true             | "child"
-  step         | false            | "stepchild"
-  foster       | false            | "foster child"
-  other        | false            | "child of some other kind"
-  disproven    | false            | "disproven child"
-}
 
 // GEDCOM's two places in a couple, which say nothing about anyone's sex.
 pub table Role | tag: Str | kind_tag: Str {
@@ -365,7 +355,7 @@ fn read_adoptions_by_one(edit families: [Family], people: [Person]) {
         .map(parent => kind_beside_adoption(Link.of(child, parent, people), stated[child.person]))
 
       // Two of three partners may share the place, and then neither gains a child from the other.
-      child.kinds[Int(role)] = kinds.max_by(kind => Int(kind)) else continue
+      child.kinds[Int(role)] = farthest(kinds) else continue
       child.couple_kind = :unstated
     }
   }
@@ -386,7 +376,7 @@ fn kind_beside_adoption(link: Link, stated: [Link]) -> Kind {
 }
 
 fn closest_kind(links: [Link], parent: Size) -> Kind? {
-  links.filter(link => link.parent == parent).map(link => link.kind).min_by(kind => Int(kind))
+  closest(links.filter(link => link.parent == parent).map(link => link.kind))
 }
 
 // Returns the family's entry for this child, which is added if it's new.
@@ -432,22 +422,6 @@ fn Family.add_child(edit self, person: Size, link: Node) {
 
 fn Child.note_kind(edit self, role: Role, kind: Kind) {
   @kinds[Int(role)] = better_informed(@kinds[Int(role)], kind)
-}
-
-// Chooses between two accounts of the same link. A foster child may since have been adopted.
-fn better_informed(a: Kind, b: Kind) -> Kind {
-  if a is :unstated { b } else if b is :unstated { a } else { closer(a, b) }
-}
-
-// Chooses between the two files' accounts. If either makes the child a descendant, that stands.
-pub fn Kind.reconciled_with(self, other: Kind) -> Kind {
-  claim result.is_descent == (@is_descent or other.is_descent)
-
-  if @is_descent == other.is_descent { better_informed(self, other) } else { closer(self, other) }
-}
-
-pub fn closer(a: Kind, b: Kind) -> Kind {
-  if Int(a) <= Int(b) { a } else { b }
 }
 
 fn read_kind(word: Str) -> Kind {
