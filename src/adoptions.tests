@@ -1,8 +1,7 @@
 // The guest's partner adopts Sam. The files say so in many ways, and may give him other parents.
-import ./kinds { Kind }
 import ./reunion { Reunion }
 import ./sketch { LinkWord, answered, detail, gedcom_of, read_back, trees_from_gedcom }
-import ./trees { Role, Trees }
+import ./trees { Trees }
 
 type Adoption = event | line | event_for_each | event_for_both
 

@@ -8,7 +8,8 @@ import ./labels
 import ./pairing { Pairing }
 import ./settled { Settled, parents_of }
 import ./sourced
-import ./trees { Child, Event, Role, Side, Trees, adopts, own_child_mark }
+import ./stated { adopts, own_child_mark }
+import ./trees { Child, Event, Role, Side, Trees }
 
 // `new_ids` says what each of the files' people and families is called in the combined tree.
 // `swapped` has the families whose partners are in the opposite places there.
@@ -334,7 +335,7 @@ fn kind_lines(household: Household, child: Child, adoptions: [Node]) -> List<Nod
 // Returns what the child is to the parents, if it's the same for both.
 fn common_kind(household: Household, child: Child) -> Kind? {
   kinds = household.partners.map(partner => child.kind_to(partner.role))
-  kind = kinds.first() else return child.couple_kind
+  kind = kinds.first() else return child.kind_to_unknown_parents
   if kinds.all(each => each == kind) { kind } else { none }
 }
 

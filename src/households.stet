@@ -88,8 +88,8 @@ fn Household.of(pairing: Pairing, at: Size, family: Family) -> Household {
     }),
     children: family.children.map(child => Child {
       person: pairing.identity(child.person),
-      couple_kind: if family.partners.is_empty() { child.couple_kind } else { :unstated },
-      kinds: [child.kind_to(:husband), child.kind_to(:wife)],
+      kinds: child.kinds,
+      kind_to_unknown_parents: child.kind_to_unknown_parents,
     }),
   }
 }

@@ -9,10 +9,10 @@ import ./answers { AnswerFile }
 import ./export
 import ./gedcom { Record }
 import ./lookup { NamedPair }
+import ./reading { read_trees }
 import ./refused { Refused }
 import ./report
 import ./reunion { Request, Reunion }
-import ./trees { Trees }
 
 // Joins two family trees in GEDCOM files. A=B names a person in FIRST and one in SECOND, each by
 // id or by name.
@@ -120,7 +120,7 @@ fn run(options: Options) {
     bytes: read_bytes(file),
   })
 
-  trees = Trees.of(names, read_tree(options.first), read_tree(options.second))
+  trees = read_trees(names, read_tree(options.first), read_tree(options.second))
   request = Request {
     guest: split_pair(options.guest),
     same: options.same.map(text => split_pair(text)),

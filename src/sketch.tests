@@ -2,6 +2,7 @@
 import ./answers { AnswerFile }
 import ./export
 import ./gedcom
+import ./reading { read_trees }
 import ./reunion { Request, Reunion }
 import ./trees { Trees }
 
@@ -54,7 +55,7 @@ pub fn detail(tag: Str, word: LinkWord?) -> Text {
 }
 
 pub fn trees_from_gedcom(first: Str, second: Str) -> Trees {
-  Trees.of(["a.ged", "b.ged"], gedcom.read(first), gedcom.read(second))
+  read_trees(["a.ged", "b.ged"], gedcom.read(first), gedcom.read(second))
 }
 
 pub fn trees_of(first: Str, second: Str = "") -> Trees {
