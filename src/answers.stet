@@ -19,14 +19,24 @@ pub type Topic =
   | couple_date(Size, Size, Event)
   | link(child: Size, parent: Size)
 
-// A link that's settled as none is no line of descent, and is also left out of the combined tree.
-pub table kind_called(word: Str) -> Kind? {
-  "birth"   => :birth
-  "adopted" => :adopted
-  "step"    => :step
-  "foster"  => :foster
-  "none"    => :disproven
+// A link that's removed is left out of the chart and the combined tree, unlike one that a file
+// calls disproven.
+pub type LinkAnswer = kept(Kind) | removed
+
+pub table link_answer(word: Str) -> LinkAnswer? {
+  "birth"   => :kept(:birth)
+  "adopted" => :kept(:adopted)
+  "step"    => :kept(:step)
+  "foster"  => :kept(:foster)
+  "none"    => :removed
   else      => none
+}
+
+pub fn LinkAnswer.kind(self) -> Kind? {
+  match self {
+    :kept(kind) => kind
+    :removed => none
+  }
 }
 
 // The value is the rest of the line, with one space between its words.
@@ -123,7 +133,7 @@ fn read_statement(trees: Trees, ids: Ids, words: [Str]) -> Statement {
       value: read_date(words[3..]),
     }
     (["child", child, "of", parent, kind], _) => {
-      if kind_called(kind) is none {
+      if link_answer(kind) is none {
         fail mistake("a link is birth, adopted, step, foster or none")
       }
 

@@ -127,7 +127,7 @@ fn family_rows(
 
     children = household.children.map(child => child.person).filter(child => homes[child].1 == at)
     for child in children.sorted_by(each => birth_order(reunion, each)) {
-      kind = reunion.kind(child, person)
+      kind = reunion.kind(child, person) else panic("no household has a link that's removed")
       text = caption(reunion, child)
       if kind.is_descent and reunion.generations[child] == depth + 1 and not placed.has(child) {
         placed.add(child)

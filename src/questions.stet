@@ -80,7 +80,7 @@ fn reference(reunion: Reunion, at: Size) -> Text? {
 }
 
 fn link_answers(reunion: Reunion, child: Size, parents: [Size]) -> List<Text> {
-  parents.filter(parent => reunion.settled_kind(child, parent) is none).filter_map(parent => {
+  parents.filter(parent => not reunion.is_answered(child, parent)).filter_map(parent => {
     "child {try reference(reunion, child)} of {try reference(reunion, parent)} KIND"
   })
 }
@@ -189,14 +189,15 @@ fn parents_in_one_file(reunion: Reunion, at: Size) -> List<(Size, Size)> {
   var as_births = List<(Size, Size)>(), others = List<(Size, Size)>()
   for record in records {
     parents = reunion.trees.people[record].parents
-      .filter(parent => reunion.kind(at, parent.person).is_by_birth)
+      .filter(parent => reunion.kind(at, parent.person)?.is_by_birth == true)
       .sorted_by(parent => parent.person)
 
     for place, a in parents {
       for b in parents[place + 1..] {
         if are_a_couple(reunion, at, [a.person, b.person]) { continue }
-        kinds = [a, b].map(each => reunion.settled.kind_of(reunion.pairing, record, each))
-        edit found = if kinds.all(kind => kind.is_by_birth) { as_births } else { others }
+        are_births =
+          [a, b].all(each => each.kind.is_by_birth or reunion.is_answered(at, each.person))
+        edit found = if are_births { as_births } else { others }
 
         found.push((a.person, b.person))
       }
@@ -217,7 +218,7 @@ fn are_a_couple(reunion: Reunion, child: Size, parents: [Size]) -> Bool {
 }
 
 fn are_answered(reunion: Reunion, child: Size, parents: [Size]) -> Bool {
-  parents.all(parent => reunion.settled_kind(child, parent) is not none)
+  parents.all(parent => reunion.is_answered(child, parent))
 }
 
 // Returns those of the pairs who are someone's differing parents, and of whom one descends from the
@@ -244,8 +245,11 @@ fn differing_parents(reunion: Reunion, settled: Settled, at: Size) -> List<Pair>
 fn unshared_birth_parents(reunion: Reunion, settled: Settled, record: Size) -> List<Size> {
   reunion.trees.people[record].parents
     .filter(
-      parent => settled.kind_of(reunion.pairing, record, parent).is_by_birth
-        and reunion.stated_kinds(record, parent.person).size == 1
+      parent => settled.kind(
+        reunion.pairing.identity(record),
+        reunion.pairing.identity(parent.person),
+        parent.kind,
+      )?.is_by_birth == true and reunion.stated_kinds(record, parent.person).size == 1
     )
     .map(parent => parent.person)
 }
@@ -253,17 +257,18 @@ fn unshared_birth_parents(reunion: Reunion, settled: Settled, record: Size) -> L
 fn links_to_parents(reunion: Reunion, at: Size) -> List<Question> {
   var questions = List<Question>()
   parents = parents_of(reunion.trees, reunion.pairing, at)
-    .filter(parent => not reunion.settled.removes(at, parent))
+    .filter(parent => reunion.link_answer(at, parent) is not :removed)
 
   for parent in parents {
-    if are_answered(reunion, at, [parent]) { continue }
+    if reunion.is_answered(at, parent) { continue }
+    kind = reunion.kind(at, parent) else panic("only an answer removes a link")
     if reunion.stated_kinds(at, parent) is [first, second] and kinds_clash(first, second) {
       questions.push(Question {
         lines: [
           "How is {short(reunion, at)} related to {short(reunion, parent)}?",
           "- {first.noun} in {reunion.trees.file_name(:first)}",
           "- {second.noun} in {reunion.trees.file_name(:second)}",
-          "For now, the combined tree says {reunion.kind(at, parent).noun}.",
+          "For now, the combined tree says {kind.noun}.",
         ],
         answers: link_answers(reunion, at, [parent]),
         may_change_count: first.is_descent != second.is_descent
@@ -271,8 +276,7 @@ fn links_to_parents(reunion: Reunion, at: Size) -> List<Question> {
       })
     }
 
-    if reunion.kind(at, parent).is_by_birth
-        and dates.is_within_childhood(reunion.births(parent), reunion.births(at)) {
+    if kind.is_by_birth and dates.is_within_childhood(reunion.births(parent), reunion.births(at)) {
       questions.push(Question {
         lines: [
           "Is {short(reunion, at)} really a child of {short(reunion, parent)}?",

@@ -20,8 +20,7 @@ pub fn as_settled(take households: List<Household>, settled: Settled) -> List<Ho
       }
 
       for parent in household.partners {
-        if settled.removes(child.person, parent.person) { continue }
-        kind = settled_kind(child, parent, settled)
+        kind = settled_kind(child, parent, settled) else continue
         moved.push(Moved { from, parent, child: child.person, kind })
       }
     }
@@ -31,22 +30,18 @@ pub fn as_settled(take households: List<Household>, settled: Settled) -> List<Ho
   households + added
 }
 
-fn settled_kind(child: Child, parent: Partner, settled: Settled) -> Kind {
-  settled.kind(child.person, parent.person) else child.kind_to(parent.role)
+fn settled_kind(child: Child, parent: Partner, settled: Settled) -> Kind? {
+  settled.kind(child.person, parent.person, child.kind_to(parent.role))
 }
 
 // Returns none if a partner is no parent of theirs, or if two partners who share a place differ.
 fn settled_child(child: Child, partners: [Partner], settled: Settled) -> Child? {
   var changed = copy child
   for each in partners {
-    changed.kinds[Int(each.role)] = settled_kind(child, each, settled)
+    changed.kinds[Int(each.role)] = try settled_kind(child, each, settled)
   }
 
-  fits = partners.all(each => {
-    not settled.removes(child.person, each.person)
-      and changed.kind_to(each.role) == settled_kind(child, each, settled)
-  })
-
+  fits = partners.all(each => settled_kind(child, each, settled) == changed.kind_to(each.role))
   if fits { changed } else { none }
 }
 

@@ -1,5 +1,5 @@
 // Joins two trees as the family asks, and holds all that the reports are made from.
-import ./answers { AnswerFile, Answers, Line }
+import ./answers { AnswerFile, Answers, Line, LinkAnswer }
 import ./dates { Span }
 import ./evidence { Knowledge, Pair }
 import ./generations
@@ -100,12 +100,17 @@ pub fn Reunion.stated_kinds(self, child: Size, parent: Size) -> List<Kind> {
     .map(each => each.kind)
 }
 
-pub fn Reunion.settled_kind(self, child: Size, parent: Size) -> Kind? {
-  @settled.kind(@pairing.identity(child), @pairing.identity(parent))
+pub fn Reunion.link_answer(self, child: Size, parent: Size) -> LinkAnswer? {
+  @settled.link(@pairing.identity(child), @pairing.identity(parent))
 }
 
-pub fn Reunion.kind(self, child: Size, parent: Size) -> Kind {
-  if @settled_kind(child, parent) is some(kind) { return kind }
+pub fn Reunion.is_answered(self, child: Size, parent: Size) -> Bool {
+  @link_answer(child, parent) is not none
+}
+
+// Returns what the child is to the parent in the combined tree, or none if the link is removed.
+pub fn Reunion.kind(self, child: Size, parent: Size) -> Kind? {
+  if @link_answer(child, parent) is some(answer) { return answer.kind() }
   match @stated_kinds(child, parent) {
     [only] => only
     [first, second] => first.reconciled_with(second)

@@ -1,6 +1,6 @@
 // Works out what the family's answers settle about the people and families of the combined tree.
 import graph
-import ./answers { Answers, Topic }
+import ./answers { Answers, LinkAnswer, Topic, link_answer }
 import ./households { Household }
 import ./kinds { Kind }
 import ./labels { describe }
@@ -30,19 +30,21 @@ pub fn Settled.family_date(self, household: Household, event: Event) -> Text? {
   @values.get(:family_date(try household.records.first(), event))
 }
 
-pub fn Settled.kind(self, child: Size, parent: Size) -> Kind? {
-  answers.kind_called(try @values.get(:link(child, parent)))
+pub fn Settled.link(self, child: Size, parent: Size) -> LinkAnswer? {
+  link_answer(try @values.get(:link(child, parent)))
 }
 
-pub fn Settled.removes(self, child: Size, parent: Size) -> Bool {
-  @kind(child, parent) is :disproven
+// Returns what a link is, as settled or else as the files state it, or none if it's removed.
+pub fn Settled.kind(self, child: Size, parent: Size, stated: Kind) -> Kind? {
+  if @link(child, parent) is some(answer) { answer.kind() } else { stated }
 }
 
 pub fn Settled.has_links(self) -> Bool { @values.any((subject, _) => subject is :link(_, _)) }
 
-// Returns what a record's link to one of its parents is, as settled or else as its file has it.
-pub fn Settled.kind_of(self, pairing: Pairing, record: Size, parent: Parent) -> Kind {
-  @kind(pairing.identity(record), pairing.identity(parent.person)) else parent.kind
+// Returns true if a record's link to one of its parents is by birth or adoption, as it's settled.
+fn Settled.is_descent(self, pairing: Pairing, record: Size, parent: Parent) -> Bool {
+  @kind(pairing.identity(record), pairing.identity(parent.person), parent.kind) is some(kind)
+    and kind.is_descent
 }
 
 data Decision { line: Int, subject: Subject, value: Text }
@@ -228,8 +230,7 @@ pub fn Settled.descent(self, trees: Trees, pairing: Pairing) -> Pairing? {
       invariant descent.parents[child]
         == @settled_forebears(pairing.matches, child, person.parents[..done])
 
-      if @kind_of(pairing, child, parent).is_descent
-          and not descent.add_parent(child, parent.person) {
+      if @is_descent(pairing, child, parent) and not descent.add_parent(child, parent.person) {
         return none
       }
     }
@@ -250,7 +251,7 @@ spec fn Settled.has_links_before(self, descent: Pairing, trees: Trees, child: In
 pub fn Settled.lines_on_loops(self, trees: Trees, pairing: Pairing, given: Answers) -> List<Int> {
   given.statements.filter_map(line => {
     :link(child, parent) = line.says.topic else return none
-    if answers.kind_called(line.says.value)?.is_descent != true { return none }
+    if not (link_answer(line.says.value) is some(:kept(kind)) and kind.is_descent) { return none }
     above = graph.reachable([pairing.identity(parent)], at => @forebears(trees, pairing, at))
     if above.has(pairing.identity(child)) { line.number } else { none }
   })
@@ -259,7 +260,7 @@ pub fn Settled.lines_on_loops(self, trees: Trees, pairing: Pairing, given: Answe
 fn Settled.forebears(self, trees: Trees, pairing: Pairing, at: Size) -> List<Size> {
   pairing.records(at).flat_map(record => {
     trees.people[record].parents
-      .filter(parent => @kind_of(pairing, record, parent).is_descent)
+      .filter(parent => @is_descent(pairing, record, parent))
       .map(parent => pairing.identity(parent.person))
   })
 }
