@@ -9,7 +9,8 @@ import ./kinds { kinds_clash }
 import ./labels { describe }
 import ./lookalikes
 import ./reunion { Reunion }
-import ./settled { Settled, parents_of }
+import ./rivals
+import ./settled { parents_of }
 import ./trees { Event, Relation }
 import ./verdict { Doubt }
 
@@ -22,7 +23,7 @@ pub fn ask(reunion: Reunion) -> List<Question> {
     + lookalikes.across_files(reunion).map(pair => (pair, Doubt.place))
 
   asked = Set.of(doubts.map(each => each.0))
-  in_one_line = parents_in_one_line(reunion, asked)
+  in_one_line = rivals.in_one_line(reunion, asked)
   var questions = doubts.map(((pair, doubt)) => same_person(reunion, pair, doubt, in_one_line))
   for (a, b) in lookalikes.within_files(reunion) { questions.push(entered_twice(reunion, a, b)) }
   for at in 0..reunion.trees.people.size {
@@ -127,131 +128,40 @@ fn entered_twice(reunion: Reunion, a: Size, b: Size) -> Question {
   }
 }
 
-// One file or both give a person two birth mothers or fathers, or a parent and that parent's
-// descendant.
-fn rival_parents(reunion: Reunion, at: Size, asked: Set<Pair>) -> List<Question> {
-  var questions = List<Question>(), seen = Set<(Size, Size)>()
-  for (a, b) in differing_parents(reunion, reunion.settled, at) + parents_in_one_file(reunion, at) {
-    (x, y) = (reunion.pairing.identity(a), reunion.pairing.identity(b))
-    people = (min(x, y), max(x, y))
-    if seen.has(people) or are_answered(reunion, at, [a, b]) { continue }
-    is_one_line = reunion.descent.are_in_one_line(a, b)
-    if not is_one_line and (asked.has((a, b)) or are_man_and_woman(reunion, a, b)) { continue }
-    seen.add(people)
-
-    var lines: List<Text> = [
-      "Which of these is a birth parent of {short(reunion, at)}?",
-      "- {describe(reunion.trees, a)}",
-      "- {describe(reunion.trees, b)}",
-      "Both are kept. One may be an adoptive parent or a step-parent.",
-    ]
-
-    is_one_file = reunion.trees.people[a].side == reunion.trees.people[b].side
-    if not (is_one_file
-        or is_one_line
-        or reunion.pairing.is_joined(a)
-        or reunion.pairing.is_joined(b)
-        or reunion.apart.has((a, b))
-        or reunion.pairing.are_in_one_line(a, b)) {
-      lines.push("If they're one person, add --same {operand(reunion, (a, b))}.")
+fn rival_parents(reunion: Reunion, child: Size, asked: Set<Pair>) -> List<Question> {
+  var questions = List<Question>()
+  for pair in rivals.across_files(reunion, child, asked) {
+    var question = which_parent(reunion, child, pair, leads_to_descendant(reunion, pair))
+    if rivals.may_be_one_person(reunion, pair) {
+      question.lines.push("If they're one person, add --same {operand(reunion, pair)}.")
     }
 
-    questions.push(Question {
-      lines,
-      answers: link_answers(reunion, at, [a, b]),
-      may_change_count: if is_one_file {
-        involves_descendant(reunion, [a, b])
-      } else {
-        leads_to_descendant(reunion, (a, b))
-      },
-    })
+    questions.push(question)
+  }
+
+  for (a, b) in rivals.within_files(reunion, child) {
+    questions.push(which_parent(reunion, child, (a, b), involves_descendant(reunion, [a, b])))
   }
 
   questions
 }
 
-// A record with no sex has the other file's, as it will in the combined tree.
-fn are_man_and_woman(reunion: Reunion, a: Size, b: Size) -> Bool {
-  [x, y] = [a, b].map(at => {
-    if reunion.trees.people[at].sex is :unknown { reunion.pairing.matches[at] } else { at }
-  }) else panic("there are two")
-
-  sexes_differ(reunion.trees.people[x], reunion.trees.people[y])
-}
-
-// Returns each two of a person's birth parents whom one file has, unless they're a couple in one of
-// the person's families. Two may come up again, and the first time has the records to name them by.
-fn parents_in_one_file(reunion: Reunion, at: Size) -> List<(Size, Size)> {
-  records = reunion.pairing.records(at)
-  if records.all(record => reunion.trees.people[record].childhood_families.size < 2) { return [] }
-
-  // A file may list one of the two as a step-parent, and leave it to the other to say birth.
-  var as_births = List<(Size, Size)>(), others = List<(Size, Size)>()
-  for record in records {
-    parents = reunion.trees.people[record].parents
-      .filter(parent => reunion.kind(at, parent.person)?.is_by_birth == true)
-      .sorted_by(parent => parent.person)
-
-    for place, a in parents {
-      for b in parents[place + 1..] {
-        if are_a_couple(reunion, at, [a.person, b.person]) { continue }
-        are_births =
-          [a, b].all(each => each.kind.is_by_birth or reunion.is_answered(at, each.person))
-        edit found = if are_births { as_births } else { others }
-
-        found.push((a.person, b.person))
-      }
-    }
+fn which_parent(
+  reunion: Reunion,
+  child: Size,
+  parents: (Size, Size),
+  may_change_count: Bool,
+) -> Question {
+  Question {
+    lines: [
+      "Which of these is a birth parent of {short(reunion, child)}?",
+      "- {describe(reunion.trees, parents.0)}",
+      "- {describe(reunion.trees, parents.1)}",
+      "Both are kept. One may be an adoptive parent or a step-parent.",
+    ],
+    answers: link_answers(reunion, child, [parents.0, parents.1]),
+    may_change_count,
   }
-
-  as_births + others
-}
-
-// Returns true if either file has both parents in one of the child's families.
-fn are_a_couple(reunion: Reunion, child: Size, parents: [Size]) -> Bool {
-  reunion.pairing.records(child).any(record => {
-    reunion.trees.people[record].childhood_families.any(family => {
-      partners = reunion.trees.families[family].partners.map(each => each.person)
-      parents.all(parent => reunion.pairing.records(parent).any(each => partners.has(each)))
-    })
-  })
-}
-
-fn are_answered(reunion: Reunion, child: Size, parents: [Size]) -> Bool {
-  parents.all(parent => reunion.is_answered(child, parent))
-}
-
-// Returns those of the pairs who are someone's differing parents, and of whom one descends from the
-// other. They can't be one person. That goes by the files' own links, as matching does.
-fn parents_in_one_line(reunion: Reunion, asked: Set<Pair>) -> Set<Pair> {
-  var found = Set<Pair>()
-  for at in 0..reunion.pairing.first_file_size {
-    for (a, b) in differing_parents(reunion, Settled {}, at) {
-      if asked.has((a, b)) and reunion.pairing.are_in_one_line(a, b) { found.add((a, b)) }
-    }
-  }
-
-  found
-}
-
-// Pairs each birth parent whom only the first file gives this person with each whom only the second
-// does.
-fn differing_parents(reunion: Reunion, settled: Settled, at: Size) -> List<Pair> {
-  [first, second] = reunion.pairing.records(at) else return []
-  others = unshared_birth_parents(reunion, settled, second)
-  unshared_birth_parents(reunion, settled, first).flat_map(a => others.map(b => (a, b)))
-}
-
-fn unshared_birth_parents(reunion: Reunion, settled: Settled, record: Size) -> List<Size> {
-  reunion.trees.people[record].parents
-    .filter(
-      parent => settled.kind(
-        reunion.pairing.identity(record),
-        reunion.pairing.identity(parent.person),
-        parent.kind,
-      )?.is_by_birth == true and reunion.stated_kinds(record, parent.person).size == 1
-    )
-    .map(parent => parent.person)
 }
 
 fn links_to_parents(reunion: Reunion, at: Size) -> List<Question> {
@@ -291,7 +201,7 @@ fn links_to_parents(reunion: Reunion, at: Size) -> List<Question> {
   // Some programs can only call someone the stepchild of a whole couple.
   if parents.size >= 2
       and parents.all(parent => reunion.kind(at, parent) is :step)
-      and not are_answered(reunion, at, parents)
+      and not parents.all(parent => reunion.is_answered(at, parent))
       and involves_descendant(reunion, parents) {
     lines: List<Text> = ["Whose child is {short(reunion, at)}, who's only recorded as a stepchild?"]
     questions.push(Question {
