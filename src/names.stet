@@ -9,8 +9,12 @@ pub type Likeness = same | nickname | similar | unknown | different
 
 pub fn Likeness.is_positive(self) -> Bool { self is :same | :nickname }
 
-// An aside is a word in parentheses. It may be a nickname, but also a maiden name or a remark.
-data GivenName { first: Text, middle: List<Text>, is_aside: Bool = false }
+// A nickname is in quotes, or on a NICK or _AKA line. An aside is a word in parentheses. It may be
+// a nickname, but also a maiden name or a remark.
+type Origin = formal | nickname | aside
+
+// One word in quotes or parentheses has the middle names of the name that it's written in.
+data GivenName { first: Text, middle: List<Text>, origin: Origin }
 
 pub type Suffix = senior | junior | third | fourth
 
@@ -25,7 +29,6 @@ table suffix_of(word: Str) -> Suffix? {
 // All the names that one record gives a person, in lower case and without accents.
 pub type Names {
   given: List<GivenName> = [],
-  middle_names: List<List<Text>> = [],  // Of each name that has some, and isn't a nickname.
   asides: List<Text> = [],
   pub readonly surnames: List<Text> = [],
   surname_particles: List<Text> = [],
@@ -52,20 +55,21 @@ const relatives: Set<Text> = Set.of(
     .map(word => "{word}")
 )
 
-// Small words that go before a name, and that many names share. README.md lists them.
-const particles: Set<Text> = Set.of(
+// Particles are small words that go before a name, and that many names share. README.md lists them.
+// A query may have one of these though the record doesn't.
+const optional_particles: Set<Text> =
+  Set.of("da de del der di la le mac mc van von".words().map(word => "{word}"))
+
+// A record has to have these if a query does, since one such as Al may be the name that it seeks.
+const required_particles: Set<Text> = Set.of(
   """
-    al ap ben bin bint da dal dalla das de degli dei del dela della delle dello dem den der des di
-    do dos du el het ibn la las le les lo los mac mc saint sainte san santa st ste ten ter van vande
-    vanden vander vom von zu zum zur
+    al ap ben bin bint dal dalla das degli dei dela della delle dello dem den des do dos du el het
+    ibn las les lo los saint sainte san santa st ste ten ter vande vanden vander vom zu zum zur
     """.words()
     .map(word => "{word}")
 )
 
-// A query may have these though the record doesn't. Others, such as Al, may be the name it seeks.
-const optional_particles: List<Text> = [
-  "da", "de", "del", "der", "di", "la", "le", "mac", "mc", "van", "von",
-]
+const particles: Set<Text> = optional_particles.union(required_particles)
 
 // Each line has a name and its other forms. A nickname such as Al can be on several lines.
 const nickname_lines: Str = embed "nicknames.txt"
@@ -91,7 +95,7 @@ pub fn Names.of(facts: [Node]) -> Names {
       if part.tag is "GIVN" | "SURN" | "NSFX" { names.suffixes.append(suffixes_in(part.value)) }
       match part.tag {
         "GIVN" => names.add(part.value)
-        "NICK" | "_AKA" => for name in part.value.split(',') { names.add(name, is_nickname: true) }
+        "NICK" | "_AKA" => for name in part.value.split(',') { names.add(name, :nickname) }
         "SURN" | "_MARNM" =>
           names.add(if part.value.has('/') { part.value } else { "/{part.value}/" })
         else => {}
@@ -106,55 +110,67 @@ pub fn Names.of(facts: [Node]) -> Names {
 }
 
 // Adds a name such as `Margaret "Peggy" Ann /Hale/`.
-fn Names.add(edit self, name: Str, is_nickname: Bool = false) {
+fn Names.add(edit self, name: Str, origin: Origin = :formal) {
   (before, rest) = name.cut('/')
   (surname, after) = (rest else "").cut('/')
-  for part in surname.split('-') {
-    words = words_in(part)
-
-    // Le is a particle in "Le Brun", but it's also a whole surname.
-    has_name = not words.all(is_surname_particle)
-    for word in words {
-      if has_name and is_surname_particle(word) {
-        @surname_particles.push_unique(word)
-      } else {
-        @surnames.push_unique(word)
-      }
-    }
-  }
+  for part in surname.split('-') { @add_surname(part) }
 
   // Some languages put the given names last.
-  given = if before.is_blank() { after else "" } else { before }
-  var formal = List<Text>(), nicknames = List<List<Text>>(), asides = List<Text>()
+  @add_given(GivenParts.of(if before.is_blank() { after else "" } else { before }), origin)
+}
+
+fn Names.add_surname(edit self, surname: Str) {
+  words = words_in(surname)
+
+  // Le is a particle in "Le Brun", but it's also a whole surname.
+  has_name = not words.all(is_surname_particle)
+  for word in words {
+    if has_name and is_surname_particle(word) {
+      @surname_particles.push_unique(word)
+    } else {
+      @surnames.push_unique(word)
+    }
+  }
+}
+
+// The words of given names such as `Margaret "Peggy" Ann (Meg)`, by how they're written.
+data GivenParts { plain: List<Text> = [], quoted: List<List<Text>> = [], asides: List<Text> = [] }
+
+fn GivenParts.of(given: Str) -> GivenParts {
+  var parts = GivenParts {}
   for level, outer in unicode.split_where(given, c => c is '(' | ')') {
     if level % 2 == 1 {
-      asides.append(outer.split(',').filter_map(aside => only_word(aside)))
+      parts.asides.append(outer.split(',').filter_map(aside => only_word(aside)))
       continue
     }
 
     for at, piece in unicode.split_where(outer, c => c is '"' | '“' | '”') {
       if at % 2 == 0 {
-        formal.append(given_words(piece))
+        parts.plain.append(given_words(piece))
       } else {
-        nicknames.append(unicode.split_where(piece, c => c == ',').map(each => given_words(each)))
+        nicknames = unicode.split_where(piece, c => c == ',')
+        parts.quoted.append(nicknames.map(nickname => given_words(nickname)))
       }
     }
   }
 
-  middle = copy formal[min(1, formal.size)..]
-  if not (is_nickname or middle.is_empty()) { @middle_names.push_unique(middle) }
-  for words in [formal] + nicknames {
+  parts
+}
+
+fn Names.add_given(edit self, parts: GivenParts, origin: Origin) {
+  middle = parts.plain[min(1, parts.plain.size)..]
+  if parts.plain.first() is some(first) { @given.push_unique(GivenName { first, middle, origin }) }
+
+  for words in parts.quoted {
     first = words.first() else continue
-    @given.push_unique(GivenName {
-      first,
-      middle: if words.size > 1 { words[1..] } else { middle },
-    })
+    rest = if words.size > 1 { words[1..] } else { middle }
+    @given.push_unique(GivenName { first, middle: rest, origin: :nickname })
   }
 
-  for first in asides {
+  for first in parts.asides {
     @asides.push_unique(first)
     if not descriptions.has(first) {
-      @given.push_unique(GivenName { first, middle, is_aside: true })
+      @given.push_unique(GivenName { first, middle, origin: :aside })
     }
   }
 }
@@ -230,28 +246,52 @@ pub fn Names.keys(self) -> List<Text> {
   keys
 }
 
+// Returns the likeness of the two given names that agree best, one from each record.
 pub fn compare_given(first: Names, second: Names) -> Likeness {
-  best = first.given.flat_map(a => second.given.map(b => likeness(a, b))).min_by(each => Int(each))
-    else return :unknown
+  if first.given.is_empty() or second.given.is_empty() { return :unknown }
 
-  if best.is_positive() and all_middle_names_clash(first, second) { :similar } else { best }
+  var best = Likeness.different
+  for a in first.given {
+    for b in second.given {
+      found = likeness(a, b)
+      if Int(found) >= Int(best) { continue }
+      if not (found.is_positive() and are_told_apart(first, a, second, b)) {
+        best = found
+      } else if best is :different {
+        best = :similar
+      }
+    }
+  }
+
+  best
 }
 
-// Mary Ann and Mary Jane may be sisters, even if either is also called Molly.
-fn all_middle_names_clash(first: Names, second: Names) -> Bool {
-  if first.middle_names.is_empty() or second.middle_names.is_empty() { return false }
+// Mary Ann and Mary Jane may be sisters. That's so even if they're both also called Molly, so the
+// records' formal names count as well as the two names that agree.
+fn are_told_apart(first: Names, a: GivenName, second: Names, b: GivenName) -> Bool {
+  if middle_names_clash(a.middle, b.middle) { return true }
+  if not (first.given.any(has_formal_middle) and second.given.any(has_formal_middle)) {
+    return false
+  }
 
   surnames = first.surnames + second.surnames
   (ours, theirs) = (first.fullest_middle_names(surnames), second.fullest_middle_names(surnames))
   not ours.is_empty()
     and not theirs.is_empty()
-    and ours.all(a => theirs.all(b => middle_names_clash(a, b)))
+    and ours.all(x => theirs.all(y => middle_names_clash(x, y)))
+}
+
+fn has_formal_middle(name: GivenName) -> Bool {
+  name.origin is :formal and not name.middle.is_empty()
 }
 
 // A surname that has no slashes is read as a middle name, so this leaves out those that are known.
 // It also leaves out Mary Hale, if the record has Mary Ann Hale too.
 fn Names.fullest_middle_names(self, surnames: [Text]) -> List<List<Text>> {
-  found = @middle_names.map(words => words.filter(word => not surnames.has(word)))
+  found = @given.filter_map(name => {
+    if has_formal_middle(name) { name.middle.filter(word => not surnames.has(word)) } else { none }
+  })
+
   found.filter(short => {
     not short.is_empty()
       and not found.any(long => long.size > short.size and short.all(word => long.has(word)))
@@ -276,11 +316,12 @@ pub fn suffixes_clash(first: Names, second: Names) -> Bool {
     and not share_suffix(first, second)
 }
 
+// Compares two names, leaving it to `are_told_apart` to say if their middle names clash.
 fn likeness(a: GivenName, b: GivenName) -> Likeness {
   // Sisters have the same maiden name, and twins get the same remark.
-  if a.is_aside and b.is_aside { return :different }
+  if a.origin is :aside and b.origin is :aside { return :different }
   if are_forms_of_one_name(a.first, b.first) {
-    if is_initial(a.first) or middle_names_clash(a.middle, b.middle) { return :similar }
+    if is_initial(a.first) { return :similar }
     return if a.first == b.first { :same } else { :nickname }
   }
 
