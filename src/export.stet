@@ -6,129 +6,72 @@ import ./households { Household }
 import ./kinds { Kind }
 import ./labels
 import ./pairing { Pairing }
+import ./renaming { Renaming, family_id, person_id }
+import ./reunion { Reunion }
 import ./settled { Settled, parents_of }
 import ./sourced
 import ./stated { adopts, own_child_mark }
 import ./trees { Child, Event, Role, Side, Trees }
 
-// `new_ids` says what each of the files' people and families is called in the combined tree.
-// `swapped` has the families whose partners are in the opposite places there.
 data Export {
   trees: read Trees,
   pairing: read Pairing,
   households: [Household],
   settled: read Settled,
-  new_ids: Map<(Side, Text), Text>,
-  swapped: Set<(Side, Text)>,
+  renaming: Renaming,
 }
 
-pub fn write(
-  trees: Trees,
-  pairing: Pairing,
-  households: [Household],
-  settled: Settled = Settled {},
-) -> Text {
-  var new_ids = Map<(Side, Text), Text>(), swapped = Set<(Side, Text)>()
-  for at, person in trees.people {
-    new_ids[(person.side, person.id)] = person_id(pairing.identity(at))
-  }
-
-  for at, household in households {
-    for record in household.records {
-      family = trees.families[record]
-      new_ids[(family.side, family.id)] = family_id(at)
-      if family.partners.any(
-        each => household.role_of(pairing.identity(each.person)) != each.role
-      ) {
-        swapped.add((family.side, family.id))
-      }
-    }
-  }
-
-  export = Export { trees, pairing, households, settled, new_ids, swapped }
-  var links = List.filled(trees.people.size, List<Node>()), families = List<Record>()
-  for at, household in households {
-    families.push(export.family(family_id(at), household))
-    for partner in household.partners {
-      links[partner.person].push(
-        pointer("FAMS", family_id(at), export.link_details(household, partner.person))
-      )
-    }
-
-    for child in household.children {
-      details = pedigree(household, child) + export.link_details(household, child.person)
-      links[child.person].push(pointer("FAMC", family_id(at), details))
-    }
-
-    // If an answer took a child out of this family, the notes on that link go on their own record.
-    for child in household.records.flat_map(record => trees.families[record].children) {
-      person = pairing.identity(child.person)
-      if household.has_child(person) { continue }
-      for detail in export.link_details(household, person) { links[person].push_unique(detail) }
-    }
+pub fn write(reunion: Reunion) -> Text {
+  export = Export {
+    trees: reunion.trees,
+    pairing: reunion.pairing,
+    households: reunion.households,
+    settled: reunion.settled,
+    renaming: Renaming.of(reunion),
   }
 
   var records: List<Record> = [header()]
-  for at in 0..trees.people.size {
-    if pairing.identity(at) == at { records.push(export.person(at, links[at])) }
-  }
-
-  records.append(families)
-  for (side, record) in trees.other_records {
-    id = if record.id.is_empty() { "" } else { export.new_id(side, record.id) }
-    records.push(Record { id, node: export.renamed(side, record.node) })
-  }
-
-  for side in Side.all {
-    records.push(new_record(source_id(side), "SOUR", [line("TITL", trees.file_name(side))]))
-  }
-
-  if not settled.values.is_empty() {
-    records.push(new_record(answers_id, "SOUR", [line("TITL", settled.file_name)]))
-  }
-
+  records.append(export.people())
+  records.append(export.families())
+  records.append(export.other_records())
+  records.append(export.sources())
   records.push(new_record("U1", "SUBM", [line("NAME", "The family")]))
   gedcom.write(records)
 }
 
+fn Export.people(self) -> List<Record> {
+  links = @links_to_families()
+  var records = List<Record>()
+  for at in 0..@trees.people.size {
+    if @pairing.identity(at) == at { records.push(@person(at, links[at])) }
+  }
+
+  records
+}
+
+fn Export.families(self) -> List<Record> {
+  List.filled_by(@households.size, at => @family(family_id(at), @households[at]))
+}
+
+fn Export.other_records(self) -> List<Record> {
+  @trees.other_records.map(((side, record)) => Record {
+    id: if record.id.is_empty() { "" } else { @renaming.new_id(side, record.id) },
+    node: @renaming.renamed(side, record.node),
+  })
+}
+
+// Returns a source for each file that the combined tree cites.
+fn Export.sources(self) -> List<Record> {
+  var records = Side.all.map(side => source(source_id(side), @trees.file_name(side)))
+  if not @settled.values.is_empty() { records.push(source(answers_id, @settled.file_name)) }
+  records
+}
+
+fn source(id: Str, title: Str) -> Record { new_record(id, "SOUR", [line("TITL", title)]) }
+
 const answers_id = "S3"
 
-fn person_id(at: Size) -> Text { "I{at + 1}" }
-fn family_id(at: Size) -> Text { "F{at + 1}" }
-
-fn Export.household_called(self, id: Str) -> read Household? {
-  @households.get((try (try id.strip_prefix("F")).to_int()) - 1)
-}
-
 fn source_id(side: Side) -> Text { "S{Int(side) + 1}" }
-
-// Other records, such as notes and sources, get a letter that keeps the two files' ids apart.
-fn Export.new_id(self, side: Side, id: Str) -> Text {
-  @new_ids.get((side, "{id}")) else if side is :first { "A{id}" } else { "B{id}" }
-}
-
-fn Export.renamed(self, side: Side, node: Node) -> Node {
-  is_swapped = node.target() is some(family) and @swapped.has((side, "{family}"))
-  Node {
-    tag: node.tag,
-    value: if node.target() is some(id) and id != "VOID" {
-      "@{@new_id(side, id)}@"
-    } else {
-      node.value
-    },
-    children: node.children.map(child => {
-      var part = @renamed(side, child)
-      if is_swapped and part.tag == "ADOP" { part.value = other_place(part.value) }
-      part
-    }),
-  }
-}
-
-// Turns HUSB into WIFE and WIFE into HUSB, and leaves any other word alone.
-fn other_place(word: Str) -> Text {
-  role = Role.all.first_where(each => each.tag == word.trim().upper_ascii()) else return word
-  role.opposite().tag
-}
 
 fn line(tag: Str, value: Str) -> Node { Node { tag, value } }
 
@@ -154,13 +97,7 @@ fn Export.facts(self, originals: [Original]) -> List<Node> {
   for original in originals {
     for fact in original.facts {
       if gedcom.is_bookkeeping(fact) { continue }
-      var kept = @renamed(original.side, fact)
-
-      // A family's event may give the husband's age and the wife's.
-      if @swapped.has((original.side, "{original.id}")) {
-        for edit part in kept.children { part.tag = other_place(part.tag) }
-      }
-
+      kept = @renaming.renamed_fact(original.side, original.id, fact)
       by_side[Int(original.side)].push(kept)
     }
   }
@@ -198,57 +135,61 @@ fn Export.person(self, at: Size, links: [Node]) -> Record {
     Original { side: person.side, id: person.id, facts: person.facts }
   }))
 
-  if @settled.name(at) is some(name) { put_first(edit facts, line("NAME", name)) }
-  for event in [Event.birth, Event.death] {
-    put_date_first(edit facts, event, @settled.life_date(at, event))
-  }
+  @put_answers_first(at, edit facts)
+  @keep_one_sex(records, edit facts)
 
-  // GEDCOM allows one SEX line.
-  if facts.count(fact => fact.tag == "SEX") > 1 {
-    var stated = records.map(each => @trees.people[each].sex).filter(sex => sex is not :unknown)
-    stated.dedup()
-    letter = match stated {
-      [:female] => "F"
-      [:male] => "M"
-      else => "U"
-    }
-
-    notes = facts.filter(fact => fact.tag == "SEX").flat_map(fact => fact.children)
-    facts.retain(fact => fact.tag != "SEX")
-    facts.push(Node { tag: "SEX", value: letter, children: notes })
-
-    if stated is [first, second] {
-      facts.push(
-        line(
-          "NOTE",
-          "Sex: {first.name} in {@trees.file_name(:first)}, {second.name} in {@trees.file_name(:second)}",
-        )
-      )
-    }
-  }
-
+  // There's a note for each settled link, and only an answer can overrule an adoption.
   link_notes = @link_notes(at)
-  for edit fact in facts {
-    if fact.tag == "ADOP" and not link_notes.is_empty() { @unlink_if_overruled(at, edit fact) }
+  if not link_notes.is_empty() { @unlink_overruled_adoptions(at, edit facts) }
+  new_record(person_id(at), "INDI", facts + link_notes + links)
+}
+
+fn Export.put_answers_first(self, person: Size, edit facts: List<Node>) {
+  if @settled.name(person) is some(name) { put_first(edit facts, line("NAME", name)) }
+  for event in [Event.birth, Event.death] {
+    put_date_first(edit facts, event, @settled.life_date(person, event))
+  }
+}
+
+// GEDCOM allows one SEX line. If the records disagree, it says U, and a note says what each had.
+fn Export.keep_one_sex(self, records: [Size], edit facts: List<Node>) {
+  if facts.count(fact => fact.tag == "SEX") <= 1 { return }
+
+  var sexes = records.map(each => @trees.people[each].sex).filter(sex => sex is not :unknown)
+  sexes.dedup()
+  letter = match sexes {
+    [:female] => "F"
+    [:male] => "M"
+    else => "U"
   }
 
-  new_record(person_id(at), "INDI", facts + link_notes + links)
+  notes = facts.filter(fact => fact.tag == "SEX").flat_map(fact => fact.children)
+  facts.retain(fact => fact.tag != "SEX")
+  facts.push(Node { tag: "SEX", value: letter, children: notes })
+
+  if sexes.size == 2 {
+    accounts = Side.all.map(side => "{sexes[Int(side)].name} in {@trees.file_name(side)}")
+    facts.push(line("NOTE", "Sex: {accounts.join(", ")}"))
+  }
 }
 
 // An adoption that points to a family is read as a link, which could undo the family's answer, or
 // change one of the child's other links.
-fn Export.unlink_if_overruled(self, child: Size, edit adoption: Node) {
-  adoption.children = adoption.children.flat_map(part => {
-    if part.tag == "FAMC" and @is_overruled(child, part) {
-      part.children.flat_map(each => if each.tag == "ADOP" { each.children } else { [each] })
-    } else {
-      [part]
-    }
-  })
+fn Export.unlink_overruled_adoptions(self, child: Size, edit facts: List<Node>) {
+  for edit fact in facts {
+    if fact.tag != "ADOP" { continue }
+    fact.children = fact.children.flat_map(part => {
+      if part.tag == "FAMC" and @is_overruled(child, part) {
+        part.children.flat_map(each => if each.tag == "ADOP" { each.children } else { [each] })
+      } else {
+        [part]
+      }
+    })
+  }
 }
 
 fn Export.is_overruled(self, child: Size, link: Node) -> Bool {
-  household = @household_called(link.target() else "") else return false
+  household = @households[@renaming.household_of(link) else return false]
   entry = household.children.first_where(each => each.person == child) else return true
   household.partners.any(
     each => adopts(link, each.role) and entry.kind_to(each.role) is not :adopted
@@ -305,7 +246,9 @@ fn Export.adoptions(self, child: Size, family: Str) -> List<Node> {
     person.facts
       .flat_map(fact => if fact.tag == "ADOP" { fact.children } else { [] })
       .filter(link => {
-        link.tag == "FAMC" and link.target() is some(id) and @new_id(person.side, id) == family
+        link.tag == "FAMC"
+          and link.target() is some(id)
+          and @renaming.new_id(person.side, id) == family
       })
   })
 }
@@ -339,6 +282,31 @@ fn common_kind(household: Household, child: Child) -> Kind? {
   if kinds.all(each => each == kind) { kind } else { none }
 }
 
+// Returns the FAMS and FAMC lines of each person's record.
+fn Export.links_to_families(self) -> List<List<Node>> {
+  var links = List.filled(@trees.people.size, List<Node>())
+  for at, household in @households {
+    id = family_id(at)
+    for partner in household.partners {
+      links[partner.person].push(pointer("FAMS", id, @link_details(household, partner.person)))
+    }
+
+    for child in household.children {
+      details = pedigree(household, child) + @link_details(household, child.person)
+      links[child.person].push(pointer("FAMC", id, details))
+    }
+
+    // If an answer took a child out of this family, the notes on that link go on their own record.
+    for child in household.records.flat_map(record => @trees.families[record].children) {
+      person = @pairing.identity(child.person)
+      if household.has_child(person) { continue }
+      for detail in @link_details(household, person) { links[person].push_unique(detail) }
+    }
+  }
+
+  links
+}
+
 fn pedigree(household: Household, child: Child) -> List<Node> {
   if common_kind(household, child) is some(kind) and kind is not :unstated {
     [line(if kind is :disproven { "STAT" } else { "PEDI" }, kind.name)]
@@ -363,7 +331,7 @@ fn Export.link_details(self, household: Household, person: Size) -> List<Node> {
         []
       })
 
-    for detail in found { details.push_unique(@renamed(family.side, detail)) }
+    for detail in found { details.push_unique(@renaming.renamed(family.side, detail)) }
   }
 
   details

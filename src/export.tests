@@ -1,11 +1,9 @@
 import ./answers { AnswerFile }
-import ./reunion { Request, Reunion }
-import ./sketch {
-  LinkWord, answered, detail, gedcom_of, read_back, trees_from_gedcom, trees_of, written,
-}
+import ./reunion { Request }
+import ./sketch { LinkWord, answered, detail, gedcom_of, read_back, trees_from_gedcom, trees_of }
 
 fn combined(first: Str, second: Str) -> Text {
-  written(answered(trees_from_gedcom(first, second), ""))
+  write(answered(trees_from_gedcom(first, second), ""))
 }
 
 fn file(lines: Str) -> Text { "0 HEAD\n{lines}\n0 TRLR\n" }
@@ -202,7 +200,7 @@ test "each link reads back as it was settled, however the files wrote it, and th
   }
 
   reunion = joined(everyone, a.records(), b.records(), lines)
-  out = written(reunion)
+  out = write(reunion)
   back = read_back(reunion)
   expect out.count("1 NOTE Link to") == expected.size
   expect out.count("1 ADOP\n") >= max(a.records().count("1 ADOP\n"), b.records().count("1 ADOP\n"))

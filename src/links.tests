@@ -1,11 +1,10 @@
 // Settles what children are to their parents, and looks at the chart, the counts, the questions and
 // the combined tree.
 import ./chart
+import ./export
 import ./questions
 import ./reunion { Reunion }
-import ./sketch {
-  answered, blamed, gedcom_of, read_back, refusal_of, trees_from_gedcom, trees_of, written,
-}
+import ./sketch { answered, blamed, gedcom_of, read_back, refusal_of, trees_from_gedcom, trees_of }
 import ./trees { Trees }
 
 // Both files have Rose and Tom, whom the family says are the same.
@@ -59,7 +58,7 @@ test "a link reads back as it was settled in every family, and the other links s
 
 test "a note on the child says what each file had" {
   answers = "child 1:t of 1:f birth\nchild 1:t of 1:r step"
-  expect written(joined("f M Fred\nf+r > t:step/", "?+R > T:foster", answers)).contains("""
+  expect export.write(joined("f M Fred\nf+r > t:step/", "?+R > T:foster", answers)).contains("""
     2 PAGE T
     1 NOTE Link to Fred: stepchild in a.ged, no link in b.ged, settled as birth in ans
     1 NOTE Link to Rose: child in a.ged, foster child in b.ged, settled as step in ans
@@ -78,8 +77,9 @@ test "an adoption event doesn't undo an answer, and keeps its date and its notes
   kind = each("birth", "step")
   reunion = answered(trees, "child 1:t of 1:r {kind}")
   expect links_read_back(reunion) == "Fred:adopted Rose:{kind}"
-  expect written(reunion).contains("1 ADOP\n2 DATE 1952\n") and written(reunion).contains("Court")
-  expect written(answered(trees, "child 1:t of 1:f adopted")).contains("1952\n2 FAMC @F1@\n")
+  expect export.write(reunion).contains("1 ADOP\n2 DATE 1952\n")
+    and export.write(reunion).contains("Court")
+  expect export.write(answered(trees, "child 1:t of 1:f adopted")).contains("1952\n2 FAMC @F1@\n")
 }
 
 test "settling a father doesn't turn a birth mother into an adoptive one" {
@@ -201,7 +201,7 @@ test "a child who loses a rival father gets a new family only if it adds somethi
   answers = "different f=W\nchild 1:t of 1:f none"
   reunion = joined("f M Fred\nf+r > t:/{kind}", "W M Walt\nW+R > T", answers)
   expect links_read_back(reunion) == "{expected} Walt:unstated"
-  expect written(reunion).count(" FAM\n") == families
+  expect export.write(reunion).count(" FAM\n") == families
   expect chart.draw(reunion)[1..3] == ["+ Fred", "+ Walt"]
   expect questions.ask(reunion).is_empty()
 }
@@ -213,8 +213,9 @@ test "a link that's taken away raises no question, and its notes are kept" {
   trees = with_lines("1 FAMC @F3@\n2 NOTE A letter\n1 ADOP\n2 DATE 1952\n2 FAMC @F3@\n3 ADOP HUSB")
   reunion = answered(trees, "child 1:t of 1:r none")
   expect links_read_back(reunion) == "Fred:adopted"
-  expect written(reunion).contains("1 NOTE A letter\n") and written(reunion).contains("DATE 1952")
-  expect written(reunion).contains("child in a.ged, no link in b.ged, settled as none in ans")
+  expect export.write(reunion).contains("1 NOTE A letter\n")
+    and export.write(reunion).contains("DATE 1952")
+  expect export.write(reunion).contains("child in a.ged, no link in b.ged, settled as none in ans")
 }
 
 test "a link to one of three partners is settled without changing the other two" {

@@ -132,7 +132,7 @@ fn run(options: Options) {
     fail Failure { trouble: :bad_tree, lines: refused.lines }
   }
 
-  combined = export.write(joined.trees, joined.pairing, joined.households, joined.settled)
+  combined = export.write(joined)
   io.save_or_print(options.out.path(), add => add(combined)) catch e {
     fail stop(:lost_output, "can't write the combined tree: {e.unquoted()}")
   }

@@ -228,9 +228,7 @@ fn run(first: Str, second: Str, request: Request) -> Run {
     request,
     first: gedcom.read(gedcom_of(first)),
     second: gedcom.read(gedcom_of(second)),
-    combined: gedcom.read(
-      export.write(reunion.trees, reunion.pairing, reunion.households, reunion.settled)
-    ),
+    combined: gedcom.read(export.write(reunion)),
     printed: report.write(reunion, shows_branches: true),
   }
 }

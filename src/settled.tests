@@ -1,6 +1,7 @@
 import ./chart
+import ./export
 import ./questions
-import ./sketch { answered, blamed, refusal_of, trees_of, written }
+import ./sketch { answered, blamed, refusal_of, trees_of }
 
 // The files disagree on Meg's birth and on Rose's first wedding. Rose married Fred twice.
 fn family() -> Trees {
@@ -53,7 +54,7 @@ test "a settled name or birth doesn't change who is joined" {
 }
 
 test "the combined tree lists what's settled first, and then the cousins' accounts" {
-  out = written(answered(family(), "born 2:M 1950\nname 1:m Meg /Park/\nmarried 1:r 1:w 1946"))
+  out = export.write(answered(family(), "born 2:M 1950\nname 1:m Meg /Park/\nmarried 1:r 1:w 1946"))
   expect out.contains("""
     0 @I3@ INDI
     1 NAME Meg /Park/
@@ -76,7 +77,7 @@ test "the combined tree lists what's settled first, and then the cousins' accoun
 
   expect out.contains("1 MARR\n2 DATE 1946\n2 SOUR @S3@\n1 MARR\n2 DATE 1948\n2 SOUR @S1@\n1 MARR")
   expect out.contains("0 @S3@ SOUR\n1 TITL ans\n")
-  expect not written(answered(family(), "same m=M")).contains("S3")
+  expect not export.write(answered(family(), "same m=M")).contains("S3")
 }
 
 test "a wedding needs two people who are partners in exactly one family" {

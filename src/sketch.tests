@@ -73,13 +73,9 @@ pub fn answered(trees: Trees, answers: Str) -> Reunion {
   Reunion.of(trees, Request { guest: ("r", "R"), answers: file })
 }
 
-pub fn written(reunion: Reunion) -> Text {
-  export.write(reunion.trees, reunion.pairing, reunion.households, reunion.settled)
-}
-
 // Reads the combined tree as the first file of another run, whose second file is this sketch.
 pub fn read_back(reunion: Reunion, second: Str = "") -> Trees {
-  trees_from_gedcom(written(reunion), gedcom_of(second))
+  trees_from_gedcom(export.write(reunion), gedcom_of(second))
 }
 
 // Returns the reason why the answers are refused, which is empty if they aren't.
