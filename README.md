@@ -1,13 +1,15 @@
 # cousins
 
-Joins two family trees that were kept separately. It starts from a guest of honor who's in both, and pairs people through their parents, partners, children and siblings. It writes one combined tree, and prints a chart of her descendants, a count for each generation, and questions for the family.
+This command joins two family trees that were kept separately, so that a family can print one chart of all the descendants of a guest of honor. It starts from her, since she's in both trees, and pairs people through their parents, partners, children and siblings. It writes one combined tree, and prints the chart, a count for each generation, and questions for the family wherever the trees leave a doubt.
 
 ## Running it
+
+Build it with the Stet compiler, and run it on the two example trees, from the top of this project:
 
     stet build
     tmp/main examples/ann.ged examples/ben.ged --guest "Rose Whitlock=Rosie Marsh" --out combined.ged
 
-The trees are GEDCOM files, which family tree programs export and import. `A=B` names someone in the first file and someone in the second, each by id or by name. If a name fits several people, they're listed with their ids. [examples/report.txt](examples/report.txt) has all that this prints. Here's some of it:
+The trees are GEDCOM files, which family tree programs export and import. `--guest A=B` names the guest of honor in the first file and in the second, each by id or by name. If a name fits several people, they're listed with their ids. `--out` is where the combined tree goes, and any file that's there is replaced. [examples/report.txt](examples/report.txt) has all that this prints. Here's some of it:
 
     Rose Whitlock / Rosie Marsh, b. 14 MAR 1927
     + Walter Hale / Walt Hale, b. 1924, d. 1957, m. JUN 1948
@@ -21,11 +23,13 @@ The trees are GEDCOM files, which family tree programs export and import. `A=B` 
        They have the same place in the family, but their given names don't agree.
        If so, add --same I4=P4. If not, add --different I4=P4.
 
-A number is a descendant's generation, `+` is a partner, and `-` is a child who isn't counted on that line. Until a question like this one is answered, the two are counted as two people. Ask the family, and run it again with as many answers as you have:
+A number is a descendant's generation, `+` is a partner, and `-` is a child who isn't counted on that line. A descendant is a child by birth or adoption, so stepchildren and foster children are drawn but not counted.
+
+Until a question like the one above is answered, the two are counted as two people. Ask the family, and run it again with as many answers as you have:
 
     tmp/main examples/ann.ged examples/ben.ged --guest I1=P1 --same I4=P4 --out combined.ged
 
-Matching spreads from each `--same` too.
+Matching spreads from each `--same`, just as it does from the guest.
 
 ## Keeping the answers in a file
 
@@ -108,19 +112,53 @@ That prints the same report as above, with this in it:
     Wally Marsh        3
     All branches       9
 
-A row counts the child and the child's descendants by birth or adoption, but no partners, stepchildren or foster children. Someone who descends from two of her children is counted once, in the branch where the chart numbers them, so "All branches" is the same as "All descendants".
+A row counts the child and the child's descendants by birth or adoption, but no partners, stepchildren or foster children. Someone who descends by two lines is counted once, in the generation and the branch of the shorter line, or of the first on the chart if they're equally long. So "All branches" is the same as "All descendants".
+
+## How names are compared
+
+Two records in the same place in the family can match if their given names are the same or are nicknames. [src/nicknames.txt](src/nicknames.txt) has the nicknames that the program knows, which are mostly English. [NOTES.md](NOTES.md) has the rest of the rules for matching.
+
+**Middle names.** Two records whose middle names clash, as Mary Ann's and Mary Jane's do, are asked about unless a birthday or their families show that they're one person. A nickname or a shared last word doesn't hide the clash.
+
+**Particles.** A small word that goes before a name doesn't make two names one. So María del Carmen isn't taken for María del Pilar, or dos Santos for dos Reis, but María del Carmen matches María Carmen. The particles, in upper or lower case, are al, ap, ben, bin, bint, da, dal, dalla, das, de, degli, dei, del, dela, della, delle, dello, dem, den, der, des, di, do, dos, du, el, het, ibn, la, las, le, les, lo, los, mac, mc, saint, sainte, san, santa, st, ste, ten, ter, van, vande, vanden, vander, vom, von, zu, zum and zur. In a surname, a single letter is one too, such as the y in García y López. Any other word is read as a name.
+
+**Suffixes.** The suffixes are Sr, Jr, II, III and IV, in upper or lower case, with or without a full stop or comma. Jr and II are one suffix. They may stand before, inside or after the surname's slashes, or on the name's NSFX line. Any other word, such as V or Junior, isn't read as a suffix, and a suffix in just one record says nothing. A name in an option or an answer never fits a record whose suffixes clash with it, so "Tom Hale Jr." doesn't find Tom Hale Sr.
 
 ## An adoption by one of a couple
 
 An adoption that names just her husband, as `ADOP HUSB` does, isn't hers, even if the link has `PEDI adopted`. If that file gives the child another birth mother, the child is her stepchild. Otherwise the child is her own, with no "(adopted)". It's the same for a husband, with `ADOP WIFE`. What the file says of her alone, such as `_MREL` or her own adoption of the child, still decides, and so does an answer.
 
-The limit of this rule is that it can't tell her own child from one whose birth mother that file leaves out. Such a child is counted as hers, with no question unless the other file disagrees. A line such as `child 1:I9 of 1:I1 step` in the answers file puts that right.
-
 ## Exit codes
 
 The exit code is 0 even if there are questions, 1 for a damaged file or an answer that can't be used, 2 for a wrong option, a file that can't be read or an `--out` that's one of the inputs, and 3 if the output can't be written.
 
-## What you can rely on
+## Limits
+
+Matching is a judgment, and a count can be wrong even with no questions left. So read the chart before you print it.
+
+These can make a count wrong:
+- **Two people can be joined with no warning,** if they have the same place in the family and each file has only one of them there. `--different` parts them. It can happen to:
+  - sisters such as Eliza and Beth, whose names are forms of one name, or two children who are both called "No Name";
+  - namesakes whom only a christening or an unread date, such as "1950?", tells apart;
+  - two wives with one given name, when no wedding, death, child or maiden name tells them apart;
+  - a baby whose death has no date or age, and the child who got the name;
+  - twins whose partners have one name, or half-brothers with one name when one has no dates.
+- **One person can be counted twice with no question,** if both the names and the births differ, as with Harold, b. 1952, and Bud, b. 1956. `--same` joins them.
+- **A child whom only her husband adopted is counted as hers,** if that file gives the child no other birth mother. There's no question unless the other file disagrees. A child who's linked to her only by `PEDI sealing` is counted too. An answer such as `child 1:I9 of 1:I1 step` puts either right.
+- **`STAT disproven` is lost beside `_FREL` and `_MREL`,** and the child is counted. Answer `none` for each of those links.
+- **A child can be in the wrong branch with no question,** if one file has the child under her daughter alone and the other under her son alone. Answer `none` for the wrong link.
+
+These affect the chart, the questions and the combined tree:
+- **The chart can be out of order.** A child born ABT 1950 is drawn after one born in 1951, until a `born` answer gives a plain date. A second marriage can be drawn first, since marriages follow the first file's order, and then the second's. Give the file that has them all in order first.
+- **A remark after a `name` answer becomes part of the name,** even after a `#`. Put remarks on lines of their own.
+- **An unjoined head of a branch brings false questions** about cousins who share a name. Answer the question about the head first, and run it again.
+- **Twins such as Henry and Harry are always asked about** as one person who's entered twice. Both are counted, so you can ignore that question.
+- **Most impossible dates aren't asked about,** such as a birth long after the mother's death.
+- **The combined tree can lose a few things:** `SEX X`, what's written under a link to `@VOID@`, and an adoption in a family with no parents. Keep the cousins' own files.
+
+A family of 30,000 takes two or three seconds, or about ten if it has no dates of birth. A deep, intermarried ancestry is slow: 10,000 people in 40 generations take seven to ten seconds. The chart doesn't need the guest's distant ancestors, so you can export the trees without them.
+
+## What is proved and what is only tested
 
 **Proved**, for any two trees and any answers, if the run finishes:
 - No join makes someone their own ancestor, by either file's links of birth and adoption. No such link is dropped or invented while people are matched.
@@ -139,18 +177,16 @@ The proofs don't cover reading the files, deciding which families are the same o
 
 **Checked on every run:** a match that the program has chosen is tested again as it's joined, and the program stops if that would break one of the first two rules.
 
-**Only tested:**
-- Reading the trees, the suffixes in their names and the answers file, finding the people that the options and answers name and handing them to the matching, joining families, writing the combined file, drawing the chart and laying out the tables.
-- Scoring names, dates and relatives to decide who is who, and that a half-sibling, a particle or a nickname doesn't hide a clash. It's proved that a chosen match scores clearly above its rivals, but not that the scores are right.
-- That an adoption by one of a couple isn't taken for the other's, and that the combined tree reads back with the same links.
-- That doubtful pairs, look-alikes in different generations, conflicting dates, two birth mothers or fathers, and a child whom one file gives to a parent and the other to that parent's descendant reach the printed questions, that the count has a warning when an answer could change it, and that answers are refused just when they contradict each other or the rules. Some doubts are missed, so a count can be wrong even with no questions left. [REVIEWS.md](REVIEWS.md) has the known cases.
-- That "All branches" equals "All descendants", and that `--branches` changes nothing else in the report or the combined file.
-- That a refusal names the right lines, that a question goes once it's answered, that the questions' `Answer:` lines can be used, that the order of the lines changes nothing that's written, and that no answer loses a cousin's date from the combined file.
+**Only tested.** Tests check the following, but no proof does:
+- The trees and the answers file are read correctly, and each option or answer reaches the people whom it names.
+- The right people and families are joined, and a half-sibling, a particle or a nickname doesn't hide a clash. It's proved that a chosen match scores clearly above its rivals, but not that the scores are right.
+- An adoption by one of a couple isn't taken for the other's.
+- The family is asked about doubtful pairs, look-alikes in different places, conflicting dates, and two birth parents who can't both be right. The count has a warning when an answer could change it.
+- Each `Answer:` line can be used, and a question goes once it's answered. The order of the answers changes nothing that's written.
+- Answers are refused just when they contradict each other or the rules, and the refusal names the right lines.
+- The chart and the tables are laid out correctly. "All branches" equals "All descendants", and `--branches` changes nothing else in the report or the combined tree.
+- The combined tree reads back with the same links, and no answer loses a cousin's date from it.
 
-The tests check the rules in the combined file and the printed report, for generated trees that are full of namesakes, with generated answers. They also invent families with twins, stepchildren, marriages between descendants and children named for one who died. Two cousins record each one badly, and the tests check that no two different people are joined, and that the counts are right once the questions are answered, and again once an answers file has settled every name, birth and link. Others write names, suffixes, dates, marriages and adoptions in many ways, and read the combined file back to compare its links with the two trees'. A family of 30,000 takes about five seconds, or ten if it has no dates of birth.
+Besides fixed examples, the tests use generated trees that are full of namesakes, with generated answers. They also invent families that two cousins each record badly, and check that no two different people are joined, and that the counts are right once the questions are answered.
 
-Matching is a judgment, so read the chart before you print it. Two people can be joined by mistake if they have the same place, given name and age, and each file has only one of them there. That can happen to two wives when no wedding, death, child or maiden name tells them apart, or to a baby whose death has no date or age and the child who got the name. It can also happen to twins whose partners have one name, or to half-brothers with one name when one has no dates. `--different` parts them. NOTES.md has the rules for matching, and src/nicknames.txt has the nicknames that it knows, which are mostly English.
-
-Two records in the same place whose middle names clash, as Mary Ann's and Mary Jane's do, are asked about unless a birthday or their families show that they're one person. A nickname, a shared last word or a shared particle doesn't hide that. So María del Carmen isn't taken for María del Pilar, or dos Santos for dos Reis, but María del Carmen matches María Carmen. The particles that it knows, in any case, are al, ap, ben, bin, bint, da, dal, dalla, das, de, degli, dei, del, dela, della, delle, dello, dem, den, der, des, di, do, dos, du, el, het, ibn, la, las, le, les, lo, los, mac, mc, saint, sainte, san, santa, st, ste, ten, ter, van, vande, vanden, vander, vom, von, zu, zum and zur. In a surname, so is a single letter, such as the y in García y López. Any other word is read as a name.
-
-The only suffixes that it knows are Sr, Jr, II, III and IV, in any case, with or without a full stop or comma. Jr and II are one suffix. They may stand before, inside or after the surname's slashes, or on the name's NSFX line. Any other, such as V or Junior, isn't read as a suffix, and a suffix in just one record says nothing. A name in an option or an answer never fits a record whose suffixes clash with it, so "Tom Hale Jr." doesn't find Tom Hale Sr.
+To check all of this, run `stet prove --thorough` and then `stet test --thorough --scripts`.
